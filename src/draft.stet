@@ -1,0 +1,71 @@
+// One version of the standard, with its clauses numbered as a screen shows them.
+import codec
+import json { Json }
+import sha256
+import ./tokens { ClauseId, Depth, Token, TokenId }
+
+pub data Clause is Json { id: ClauseId, number: Text, text: Text = "" }
+
+// Everything else is worked out from the tokens, so only they are saved.
+pub type Draft {
+  pub readonly tokens: List<Token>,
+  pub readonly clauses: List<Clause>,
+  pub readonly fingerprint: Text,  // A client sends this back to say which text it has seen.
+}
+
+pub Draft is StandIn {
+  fn stand_in(self) -> List<Token> { @tokens }
+  fn from_stand_in(take value: List<Token>) -> Draft? { Draft(value) }
+}
+
+pub fn Draft.new(take text: List<Token>) -> Draft {
+  clauses = write_clauses(text, number_clauses(text))
+  fingerprint = codec.hex(sha256.sha256(json.encode(clauses))[..16])
+  Draft { tokens: text, clauses, fingerprint }
+}
+
+pub fn Draft.empty() -> Draft { Draft([Token { id: TokenId(0), content: :gap(1) }]) }
+
+// Returns each clause's number, in reading order.
+fn number_clauses(text: [Token]) -> Map<ClauseId, Text> {
+  var numbers = Map<ClauseId, Text>(), counters = List<Int>()
+  for token in text {
+    if token.content is :heading(clause, depth) {
+      numbers[clause] = next_number(edit counters, depth)
+    }
+  }
+
+  numbers
+}
+
+fn next_number(edit counters: List<Int>, depth: Depth) -> Text {
+  counters.truncate(depth)
+  counters.grow_to(depth, 0)
+  counters[depth - 1] += 1
+  counters.map(counter => "{counter}").join(".")
+}
+
+fn write_clauses(text: [Token], numbers: Map<ClauseId, Text>) -> List<Clause> {
+  wordings = find_wordings(text)
+  numbers.map((id, number) => {
+    var clause = Clause { id, number }
+    for token in wordings.get(id) else panic("every clause has a wording") {
+      if token.content is :word(word) { clause.text.add(word) }
+    }
+
+    clause
+  })
+}
+
+// Returns the tokens of each clause's wording, beginning with its `start`.
+pub fn find_wordings(text: [Token]) -> Map<ClauseId, [Token]> {
+  var wordings = Map<ClauseId, [Token]>()
+  for at, token in text {
+    :start(clause) = token.content else continue
+    var end = at + 1
+    while end < text.size and text[end].content is :word(_) { end += 1 }
+    wordings[clause] = text[at..end]
+  }
+
+  wordings
+}

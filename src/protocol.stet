@@ -1,0 +1,36 @@
+// What clients and the server say to each other. Each message is one line of JSON.
+import json { Json }
+import ./draft { Clause }
+import ./refusal { Refusal }
+
+// ## From a client
+
+pub type Request = hello(Hello)
+
+pub Request is Json { tag = :member("type") }
+
+pub data Hello { token: Text }
+
+pub fn parse(line: [u8]) -> Request {
+  json.decode_strict<Request>(line) catch e { fail Refusal(:bad_request, "{e}") }
+}
+
+// ## From the server
+
+// Each request gets one reply, in order.
+pub type Reply = welcome(Welcome) | error(Refusal)
+
+pub Reply is Json { tag = :member("type") }
+
+pub data Welcome { member: Text, chair: Text }
+
+pub fn Reply.line(self) -> Text { json.encode(self) + "\n" }
+
+// An update comes unasked, and replaces what the last one of its kind said.
+pub type Update = draft(DraftUpdate)
+
+pub Update is Json { tag = :member("type") }
+
+pub data DraftUpdate { revision: Int, fingerprint: Text, clauses: List<Clause> }
+
+pub fn Update.line(self) -> Text { json.encode(self) + "\n" }

@@ -1,0 +1,11 @@
+// Why a request was refused. A refused request changes nothing.
+
+pub type Code =
+  | bad_request  // The line isn't a request, or isn't one that can be sent now.
+  | bad_token
+  | try_later
+
+// The code is for programs, and the message is for people.
+pub data Refusal { code: Code, message: Text }
+
+pub fn Refusal.new(code: Code, take message: Text) -> Refusal { Refusal { code, message } }

@@ -1,0 +1,24 @@
+// Tracks what one client has been sent. Updates come from comparing that with the saved state, so a
+// slow client skips ahead, and nothing queues up for it.
+import ./protocol { DraftUpdate, Update }
+import ./state { State }
+
+pub type Screen { revision: Int? = none }
+
+pub fn Screen.new() -> Screen { Screen {} }
+
+// Returns the lines that bring the client up to date.
+pub fn Screen.catch_up(edit self, state: State) -> Text {
+  if @revision == state.revision { return "" }
+  @revision = state.revision
+  draft_update(state).line()
+}
+
+fn draft_update(state: State) -> Update {
+  draft = state.draft()
+  :draft(DraftUpdate {
+    revision: state.revision,
+    fingerprint: draft.fingerprint,
+    clauses: draft.clauses,
+  })
+}

@@ -1,0 +1,24 @@
+// A text is a flat list of tokens, each with an id that's never used again. Proposals are anchored
+// to those ids, so they don't depend on positions or clause numbers.
+//
+// The list interleaves two things that are read separately:
+// - The outline is its headings and gaps. At each depth, there's a gap before the first clause, and
+//   one after each clause and its subclauses.
+// - A clause's wording is its `start`, and the words that directly follow that. It may be anywhere
+//   in the list, so a clause can move without disturbing the proposals that reword it.
+
+pub const max_depth = 12
+
+pub type TokenId = distinct Int
+pub type ClauseId = distinct Int
+
+// Clause 4 has depth 1, and clause 4.2 has depth 2.
+pub type Depth = Int where 1 <= it <= max_depth
+
+pub type Content =
+  | heading(clause: ClauseId, depth: Depth)
+  | gap(depth: Depth)  // a place where clauses can be put
+  | start(clause: ClauseId)
+  | word(Text)  // or a space, or a punctuation mark
+
+pub data Token { id: TokenId, content: Content }
