@@ -11,6 +11,7 @@ pub type Draft {
   pub readonly tokens: List<Token>,
   pub readonly clauses: List<Clause>,
   pub readonly fingerprint: Text,  // A client sends this back to say which text it has seen.
+  numbers: Map<ClauseId, Text>,
 }
 
 pub Draft is StandIn {
@@ -19,12 +20,15 @@ pub Draft is StandIn {
 }
 
 pub fn Draft.new(take text: List<Token>) -> Draft {
-  clauses = write_clauses(text, number_clauses(text))
+  numbers = number_clauses(text)
+  clauses = write_clauses(text, numbers)
   fingerprint = codec.hex(sha256.sha256(json.encode(clauses))[..16])
-  Draft { tokens: text, clauses, fingerprint }
+  Draft { tokens: text, clauses, fingerprint, numbers }
 }
 
 pub fn Draft.empty() -> Draft { Draft([Token { id: TokenId(0), content: :gap(1) }]) }
+
+pub fn Draft.number_of(self, clause: ClauseId) -> Text? { @numbers.get(clause) }
 
 // Returns each clause's number, in reading order.
 fn number_clauses(text: [Token]) -> Map<ClauseId, Text> {

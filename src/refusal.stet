@@ -3,6 +3,8 @@
 pub type Code =
   | bad_request  // The line isn't a request, or isn't one that can be sent now.
   | bad_token
+  | bad_change  // A change doesn't fit the text that it was written against.
+  | too_large
   | try_later
 
 // The code is for programs, and the message is for people.

@@ -7,13 +7,15 @@
 // - A clause's wording is its `start`, and the words that directly follow that. It may be anywhere
 //   in the list, so a clause can move without disturbing the proposals that reword it.
 
+import server/store
+
 pub const max_depth = 12
 
 pub type TokenId = distinct Int
 pub type ClauseId = distinct Int
 
-// Clause 4 has depth 1, and clause 4.2 has depth 2.
-pub type Depth = Int where 1 <= it <= max_depth
+// Clause 4 has depth 1, and clause 4.2 has depth 2. Even the deepest clause has a gap inside it.
+pub type Depth = Int where 1 <= it <= max_depth + 1
 
 pub type Content =
   | heading(clause: ClauseId, depth: Depth)
@@ -22,3 +24,21 @@ pub type Content =
   | word(Text)  // or a space, or a punctuation mark
 
 pub data Token { id: TokenId, content: Content }
+
+// Hands out ids. Id 0 belongs to the empty draft's one gap.
+pub type Ids { next: Int = 1 }
+
+pub Ids is store.Row
+
+pub fn Ids.new() -> Ids { Ids {} }
+
+pub fn Ids.new_clause(edit self) -> ClauseId { ClauseId(@draw()) }
+
+pub fn Ids.new_token(edit self, take content: Content) -> Token {
+  Token { id: TokenId(@draw()), content }
+}
+
+fn Ids.draw(edit self) -> Int {
+  @next += 1
+  @next - 1
+}

@@ -1,0 +1,118 @@
+// Turns changes as people write them, by clause number, into a patch that's anchored to tokens.
+// All the changes in a bundle use the numbers of the text that it was written against.
+import json { Json }
+import ./draft { Draft, find_wordings }
+import ./outline { Gap, Outline }
+import ./patch { Patch }
+import ./refusal { Refusal }
+import ./tokens { ClauseId, Content, Depth, Ids, Token, TokenId, max_depth }
+import ./wording { Wording }
+
+pub type Change = insert(Insert) | remove(Remove) | move(Move)
+
+pub Change is Json { tag = :member("type") }
+
+pub data Insert { after: Text, clauses: List<NewClause> } where not clauses.is_empty()
+pub data NewClause { text: Wording, clauses: List<NewClause> = [] }
+pub data Remove { clause: Text }
+pub data Move { clause: Text, after: Text }
+
+type Builder {
+  outline: read Outline,
+  wordings: read Map<ClauseId, [Token]>,
+  ids: Ids,
+  patch: Patch = Patch {},
+  // Gaps are filled last, since several changes may put clauses in the same one.
+  arrivals: Map<Gap, List<Content>> = Map(),
+  // The gaps that followed the clauses which are removed or moved. Others can take their place.
+  vacated: Set<Gap> = Set(),
+}
+
+pub fn anchor(changes: [Change], draft: Draft, edit ids: Ids) -> Patch {
+  (outline, wordings) = (Outline(draft), find_wordings(draft.tokens))
+  var builder = Builder { outline, wordings, ids }
+  for change in changes {
+    match change {
+      :insert(insert) => builder.insert(insert)
+      :remove(remove) => builder.remove(remove.clause)
+      :move(move) => builder.move(move)
+    }
+  }
+
+  builder.fill_gaps()
+  ids = builder.ids
+  builder.patch
+}
+
+fn Builder.insert(edit self, insert: Insert) {
+  gap = @outline.gap_after(insert.after)
+  for clause in insert.clauses { @add_clause(gap, clause, gap.depth) }
+}
+
+fn Builder.add_clause(edit self, gap: Gap, clause: NewClause, depth: Depth) fails Refusal {
+  id = @ids.new_clause()
+  @put_in(gap, :heading(id, depth))
+  @put_in(gap, :start(id))
+  for word in wording.split(clause.text) { @put_in(gap, :word(word)) }
+
+  inner_depth = checked_depth(depth + 1)
+  @put_in(gap, :gap(inner_depth))
+  for inner in clause.clauses { @add_clause(gap, inner, inner_depth) }
+
+  @put_in(gap, :gap(depth))
+}
+
+fn Builder.remove(edit self, number: Str) {
+  for mark in @outline.branch(number) {
+    @replace(mark.id, [])
+    if mark.content is :heading(clause, _) {
+      for token in @wordings.get(clause) else panic("every clause has a wording") {
+        @replace(token.id, [])
+      }
+    }
+  }
+
+  @vacated.add(@outline.gap_after(number))
+}
+
+// The clauses keep their ids, and their wordings stay where they are.
+fn Builder.move(edit self, move: Move) {
+  (from, to) = (@outline.gap_after(move.clause), @outline.gap_after(move.after))
+  shift = to.depth - from.depth
+  for mark in @outline.branch(move.clause) {
+    @replace(mark.id, [])
+    @put_in(to, match mark.content {
+      :heading(clause, depth) => :heading(clause, checked_depth(depth + shift))
+      :gap(depth) => :gap(checked_depth(depth + shift))
+      else => panic("an outline has only headings and gaps")
+    })
+  }
+
+  @vacated.add(from)
+}
+
+// A clause that would be too deep is caught by the gap inside it.
+fn checked_depth(depth: Int) -> Depth {
+  Depth.of(depth) else fail Refusal(:too_large, "clauses can be nested only {max_depth} deep")
+}
+
+fn Builder.put_in(edit self, gap: Gap, take content: Content) {
+  @arrivals.get_or_insert(gap, []).push(content)
+}
+
+fn Builder.fill_gaps(edit self) {
+  for gap, contents in replace(edit @arrivals, Map()) {
+    if @vacated.has(gap) {
+      @patch.replacements.swap_remove(gap.id)
+      @replace(gap.id, contents)
+    } else {
+      @replace(gap.id, [Content.gap(gap.depth)] + contents)
+    }
+  }
+}
+
+fn Builder.replace(edit self, id: TokenId, contents: [Content]) {
+  if @patch.takes(id) { fail Refusal(:bad_change, "the changes overlap each other") }
+  added = contents.map(content => @ids.new_token(content))
+  @patch.replacements[id] = added
+}

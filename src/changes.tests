@@ -1,0 +1,56 @@
+import ./helpers { clause, insert, move, remove, text_of }
+
+// Applies the changes to a draft that has these clauses.
+fn change_draft(clauses: [NewClause], changes: [Change]) -> Draft {
+  var ids = Ids()
+  empty = Draft.empty()
+  draft = Draft(anchor([insert("0", clauses)], empty, edit ids).apply(empty.tokens))
+  Draft(anchor(changes, draft, edit ids).apply(draft.tokens))
+}
+
+// Starts from "1 A | 2 B | 2.1 C | 3 D".
+fn changed(changes: [Change]) -> Text {
+  text_of(change_draft([clause("A"), clause("B", [clause("C")]), clause("D")], changes))
+}
+
+test "a clause can be inserted in any gap" {
+  expect changed([insert("0", [clause("X")])]) == "1 X | 2 A | 3 B | 3.1 C | 4 D"
+  expect changed([insert("2", [clause("X")])]) == "1 A | 2 B | 2.1 C | 3 X | 4 D"
+  expect changed([insert("2.0", [clause("X")])]) == "1 A | 2 B | 2.1 X | 2.2 C | 3 D"
+  expect changed([insert("3.0", [clause("X")])]) == "1 A | 2 B | 2.1 C | 3 D | 3.1 X"
+}
+
+test "a clause takes its subclauses with it" {
+  expect changed([remove("2")]) == "1 A | 2 D"
+  expect changed([move("2", "3.0")]) == "1 A | 2 D | 2.1 B | 2.1.1 C"
+  expect changed([move("2.1", "0")]) == "1 C | 2 A | 3 B | 4 D"
+}
+
+test "a bundle uses the numbers from before any of its changes" {
+  expect changed([remove("1"), remove("2")]) == "1 D"
+  expect changed([insert("0", [clause("X")]), move("3", "0")]) == "1 X | 2 D | 3 A | 4 B | 4.1 C"
+  expect changed([insert("2", [clause("X")]), remove("2")]) == "1 A | 2 X | 3 D"
+  expect changed([move("1", "3"), move("3", "1")]) == "1 D | 2 B | 2.1 C | 3 A"
+}
+
+test "changes that make no sense are refused" {
+  for change in [remove("4"), remove("0"), move("2.0", "3"), move("2", "2.1"), move("1", "9")] {
+    expect changed([change]) fails Refusal { code: :bad_change, .. }
+  }
+
+  for change in [remove("2.1"), insert("2.1", [clause("X")]), move("2", "3")] {
+    expect changed([change, remove("2")]) fails Refusal { code: :bad_change, .. }
+  }
+}
+
+test "clauses nest twelve deep and no further" {
+  var nested = clause("X")
+  for _ in 1..12 { nested = clause("X", [nested]) }
+
+  expect changed([insert("3", [nested])]).ends_with("4.1.1.1.1.1.1.1.1.1.1.1 X")
+  expect changed([insert("3.0", [nested])]) fails Refusal { code: :too_large, .. }
+  expect change_draft([clause("A"), nested], [move("2", "1.0")]) fails Refusal {
+    code: :too_large,
+    ..,
+  }
+}

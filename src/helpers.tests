@@ -1,0 +1,15 @@
+// Short ways for tests to write changes and read drafts.
+import ./changes { Change, Insert, Move, NewClause, Remove }
+import ./draft { Draft }
+
+pub fn clause(text: Str, clauses: [NewClause] = []) -> NewClause { NewClause { text, clauses } }
+
+pub fn insert(after: Str, clauses: [NewClause]) -> Change { :insert(Insert { after, clauses }) }
+
+pub fn remove(number: Str) -> Change { :remove(Remove { clause: number }) }
+
+pub fn move(number: Str, after: Str) -> Change { :move(Move { clause: number, after }) }
+
+pub fn text_of(draft: Draft) -> Text {
+  draft.clauses.map(it => "{it.number} {it.text}").join(" | ")
+}
