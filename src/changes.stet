@@ -1,16 +1,19 @@
 // Turns changes as people write them, by clause number, into a patch that's anchored to tokens.
 // All the changes in a bundle use the numbers of the text that it was written against.
 import json { Json }
-import ./draft { Draft, find_wordings }
+import ./draft { Draft, Wordings }
 import ./outline { Gap, Outline }
 import ./patch { Patch }
 import ./refusal { Refusal }
 import ./tokens { ClauseId, Content, Depth, Ids, Token, TokenId, max_depth }
-import ./wording { Wording }
+import ./wording { Searchable, Wording }
 
-pub type Change = insert(Insert) | remove(Remove) | move(Move)
+pub type Change = reword(Reword) | insert(Insert) | remove(Remove) | move(Move)
 
 pub Change is Json { tag = :member("type") }
+
+// Puts `text` in place of the words that `strike` quotes, or else of the clause's whole wording.
+pub data Reword { clause: Text, strike: Wording? = none, text: Wording } where strike != ""
 
 pub data Insert { after: Text, clauses: List<NewClause> } where not clauses.is_empty()
 pub data NewClause { text: Wording, clauses: List<NewClause> = [] }
@@ -19,7 +22,8 @@ pub data Move { clause: Text, after: Text }
 
 type Builder {
   outline: read Outline,
-  wordings: read Map<ClauseId, [Token]>,
+  wordings: read Wordings,
+  searchables: Map<ClauseId, Searchable> = Map(),  // made once for each clause that's quoted
   ids: Ids,
   patch: Patch = Patch {},
   // Gaps are filled last, since several changes may put clauses in the same one.
@@ -29,10 +33,11 @@ type Builder {
 }
 
 pub fn anchor(changes: [Change], draft: Draft, edit ids: Ids) -> Patch {
-  (outline, wordings) = (Outline(draft), find_wordings(draft.tokens))
+  (outline, wordings) = (Outline(draft), Wordings(draft.tokens))
   var builder = Builder { outline, wordings, ids }
   for change in changes {
     match change {
+      :reword(reword) => builder.reword(reword)
       :insert(insert) => builder.insert(insert)
       :remove(remove) => builder.remove(remove.clause)
       :move(move) => builder.move(move)
@@ -44,6 +49,40 @@ pub fn anchor(changes: [Change], draft: Draft, edit ids: Ids) -> Patch {
   builder.patch
 }
 
+fn Builder.reword(edit self, reword: Reword) {
+  clause = @outline.clause(reword.clause)
+  var added = words_of(reword.text)
+  struck = match reword.strike {
+    some(quotation) => @find_quoted(reword.clause, quotation)
+    none => {
+      added.insert(0, :start(clause))
+      @wordings.of(clause).map(token => token.id)
+    }
+  }
+
+  @replace(struck[0], added)
+  for id in struck[1..] { @replace(id, []) }
+}
+
+fn Builder.find_quoted(edit self, number: Str, quotation: Wording) -> List<TokenId> {
+  clause = @outline.clause(number)
+  words = @wordings.of(clause)[1..]
+  if not @searchables.has(clause) {
+    @searchables[clause] = Searchable(words.map(token => draft.spell(token.content)))
+  }
+
+  match @searchables[clause].find(quotation) {
+    :once(start, end) => words[start..end].map(token => token.id)
+    :nowhere => fail Refusal(:bad_change, "clause {number} doesn't have the words to strike")
+    :more_than_once =>
+      fail Refusal(:bad_change, "clause {number} has the words to strike more than once")
+  }
+}
+
+fn words_of(text: Wording) -> List<Content> {
+  wording.split(text).map(piece => Content.word(piece))
+}
+
 fn Builder.insert(edit self, insert: Insert) {
   gap = @outline.gap_after(insert.after)
   for clause in insert.clauses { @add_clause(gap, clause, gap.depth) }
@@ -53,7 +92,7 @@ fn Builder.add_clause(edit self, gap: Gap, clause: NewClause, depth: Depth) fail
   id = @ids.new_clause()
   @put_in(gap, :heading(id, depth))
   @put_in(gap, :start(id))
-  for word in wording.split(clause.text) { @put_in(gap, :word(word)) }
+  for word in words_of(clause.text) { @put_in(gap, word) }
 
   inner_depth = checked_depth(depth + 1)
   @put_in(gap, :gap(inner_depth))
@@ -66,9 +105,7 @@ fn Builder.remove(edit self, number: Str) {
   for mark in @outline.branch(number) {
     @replace(mark.id, [])
     if mark.content is :heading(clause, _) {
-      for token in @wordings.get(clause) else panic("every clause has a wording") {
-        @replace(token.id, [])
-      }
+      for token in @wordings.of(clause) { @replace(token.id, []) }
     }
   }
 

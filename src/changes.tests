@@ -1,4 +1,4 @@
-import ./helpers { clause, insert, move, remove, text_of }
+import ./helpers { clause, insert, move, remove, reword, rewrite, text_of }
 
 // Applies the changes to a draft that has these clauses.
 fn change_draft(clauses: [NewClause], changes: [Change]) -> Draft {
@@ -54,3 +54,32 @@ test "clauses nest twelve deep and no further" {
     ..,
   }
 }
+
+fn reworded(text: Str, changes: [Change]) -> Text {
+  change_draft([clause(text)], changes).clauses[0].text
+}
+
+test "a rewording replaces just what it quotes" {
+  text = "A peer may retry, and may wait."
+  expect reworded(text, [reword("1", "may wait", "shall wait"), reword("1", "A peer", "It")])
+    == "It may retry, and shall wait."
+  expect reworded(text, [reword("1", ", and may wait", "")]) == "A peer may retry."
+  expect reworded(text, [rewrite("1", "Void.")]) == "Void."
+  expect reworded("", [rewrite("1", "Scope")]) == "Scope"
+}
+
+test "a quotation has to pick out one passage that no other change takes" {
+  text = "A peer may retry, and may wait."
+  for strike in ["may", "must", "try"] {
+    expect reworded(text, [reword("1", strike, "x")]) fails Refusal { code: :bad_change, .. }
+  }
+
+  for other in [reword("1", "peer may", "x"), rewrite("1", "x"), remove("1")] {
+    expect reworded(text, [reword("1", "A peer", "x"), other]) fails Refusal {
+      code: :bad_change,
+      ..,
+    }
+  }
+}
+
+expect changed([move("2", "0"), rewrite("2.1", "X")]) == "1 B | 1.1 X | 2 A | 3 D"

@@ -2,7 +2,7 @@
 import codec
 import json { Json }
 import sha256
-import ./tokens { ClauseId, Depth, Token, TokenId }
+import ./tokens { ClauseId, Content, Depth, Token, TokenId }
 
 pub data Clause is Json { id: ClauseId, number: Text, text: Text = "" }
 
@@ -50,26 +50,38 @@ fn next_number(edit counters: List<Int>, depth: Depth) -> Text {
 }
 
 fn write_clauses(text: [Token], numbers: Map<ClauseId, Text>) -> List<Clause> {
-  wordings = find_wordings(text)
+  wordings = Wordings(text)
   numbers.map((id, number) => {
     var clause = Clause { id, number }
-    for token in wordings.get(id) else panic("every clause has a wording") {
-      if token.content is :word(word) { clause.text.add(word) }
-    }
+    for token in wordings.of(id) { clause.text.add(spell(token.content)) }
 
     clause
   })
 }
 
-// Returns the tokens of each clause's wording, beginning with its `start`.
-pub fn find_wordings(text: [Token]) -> Map<ClauseId, [Token]> {
-  var wordings = Map<ClauseId, [Token]>()
+pub fn spell(content: Content) -> Text {
+  match content {
+    :word(word) => word
+    :heading(_, _) | :gap(_) | :start(_) => ""
+  }
+}
+
+// Where each clause's wording is in a text.
+pub type Wordings { by_clause: Map<ClauseId, [Token]> }
+
+pub fn Wordings.new(text: [Token]) -> Wordings {
+  var by_clause = Map<ClauseId, [Token]>()
   for at, token in text {
     :start(clause) = token.content else continue
     var end = at + 1
     while end < text.size and text[end].content is :word(_) { end += 1 }
-    wordings[clause] = text[at..end]
+    by_clause[clause] = text[at..end]
   }
 
-  wordings
+  Wordings { by_clause }
+}
+
+// The first token is the wording's `start`, so even an empty wording has an anchor.
+pub fn Wordings.of(self, clause: ClauseId) -> [Token] {
+  @by_clause.get(clause) else panic("every clause has a wording")
 }

@@ -1,5 +1,3 @@
-import ./tokens { Content }
-
 fn draft_of(contents: [Content]) -> Draft {
   Draft(List.filled_by(contents.size, i => Token { id: TokenId(i), content: contents[i] }))
 }

@@ -1,5 +1,5 @@
 // Short ways for tests to write changes and read drafts.
-import ./changes { Change, Insert, Move, NewClause, Remove }
+import ./changes { Change, Insert, Move, NewClause, Remove, Reword }
 import ./draft { Draft }
 
 pub fn clause(text: Str, clauses: [NewClause] = []) -> NewClause { NewClause { text, clauses } }
@@ -9,6 +9,12 @@ pub fn insert(after: Str, clauses: [NewClause]) -> Change { :insert(Insert { aft
 pub fn remove(number: Str) -> Change { :remove(Remove { clause: number }) }
 
 pub fn move(number: Str, after: Str) -> Change { :move(Move { clause: number, after }) }
+
+pub fn reword(number: Str, strike: Str, text: Str) -> Change {
+  :reword(Reword { clause: number, strike, text })
+}
+
+pub fn rewrite(number: Str, text: Str) -> Change { :reword(Reword { clause: number, text }) }
 
 pub fn text_of(draft: Draft) -> Text {
   draft.clauses.map(it => "{it.number} {it.text}").join(" | ")

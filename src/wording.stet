@@ -1,4 +1,5 @@
-// Splits a clause's wording into the pieces that proposals can be anchored to.
+// Splits a clause's wording into the pieces that proposals can be anchored to, and finds
+// quotations.
 import unicode
 
 pub type Wording = Text where is_printable(it), "can't have control characters"
@@ -8,8 +9,8 @@ pub fn is_printable(text: Str) -> Bool {
 }
 
 // Each word is a piece, and so is each space and punctuation mark.
-pub fn split(text: Str) -> List<Str> {
-  var pieces = List<Str>(), rest = text
+pub fn split(text: Str) -> List<Text> {
+  var pieces = List<Text>(), rest = text
   while rest.chars.first() is some(first) {
     size = if is_in_word(first) {
       unicode.split_prefix_where(rest, is_in_word).0.size
@@ -25,3 +26,37 @@ pub fn split(text: Str) -> List<Str> {
 }
 
 fn is_in_word(c: Char) -> Bool { not (c.is_space() or unicode.is_punctuation_or_symbol(c)) }
+
+// ## Quotations
+
+const boundary = "\u{0}"  // A Wording can't contain this.
+
+// A wording with its word boundaries written out, so that a plain search finds only whole words.
+pub type Searchable { marked: Text = "", starts: List<Int> = [] }
+
+pub fn Searchable.new(pieces: [Text]) -> Searchable {
+  var searchable = Searchable {}, was_in_word = false
+  for piece in pieces {
+    searchable.starts.push(searchable.marked.size)
+
+    // Two pieces make one word if the space between them has been struck out.
+    is_word = piece.chars.all(is_in_word)
+    if not (was_in_word and is_word) { searchable.marked.add(boundary) }
+    searchable.marked.add(piece)
+    was_in_word = is_word
+  }
+
+  searchable.marked.add(boundary)
+  searchable
+}
+
+// `start..end` are the positions of the quoted pieces.
+pub type Found = once(start: Int, end: Int) | nowhere | more_than_once
+
+pub fn Searchable.find(self, quotation: Wording) -> Found {
+  wanted = Searchable(split(quotation)).marked
+  at = @marked.bytes.find_bytes(wanted) else return :nowhere
+  if @marked.bytes[at + 1..].contains(wanted) { return :more_than_once }
+  end = at + wanted.size - boundary.size
+  :once(@starts.partition_point(it => it < at), @starts.partition_point(it => it < end))
+}

@@ -6,3 +6,18 @@ expect is_printable("one\n\ttwo")
 expect not is_printable("\u{0}") and not is_printable("\u{1b}[2J") and not is_printable("\u{202e}")
 
 test "splitting loses nothing" (text: Text) { expect split(text).join("") == text }
+
+test "a quotation matches whole words, and only once" {
+  sentence = Searchable(split("a band, a ban, a a a"))
+  expect sentence.find("ban") == :once(7, 8)
+  expect sentence.find("a band,") == :once(0, 4)
+  expect sentence.find("and") == :nowhere
+  expect sentence.find("a a") == :more_than_once
+  expect sentence.find("a a a") == :once(10, 15)
+}
+
+test "pieces that have been joined are one word" {
+  joined = Searchable(["data", "base", "."])
+  expect joined.find("database") == :once(0, 2)
+  expect joined.find("data") == :nowhere
+}
