@@ -6,7 +6,7 @@ import ./outline { Gap, Outline }
 import ./patch { Patch }
 import ./refusal { Refusal }
 import ./tokens { ClauseId, Content, Depth, Ids, Token, TokenId, max_depth }
-import ./wording { Searchable, Wording }
+import ./wording { Label, Searchable, Wording }
 
 pub type Change = reword(Reword) | insert(Insert) | remove(Remove) | move(Move)
 
@@ -16,14 +16,16 @@ pub Change is Json { tag = :member("type") }
 pub data Reword { clause: Text, strike: Wording? = none, text: Wording } where strike != ""
 
 pub data Insert { after: Text, clauses: List<NewClause> } where not clauses.is_empty()
-pub data NewClause { text: Wording, clauses: List<NewClause> = [] }
+pub data NewClause { text: Wording, label: Label? = none, clauses: List<NewClause> = [] }
 pub data Remove { clause: Text }
 pub data Move { clause: Text, after: Text }
 
 type Builder {
+  base: read Draft,
   outline: read Outline,
   wordings: read Wordings,
   searchables: Map<ClauseId, Searchable> = Map(),  // made once for each clause that's quoted
+  labels: Map<Text, ClauseId> = Map(),
   ids: Ids,
   patch: Patch = Patch {},
   // Gaps are filled last, since several changes may put clauses in the same one.
@@ -34,7 +36,11 @@ type Builder {
 
 pub fn anchor(changes: [Change], draft: Draft, edit ids: Ids) -> Patch {
   (outline, wordings) = (Outline(draft), Wordings(draft.tokens))
-  var builder = Builder { outline, wordings, ids }
+  var builder = Builder { base: draft, outline, wordings, ids }
+  for change in changes {
+    if change is :insert(insert) { builder.declare_labels(insert.clauses) }
+  }
+
   for change in changes {
     match change {
       :reword(reword) => builder.reword(reword)
@@ -51,7 +57,7 @@ pub fn anchor(changes: [Change], draft: Draft, edit ids: Ids) -> Patch {
 
 fn Builder.reword(edit self, reword: Reword) {
   clause = @outline.clause(reword.clause)
-  var added = words_of(reword.text)
+  var added = @words_of(reword.text)
   struck = match reword.strike {
     some(quotation) => @find_quoted(reword.clause, quotation)
     none => {
@@ -68,7 +74,7 @@ fn Builder.find_quoted(edit self, number: Str, quotation: Wording) -> List<Token
   clause = @outline.clause(number)
   words = @wordings.of(clause)[1..]
   if not @searchables.has(clause) {
-    @searchables[clause] = Searchable(words.map(token => draft.spell(token.content)))
+    @searchables[clause] = Searchable(words.map(token => @base.spell(token.content)))
   }
 
   match @searchables[clause].find(quotation) {
@@ -79,8 +85,26 @@ fn Builder.find_quoted(edit self, number: Str, quotation: Wording) -> List<Token
   }
 }
 
-fn words_of(text: Wording) -> List<Content> {
-  wording.split(text).map(piece => Content.word(piece))
+fn Builder.words_of(self, text: Wording) -> List<Content> {
+  wording.split(text).map(piece => match wording.leading_reference(piece) {
+    some(name) => Content.reference(@labels.get(name) else @outline.clause(name))
+    none => Content.word(piece)
+  })
+}
+
+// A label can be used before the clause that has it.
+fn Builder.declare_labels(edit self, clauses: [NewClause]) fails Refusal {
+  for clause in clauses {
+    if clause.label is some(label) {
+      if @labels.has(label) {
+        fail Refusal(:bad_change, "two clauses have the label {label}")
+      }
+
+      @labels[label] = @ids.new_clause()
+    }
+
+    @declare_labels(clause.clauses)
+  }
 }
 
 fn Builder.insert(edit self, insert: Insert) {
@@ -89,10 +113,10 @@ fn Builder.insert(edit self, insert: Insert) {
 }
 
 fn Builder.add_clause(edit self, gap: Gap, clause: NewClause, depth: Depth) fails Refusal {
-  id = @ids.new_clause()
+  id = if clause.label is some(label) { @labels[label] } else { @ids.new_clause() }
   @put_in(gap, :heading(id, depth))
   @put_in(gap, :start(id))
-  for word in words_of(clause.text) { @put_in(gap, word) }
+  for word in @words_of(clause.text) { @put_in(gap, word) }
 
   inner_depth = checked_depth(depth + 1)
   @put_in(gap, :gap(inner_depth))

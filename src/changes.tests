@@ -83,3 +83,33 @@ test "a quotation has to pick out one passage that no other change takes" {
 }
 
 expect changed([move("2", "0"), rewrite("2.1", "X")]) == "1 B | 1.1 X | 2 A | 3 D"
+
+// Starts from "1 A | 1.1 B | 2 See [[1.1]].".
+fn with_reference(changes: [Change]) -> Draft {
+  target = NewClause { text: "B", label: "b" }
+  change_draft([clause("A", [target]), clause("See [[b]].")], changes)
+}
+
+test "a reference follows its clause" {
+  expect text_of(with_reference([insert("0", [clause("X")])]))
+    == "1 X | 2 A | 2.1 B | 3 See [[2.1]]."
+  expect text_of(with_reference([move("1.1", "2"), rewrite("1.1", "Y")]))
+    == "1 A | 2 See [[3]]. | 3 Y"
+  expect text_of(with_reference([reword("2", "[[1.1]]", "[[2]]"), remove("1")])) == "1 See [[1]]."
+}
+
+test "a reference to a removed clause is flagged, even if another clause gets its number" {
+  after = with_reference([remove("1.1"), insert("1.0", [clause("X")])])
+  expect text_of(after) == "1 A | 1.1 X | 2 See [[removed]]."
+  expect after.clauses[2].references == ["removed"]
+}
+
+test "a new reference has to name exactly one clause" {
+  twin = NewClause { text: "X", label: "x" }
+  expect changed([rewrite("1", "[[x]]"), insert("3", [twin])])
+    == "1 [[4]] | 2 B | 2.1 C | 3 D | 4 X"
+  expect changed([insert("0", [twin, twin])]) fails Refusal { code: :bad_change, .. }
+  for text in ["[[9]]", "[[2.0]]", "[[x]]", "[[removed]]"] {
+    expect changed([rewrite("1", text)]) fails Refusal { code: :bad_change, .. }
+  }
+}

@@ -33,7 +33,7 @@ pub fn Outline.new(draft: Draft) -> Outline {
         gap: Gap { id: token.id, depth },
         at,
       }
-      :start(_) | :word(_) => continue
+      :start(_) | :word(_) | :reference(_) => continue
     }
 
     outline.marks.push(token)

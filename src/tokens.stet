@@ -22,6 +22,7 @@ pub type Content =
   | gap(depth: Depth)  // a place where clauses can be put
   | start(clause: ClauseId)
   | word(Text)  // or a space, or a punctuation mark
+  | reference(to: ClauseId)
 
 pub data Token { id: TokenId, content: Content }
 

@@ -8,11 +8,13 @@ pub fn is_printable(text: Str) -> Bool {
   text.chars.all(c => c is '\n' | '\t' or not c.is_unsafe_to_print())
 }
 
-// Each word is a piece, and so is each space and punctuation mark.
+// Each word is a piece, and so is each cross-reference, space and punctuation mark.
 pub fn split(text: Str) -> List<Text> {
   var pieces = List<Text>(), rest = text
   while rest.chars.first() is some(first) {
-    size = if is_in_word(first) {
+    size = if leading_reference(rest) is some(name) {
+      reference(name).size
+    } else if is_in_word(first) {
       unicode.split_prefix_where(rest, is_in_word).0.size
     } else {
       first.utf8_size()
@@ -26,6 +28,34 @@ pub fn split(text: Str) -> List<Text> {
 }
 
 fn is_in_word(c: Char) -> Bool { not (c.is_space() or unicode.is_punctuation_or_symbol(c)) }
+
+// ## Cross-references
+
+// What a reference shows in place of a number once its clause is gone.
+pub const removed = "removed"
+
+const name_characters =
+  ascii_set_where(c => c is 'a'..='z' | 'A'..='Z' | '0'..='9' | '.' | '-' | '_')
+
+// Lets a bundle of changes refer to a clause that it adds, which has no number yet.
+pub type Label = Text
+  where is_label(it), "has to be a letter and then letters, digits, '.', '-' or '_'"
+
+fn is_label(text: Str) -> Bool {
+  text.get(0) is some(first)
+    and first.is_letter()
+    and text.bytes.skip(0, name_characters) == text.size
+    and text != removed
+}
+
+pub fn reference(name: Str) -> Text { "[[{name}]]" }
+
+// If the text begins with a cross-reference, returns the number or the label in it.
+pub fn leading_reference(text: Str) -> Str? {
+  inside = try text.strip_prefix("[[")
+  end = inside.bytes.skip(0, name_characters)
+  if end > 0 and inside[end..].starts_with("]]") { inside[..end] } else { none }
+}
 
 // ## Quotations
 

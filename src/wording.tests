@@ -2,6 +2,9 @@ expect split("Naïve peers wait 30 s.")
   == ["Naïve", " ", "peers", " ", "wait", " ", "30", " ", "s", "."]
 
 expect split("5\u{a0}ms") == ["5", "\u{a0}", "ms"]
+expect split("([[[2.1]]])") == ["(", "[", "[[2.1]]", "]", ")"]
+expect split("[[1,2]]") == ["[", "[", "1", ",", "2", "]", "]"]
+expect is_label("retry-2") and not ["", "2", "a b", "removed"].any(is_label)
 expect is_printable("one\n\ttwo")
 expect not is_printable("\u{0}") and not is_printable("\u{1b}[2J") and not is_printable("\u{202e}")
 
