@@ -16,6 +16,14 @@ pub fn reword(number: Str, strike: Str, text: Str) -> Change {
 
 pub fn rewrite(number: Str, text: Str) -> Change { :reword(Reword { clause: number, text }) }
 
+pub const sample_text = "1 Scope | 2 Retries | 2.1 A peer may retry twice. | 3 See [[2.1]]."
+
+// Turns an empty draft into `sample_text`.
+pub fn sample() -> Change {
+  rule = NewClause { text: "A peer may retry twice.", label: "rule" }
+  insert("0", [clause("Scope"), clause("Retries", [rule]), clause("See [[rule]].")])
+}
+
 pub fn text_of(draft: Draft) -> Text {
   draft.clauses.map(it => "{it.number} {it.text}").join(" | ")
 }

@@ -1,15 +1,21 @@
 // What clients and the server say to each other. Each message is one line of JSON.
 import json { Json }
+import ./changes { Change }
 import ./draft { Clause }
 import ./refusal { Refusal }
 
 // ## From a client
 
-pub type Request = hello(Hello)
+pub type Request = hello(Hello) | edit_draft(EditDraft)
 
 pub Request is Json { tag = :member("type") }
 
+const max_changes = 500
+
+type Bundle = List<Change> where 1 <= it.size <= max_changes
+
 pub data Hello { token: Text }
+pub data EditDraft { seen: Text, changes: Bundle }
 
 pub fn parse(line: [u8]) -> Request {
   json.decode_strict<Request>(line) catch e { fail Refusal(:bad_request, "{e}") }
@@ -18,7 +24,11 @@ pub fn parse(line: [u8]) -> Request {
 // ## From the server
 
 // Each request gets one reply, in order.
-pub type Reply = welcome(Welcome) | error(Refusal)
+pub type Reply =
+  | welcome(Welcome)
+  | ok
+  | error(Refusal)
+  | unconfirmed  // Saving failed in a way that may have left the change on the disk.
 
 pub Reply is Json { tag = :member("type") }
 

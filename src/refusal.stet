@@ -4,6 +4,8 @@ pub type Code =
   | bad_request  // The line isn't a request, or isn't one that can be sent now.
   | bad_token
   | bad_change  // A change doesn't fit the text that it was written against.
+  | not_allowed
+  | outdated  // The text isn't the one whose fingerprint was sent.
   | too_large
   | try_later
 

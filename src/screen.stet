@@ -7,9 +7,11 @@ pub type Screen { revision: Int? = none }
 
 pub fn Screen.new() -> Screen { Screen {} }
 
+pub fn Screen.is_behind(self, state: State) -> Bool { @revision != state.revision }
+
 // Returns the lines that bring the client up to date.
 pub fn Screen.catch_up(edit self, state: State) -> Text {
-  if @revision == state.revision { return "" }
+  if not @is_behind(state) { return "" }
   @revision = state.revision
   draft_update(state).line()
 }

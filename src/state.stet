@@ -1,12 +1,22 @@
-// The saved data.
+// The saved data, and everything that members can do to it. A command runs on a copy of the State,
+// which is discarded if the command is refused, so it needn't undo its earlier steps.
 import server/saved_state
 import server/store
+import ./changes { Change, anchor }
 import ./draft { Draft }
+import ./patch { Patch, apply_all, patched_in_turn }
+import ./refusal { Refusal }
+import ./tokens { Ids, size_of }
+
+const max_draft_size = 8_000_000  // about 350,000 words
+
+pub data Member { name: Text, is_chair: Bool }
 
 pub type State {
-  pub readonly revision: Int = 0,  // how many times the draft has changed
+  pub readonly revision: Size = 0,  // how many times the draft has changed
   // Only the current revision is kept. It's in a table so that other changes don't write it again.
   drafts: store.Table<Int, Frozen<Draft>> = store.Table(),
+  ids: Ids = Ids(),
 }
 
 pub State is store.Tables
@@ -17,7 +27,44 @@ pub State is saved_state.Stored {
   fn rules(_before: State, _after: State, edit _tx: saved_state.Tx) {}
 }
 
+// ## The draft
+
 pub fn State.draft(self) -> Frozen<Draft> {
   if @revision == 0 { return Frozen.of(Draft.empty()) }
   @drafts.get(@revision) else panic("the current revision is kept")
+}
+
+// Changes the draft without a proposal. `seen` is the fingerprint of the text that the chair saw.
+pub fn State.edit_draft(edit self, member: Member, seen: Str, changes: [Change]) {
+  claim if succeeds { member.is_chair }
+
+  check_chair(member)
+  base = @draft()
+  check_seen(base.value, seen)
+  patches = [Frozen.of(anchor(changes, base.value, edit @ids))]
+  @set_draft(amend(base.value, patches))
+}
+
+fn State.set_draft(edit self, take draft: Draft) {
+  @drafts.remove(@revision)
+  @revision += 1
+  @drafts.put(@revision, Frozen.of(draft))
+}
+
+fn amend(base: Draft, patches: [Frozen<Patch>]) -> Draft {
+  claim if succeeds { result.tokens == patched_in_turn(base.tokens, patches) }
+
+  text = apply_all(base.tokens, patches)
+  if size_of(text) > max_draft_size { fail Refusal(:too_large, "the draft would be too long") }
+  Draft(text)
+}
+
+fn check_chair(member: Member) {
+  if not member.is_chair { fail Refusal(:not_allowed, "only the chair may do that") }
+}
+
+fn check_seen(draft: Draft, seen: Str) {
+  if draft.fingerprint != seen {
+    fail Refusal(:outdated, "the text isn't the one that you saw")
+  }
 }

@@ -1,12 +1,14 @@
 // Handles one connection: signs the member in, answers requests, and keeps the screen up to date.
+import error
 import net
 import server/auth_throttle
 import server/config
 import server/listener
+import server/rules
 import ./protocol { Reply, Welcome }
 import ./refusal { Refusal }
 import ./screen { Screen }
-import ./state { database }
+import ./state { Member, State, database }
 
 const max_hello_size = 1 << 10
 const max_request_size = 1 << 20
@@ -28,11 +30,11 @@ pub fn handle_connection(edit connection: listener.Connection, group: Group) {
 
   connection.send(Reply.welcome(Welcome { member: name, chair: group.chair }).line())
   connection.idle_timeout = forever  // A screen may only listen. TCP keepalive drops a dead one.
-  serve_member(edit connection)
+  serve_member(edit connection, Member { name, is_chair: name == group.chair })
 }
 
 fn sign_in(socket: net.Conn, line: [u8], group: Group) -> Text {
-  :hello(hello) = protocol.parse(line)
+  :hello(hello) = protocol.parse(line) else fail Refusal(:bad_request, "say hello first")
   match auth_throttle.verify_token_text(socket, hello.token, group.tokens) {
     :valid(name) => name
     :invalid => fail Refusal(:bad_token, "that isn't a member's token")
@@ -40,13 +42,48 @@ fn sign_in(socket: net.Conn, line: [u8], group: Group) -> Text {
   }
 }
 
-fn serve_member(edit connection: listener.Connection) {
+fn serve_member(edit connection: listener.Connection, member: Member) {
   var screen = Screen()
   loop {
-    connection.send(screen.catch_up(database.state()))
+    updates = screen.catch_up(database.state())
+    connection.send(updates)
+    news = database.watch(state => screen.is_behind(state)) catch _ {
+      fail listener.EndReason.aborted
+    }
+
     connection.mark_idle()
-    _ = connection.read_line(max_request_size)
-    connection.send(Reply.error(Refusal(:bad_request, "you're signed in already")).line())
+    line = connection.read_line_or(max_request_size, news.key, () => news.is_due()) else continue
+    reply = respond(member, line) catch e {
+      match e {
+        Refusal(refusal) => Reply.error(refusal)
+        error.Error(failure) => report_unsaved(failure)
+      }
+    }
+
+    connection.send(reply.line())
+  }
+}
+
+fn respond(member: Member, line: [u8]) -> Reply {
+  match protocol.parse(line) {
+    :hello(_) => fail Refusal(:bad_request, "you're signed in already")
+    :edit_draft(it) => save(state => state.edit_draft(member, it.seen, it.changes))
+  }
+
+  :ok
+}
+
+// Runs a command, and returns once its changes are on disk.
+fn save<T: Copy + Owned>(command: pure fn(edit State) -> T fails Refusal uses nothing) -> T {
+  database.change(rules.no_caller(), (state, _) => command(edit state))
+}
+
+fn report_unsaved(failure: error.Error) -> Reply {
+  Log.line("can't save a change: {failure}")
+  if failure.had_no_effect() {
+    :error(Refusal(:try_later, "it couldn't be saved"))
+  } else {
+    :unconfirmed
   }
 }
 

@@ -26,6 +26,21 @@ pub type Content =
 
 pub data Token { id: TokenId, content: Content }
 
+// Limits are on sizes, which count a text's bytes and this much more for each token.
+pub const token_overhead = 8
+
+const reference_size = 32  // Its real length depends on the numbering.
+
+pub fn size_of(text: [Token]) -> Int {
+  text.sum(
+    token => token_overhead + match token.content {
+      :word(word) => word.size
+      :reference(_) => reference_size
+      :heading(_, _) | :gap(_) | :start(_) => 0
+    }
+  )
+}
+
 // Hands out ids. Id 0 belongs to the empty draft's one gap.
 pub type Ids { next: Int = 1 }
 
