@@ -8,6 +8,9 @@ import ./refusal { Refusal }
 import ./tokens { ClauseId, Content, Depth, Ids, Token, TokenId, max_depth }
 import ./wording { Label, Searchable, Wording }
 
+const max_changes = 500
+
+pub type Bundle = List<Change> where 1 <= it.size <= max_changes
 pub type Change = reword(Reword) | insert(Insert) | remove(Remove) | move(Move)
 
 pub Change is Json { tag = :member("type") }
@@ -19,6 +22,21 @@ pub data Insert { after: Text, clauses: List<NewClause> } where not clauses.is_e
 pub data NewClause { text: Wording, label: Label? = none, clauses: List<NewClause> = [] }
 pub data Remove { clause: Text }
 pub data Move { clause: Text, after: Text }
+
+// Returns the clauses that the changes reword, remove, move or insert something after or under.
+pub fn named_clauses(changes: [Change], draft: Draft) -> List<ClauseId> {
+  numbers = Set.of(changes.map(change => change.number()))
+  draft.clauses.filter_map(it => if numbers.has(it.number) { it.id } else { none })
+}
+
+fn Change.number(self) -> Text {
+  match self {
+    :reword(reword) => reword.clause
+    :insert(insert) => insert.after.trim_suffix(".0")
+    :remove(remove) => remove.clause
+    :move(move) => move.clause
+  }
+}
 
 type Builder {
   base: read Draft,

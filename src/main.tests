@@ -3,8 +3,9 @@
 import json
 import server/scenarios { checkpoint, power_loss, send_sigterm, set_disk_fault, start, write_bytes }
 import ./changes { Change }
-import ./helpers { clause, insert, remove, sample }
+import ./helpers { clause, insert, remove, reword, sample }
 import ./protocol { EditDraft, Request }
+import ./proposals { Submission }
 
 with scenarios
 
@@ -57,6 +58,10 @@ fn edit_draft(seen: Str, changes: [Change]) -> Text {
   json.encode_deep(Request.edit_draft(EditDraft { seen, changes }))
 }
 
+fn propose(seen: Str, change: Change) -> Text {
+  json.encode_deep(Request.propose(Submission { title: "T", seen, changes: [change] }))
+}
+
 // Signs everyone in and loads the sample draft. Returns its fingerprint.
 fn open_meeting() -> Text {
   empty = fingerprint(join("cat"), "draft")
@@ -70,7 +75,7 @@ test "a member who signs in is sent the draft" {
   with_server(() => {
     lines = join("ann")
     expect lines[0] == `{"type":"welcome","member":"ann","chair":"cat"}`
-    expect kinds(lines) == ["welcome", "draft"]
+    expect kinds(lines) == ["welcome", "draft", "proposals"]
   })
 }
 
@@ -134,5 +139,20 @@ test "a member's malformed request is refused, and the connection carries on" {
     ] {
       expect send("cat", line).map(reply => field(reply, "code")) == ["bad_request"]
     }
+  })
+}
+
+test "screens are shown which proposals collide, and where they now are" {
+  with_server(() => {
+    seen = open_meeting()
+    expect send("ann", propose(seen, reword("2.1", "may", "shall")))[0]
+      == `{"type":"proposed","proposal":1}`
+    _ = send("bob", propose(seen, remove("2")))
+    expect latest(receive("cat"), "proposals").contains(`"clauses":["2.1"],"collides_with":[2]`)
+
+    _ = send("cat", edit_draft(seen, [insert("0", [clause("Foreword")])]))
+    list = latest(receive("bob"), "proposals")
+    expect list.contains(`"clauses":["3.1"],"collides_with":[2]`)
+    expect list.contains(`"clauses":["3"],"collides_with":[1]`)
   })
 }

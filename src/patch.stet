@@ -1,11 +1,15 @@
 // A patch takes some tokens out of a text, and puts new ones in their places. Even an insertion
 // takes a token, the gap that it fills. So two patches overlap just when they take the same token,
 // and a patch still applies as long as all of its tokens are there.
-import ./tokens { Token, TokenId }
+import ./tokens { Token, TokenId, size_of, token_overhead }
 
 pub data Patch { replacements: Map<TokenId, List<Token>> = Map() }
 
 pub fn Patch.takes(self, id: TokenId) -> Bool { @replacements.has(id) }
+
+pub fn Patch.size(self) -> Int {
+  @replacements.map((_, added) => token_overhead + size_of(added)).sum()
+}
 
 pub fn Patch.overlaps(self, other: Patch) -> Bool {
   claim result == not are_apart(self, other)

@@ -1,18 +1,15 @@
 // What clients and the server say to each other. Each message is one line of JSON.
 import json { Json }
-import ./changes { Change }
+import ./changes { Bundle }
 import ./draft { Clause }
+import ./proposals { ProposalId, Submission }
 import ./refusal { Refusal }
 
 // ## From a client
 
-pub type Request = hello(Hello) | edit_draft(EditDraft)
+pub type Request = hello(Hello) | edit_draft(EditDraft) | propose(Submission)
 
 pub Request is Json { tag = :member("type") }
-
-const max_changes = 500
-
-type Bundle = List<Change> where 1 <= it.size <= max_changes
 
 pub data Hello { token: Text }
 pub data EditDraft { seen: Text, changes: Bundle }
@@ -27,20 +24,31 @@ pub fn parse(line: [u8]) -> Request {
 pub type Reply =
   | welcome(Welcome)
   | ok
+  | proposed(Proposed)
   | error(Refusal)
   | unconfirmed  // Saving failed in a way that may have left the change on the disk.
 
 pub Reply is Json { tag = :member("type") }
 
 pub data Welcome { member: Text, chair: Text }
+pub data Proposed { proposal: ProposalId }
 
 pub fn Reply.line(self) -> Text { json.encode(self) + "\n" }
 
 // An update comes unasked, and replaces what the last one of its kind said.
-pub type Update = draft(DraftUpdate)
+pub type Update = draft(DraftUpdate) | proposals(ProposalList)
 
 pub Update is Json { tag = :member("type") }
 
 pub data DraftUpdate { revision: Int, fingerprint: Text, clauses: List<Clause> }
+pub data ProposalList { ready: List<Ready> = [] }
+
+pub data Ready {
+  proposal: ProposalId,
+  author: Text,
+  title: Text,
+  clauses: List<Text>,  // by their numbers in the current draft
+  collides_with: List<ProposalId>,
+}
 
 pub fn Update.line(self) -> Text { json.encode(self) + "\n" }

@@ -2,9 +2,10 @@
 // which is discarded if the command is refused, so it needn't undo its earlier steps.
 import server/saved_state
 import server/store
-import ./changes { Change, anchor }
+import ./changes { Change, anchor, named_clauses }
 import ./draft { Draft }
 import ./patch { Patch, apply_all, patched_in_turn }
+import ./proposals { Proposal, ProposalId, Proposals, Submission }
 import ./refusal { Refusal }
 import ./tokens { Ids, size_of }
 
@@ -16,6 +17,8 @@ pub type State {
   pub readonly revision: Size = 0,  // how many times the draft has changed
   // Only the current revision is kept. It's in a table so that other changes don't write it again.
   drafts: store.Table<Int, Frozen<Draft>> = store.Table(),
+  pub readonly proposals: Proposals = Proposals(),
+  pub readonly saves: Size = 0,  // how many times anything has changed
   ids: Ids = Ids(),
 }
 
@@ -24,6 +27,8 @@ pub State is store.Tables
 pub const database = saved_state.Database<State>.new()
 
 pub State is saved_state.Stored {
+  fn add_to_change(_before: State, edit after: State, edit _tx: saved_state.Tx) { after.saves += 1 }
+
   fn rules(_before: State, _after: State, edit _tx: saved_state.Tx) {}
 }
 
@@ -67,4 +72,20 @@ fn check_seen(draft: Draft, seen: Str) {
   if draft.fingerprint != seen {
     fail Refusal(:outdated, "the text isn't the one that you saw")
   }
+}
+
+// ## Proposals
+
+pub fn State.propose(edit self, member: Member, submission: Submission) -> ProposalId {
+  base = @draft()
+  check_seen(base.value, submission.seen)
+  patch = anchor(submission.changes, base.value, edit @ids)
+  proposal = Proposal {
+    author: member.name,
+    title: submission.title,
+    clauses: named_clauses(submission.changes, base.value),
+    size: patch.size(),
+  }
+
+  @proposals.add(proposal, patch)
 }

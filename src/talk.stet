@@ -5,7 +5,7 @@ import server/auth_throttle
 import server/config
 import server/listener
 import server/rules
-import ./protocol { Reply, Welcome }
+import ./protocol { Proposed, Reply, Welcome }
 import ./refusal { Refusal }
 import ./screen { Screen }
 import ./state { Member, State, database }
@@ -68,6 +68,8 @@ fn respond(member: Member, line: [u8]) -> Reply {
   match protocol.parse(line) {
     :hello(_) => fail Refusal(:bad_request, "you're signed in already")
     :edit_draft(it) => save(state => state.edit_draft(member, it.seen, it.changes))
+    :propose(it) =>
+      return :proposed(Proposed { proposal: save(state => state.propose(member, it)) })
   }
 
   :ok

@@ -1,0 +1,107 @@
+// The proposals, and how they stand with each other.
+import server/store
+import ./changes { Bundle }
+import ./patch { Patch }
+import ./refusal { Refusal }
+import ./tokens { ClauseId }
+import ./wording
+
+// Quotas on open proposals.
+const max_open = 300
+const max_open_per_member = 100
+const max_open_size = 16_000_000
+const max_open_size_per_member = 2_000_000
+
+pub type ProposalId = Int
+
+pub type Title = Text
+  where 1 <= it.size <= 300 and wording.is_printable(it), "has to be 1 to 300 bytes of text"
+
+pub type Status = ready
+
+pub data Proposal {
+  author: Text,
+  title: Title,
+  status: Status = :ready,
+  clauses: List<ClauseId>,  // those that its changes name
+  size: Int,                // its patch's
+}
+
+// A proposal as its author wrote it.
+pub data Submission {
+  title: Title,
+  seen: Text,  // the fingerprint of the text whose numbers and words the changes use
+  changes: Bundle,
+}
+
+data ProposalIndexes { open: store.Index<ProposalId> }
+
+ProposalIndexes is store.Indexes<ProposalId, Proposal> {
+  fn add_keys(edit self, id: ProposalId, proposal: Proposal) {
+    if proposal.is_open() { @open.add(id) }
+  }
+}
+
+pub type Proposals {
+  rows: store.Table<ProposalId, Proposal, store.InMemory, ProposalIndexes> = store.Table(),
+  // These two cover only the proposals that are ready. Each overlap is listed both ways round.
+  patches: store.Table<ProposalId, Frozen<Patch>> = store.Table(),
+  overlaps: store.Table<(ProposalId, ProposalId), Overlap> = store.Table(),
+}
+
+data Overlap {}
+
+pub Proposals is store.Tables
+
+pub fn Proposals.new() -> Proposals { Proposals {} }
+
+pub fn Proposal.is_open(self) -> Bool { @status is :ready }
+
+// ## Reading
+
+pub fn Proposals.open(self) -> List<(ProposalId, Proposal)> {
+  @rows.all_by(it => it.open).to_list()
+}
+
+// Returns, for each proposal that's ready, those that can't be accepted along with it.
+pub fn Proposals.collisions(self) -> Map<ProposalId, List<ProposalId>> {
+  Map.of(@patches.all().keys(), id => (id, @overlapping(id)))
+}
+
+fn Proposals.overlapping(self, id: ProposalId) -> List<ProposalId> {
+  @overlaps.all().under(id).keys().map(pair => pair.1)
+}
+
+fn Proposals.patch(self, id: ProposalId) -> Frozen<Patch> {
+  @patches.get(id) else panic("a proposal that's ready has a patch")
+}
+
+// ## Changing
+
+pub fn Proposals.add(edit self, take proposal: Proposal, take patch: Patch) -> ProposalId {
+  id = @rows.size() + 1
+  author = proposal.author
+  @rows.put(id, proposal)
+  @check_quotas(author)
+  for other in @patches.all().keys() {
+    if patch.overlaps(@patch(other).value) {
+      @overlaps.put((id, other), Overlap {})
+      @overlaps.put((other, id), Overlap {})
+    }
+  }
+
+  @patches.put(id, Frozen.of(patch))
+  id
+}
+
+fn Proposals.check_quotas(self, author: Str) {
+  all = @open().map(row => row.1)
+  own = all.filter(it => it.author == author)
+  if own.size > max_open_per_member or own.sum(it => it.size) > max_open_size_per_member {
+    fail Refusal(:too_large, "your open proposals would be too many or too long")
+  }
+
+  if all.size > max_open or all.sum(it => it.size) > max_open_size {
+    fail Refusal(:too_large, "the group's open proposals would be too many or too long")
+  }
+}

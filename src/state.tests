@@ -1,0 +1,60 @@
+import ./helpers { clause, insert, move, remove, reword, rewrite, sample }
+
+const ann = Member { name: "ann", is_chair: false }
+const chair = Member { name: "cat", is_chair: true }
+
+// Its draft is "1 Scope | 2 Retries | 2.1 A peer may retry twice. | 3 See [[2.1]].".
+fn meeting() -> State {
+  var state = State {}
+  state.edit_now([sample()])
+  state
+}
+
+fn State.edit_now(edit self, changes: [Change]) {
+  @edit_draft(chair, @draft().fingerprint, changes)
+}
+
+fn State.submit(edit self, changes: [Change], member: Member = ann) -> ProposalId {
+  @propose(member, Submission { title: "A proposal", seen: @draft().fingerprint, changes })
+}
+
+fn collide(first: Change, second: Change) -> Bool {
+  var state = meeting()
+  a = state.submit([first])
+  b = state.submit([second])
+  state.proposals.collisions()[a].has(b)
+}
+
+test "proposals collide if they take the same word, clause or gap" {
+  expect collide(reword("2.1", "may retry", "stops"), reword("2.1", "retry twice", "wait"))
+  expect collide(reword("2.1", "may", "shall"), rewrite("2.1", "Void."))
+  expect collide(reword("2.1", "may", "shall"), remove("2"))
+  expect collide(insert("1", [clause("X")]), insert("1", [clause("Y")]))
+  expect collide(insert("2.1", [clause("X")]), remove("2"))
+  expect collide(move("2", "0"), move("2", "3"))
+}
+
+test "proposals that are merely close don't collide" {
+  expect not collide(reword("2.1", "may", "shall"), reword("2.1", "retry", "ask"))
+  expect not collide(reword("2.1", "may", "shall"), move("2", "0"))
+  expect not collide(rewrite("2", "Tries"), remove("2.1"))
+  expect not collide(remove("1"), remove("2"))
+  expect not collide(rewrite("1", "See [[3]]."), remove("3"))
+}
+
+test "one member can't use up the group's quota" {
+  var state = meeting()
+  change = [rewrite("1", "X")]
+  expect state.submit([rewrite("1", "x".repeat(2_000_000))]) fails Refusal { code: :too_large, .. }
+
+  state = meeting()
+  for name in ["ann", "bob", "dan"] {
+    member = Member { name, is_chair: false }
+    for _ in 0..100 { _ = state.submit(change, member) }
+
+    var trial = copy state
+    expect trial.submit(change, member) fails Refusal { code: :too_large, .. }
+  }
+
+  expect state.submit(change, chair) fails Refusal { code: :too_large, .. }
+}
