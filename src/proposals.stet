@@ -17,7 +17,10 @@ pub type ProposalId = Int
 pub type Title = Text
   where 1 <= it.size <= 300 and wording.is_printable(it), "has to be 1 to 300 bytes of text"
 
-pub type Status = ready
+pub type Status = ready | needs_rework(ReworkReason)
+
+pub type ReworkReason =
+  | overlapped_by_edit  // The chair edited something that it changes.
 
 pub data Proposal {
   author: Text,
@@ -55,7 +58,7 @@ pub Proposals is store.Tables
 
 pub fn Proposals.new() -> Proposals { Proposals {} }
 
-pub fn Proposal.is_open(self) -> Bool { @status is :ready }
+pub fn Proposal.is_open(self) -> Bool { @status is :ready | :needs_rework(_) }
 
 // ## Reading
 
@@ -72,6 +75,10 @@ fn Proposals.overlapping(self, id: ProposalId) -> List<ProposalId> {
   @overlaps.all().under(id).keys().map(pair => pair.1)
 }
 
+fn Proposals.find_overlapping(self, patch: Patch) -> List<ProposalId> {
+  @patches.all().keys().filter(id => patch.overlaps(@patch(id).value))
+}
+
 fn Proposals.patch(self, id: ProposalId) -> Frozen<Patch> {
   @patches.get(id) else panic("a proposal that's ready has a patch")
 }
@@ -83,15 +90,32 @@ pub fn Proposals.add(edit self, take proposal: Proposal, take patch: Patch) -> P
   author = proposal.author
   @rows.put(id, proposal)
   @check_quotas(author)
-  for other in @patches.all().keys() {
-    if patch.overlaps(@patch(other).value) {
-      @overlaps.put((id, other), Overlap {})
-      @overlaps.put((other, id), Overlap {})
-    }
+  for other in @find_overlapping(patch) {
+    @overlaps.put((id, other), Overlap {})
+    @overlaps.put((other, id), Overlap {})
   }
 
   @patches.put(id, Frozen.of(patch))
   id
+}
+
+// Call this when the chair's own patch has changed the draft.
+pub fn Proposals.follow_edit(edit self, patch: Patch) {
+  for id in @find_overlapping(patch) { @send_back(id, :overlapped_by_edit) }
+}
+
+fn Proposals.send_back(edit self, id: ProposalId, reason: ReworkReason) {
+  @set_aside(id, :needs_rework(reason))
+}
+
+// Gives a proposal any status but `:ready`.
+fn Proposals.set_aside(edit self, id: ProposalId, status: Status) {
+  _ = @rows.update(id, proposal => { proposal.status = status })
+  @patches.remove(id)
+  for other in @overlapping(id) {
+    @overlaps.remove((id, other))
+    @overlaps.remove((other, id))
+  }
 }
 
 fn Proposals.check_quotas(self, author: Str) {

@@ -2,7 +2,7 @@
 import json { Json }
 import ./changes { Bundle }
 import ./draft { Clause }
-import ./proposals { ProposalId, Submission }
+import ./proposals { ProposalId, ReworkReason, Submission }
 import ./refusal { Refusal }
 
 // ## From a client
@@ -41,7 +41,7 @@ pub type Update = draft(DraftUpdate) | proposals(ProposalList)
 pub Update is Json { tag = :member("type") }
 
 pub data DraftUpdate { revision: Int, fingerprint: Text, clauses: List<Clause> }
-pub data ProposalList { ready: List<Ready> = [] }
+pub data ProposalList { ready: List<Ready> = [], need_rework: List<NeedsRework> = [] }
 
 pub data Ready {
   proposal: ProposalId,
@@ -50,5 +50,7 @@ pub data Ready {
   clauses: List<Text>,  // by their numbers in the current draft
   collides_with: List<ProposalId>,
 }
+
+pub data NeedsRework { proposal: ProposalId, author: Text, title: Text, reason: ReworkReason }
 
 pub fn Update.line(self) -> Text { json.encode(self) + "\n" }

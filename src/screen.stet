@@ -1,6 +1,6 @@
 // Tracks what one client has been sent. Updates come from comparing that with the saved state, so a
 // slow client skips ahead, and nothing queues up for it.
-import ./protocol { DraftUpdate, ProposalList, Ready, Update }
+import ./protocol { DraftUpdate, NeedsRework, ProposalList, Ready, Update }
 import ./state { State }
 
 pub type Screen { saves: Int? = none, revision: Int? = none }
@@ -33,13 +33,13 @@ fn proposal_list(state: State) -> Update {
   (draft, collisions) = (state.draft(), state.proposals.collisions())
   var list = ProposalList {}
   for (id, proposal) in state.proposals.open() {
-    list.ready.push(Ready {
-      proposal: id,
-      author: proposal.author,
-      title: proposal.title,
-      clauses: proposal.clauses.filter_map(clause => draft.number_of(clause)),
-      collides_with: collisions[id],
-    })
+    (author, title) = (proposal.author, proposal.title)
+    if proposal.status is :needs_rework(reason) {
+      list.need_rework.push(NeedsRework { proposal: id, author, title, reason })
+    } else {
+      clauses = proposal.clauses.filter_map(clause => draft.number_of(clause))
+      list.ready.push(Ready { proposal: id, author, title, clauses, collides_with: collisions[id] })
+    }
   }
 
   :proposals(list)

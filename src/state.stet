@@ -46,8 +46,9 @@ pub fn State.edit_draft(edit self, member: Member, seen: Str, changes: [Change])
   check_chair(member)
   base = @draft()
   check_seen(base.value, seen)
-  patches = [Frozen.of(anchor(changes, base.value, edit @ids))]
-  @set_draft(amend(base.value, patches))
+  patch = Frozen.of(anchor(changes, base.value, edit @ids))
+  @set_draft(amend(base.value, [patch]))
+  @proposals.follow_edit(patch.value)
 }
 
 fn State.set_draft(edit self, take draft: Draft) {

@@ -1,4 +1,5 @@
 import ./helpers { clause, insert, move, remove, reword, rewrite, sample }
+import ./proposals { Status }
 
 const ann = Member { name: "ann", is_chair: false }
 const chair = Member { name: "cat", is_chair: true }
@@ -17,6 +18,8 @@ fn State.edit_now(edit self, changes: [Change]) {
 fn State.submit(edit self, changes: [Change], member: Member = ann) -> ProposalId {
   @propose(member, Submission { title: "A proposal", seen: @draft().fingerprint, changes })
 }
+
+fn State.open_statuses(self) -> List<Status> { @proposals.open().map(row => row.1.status) }
 
 fn collide(first: Change, second: Change) -> Bool {
   var state = meeting()
@@ -57,4 +60,16 @@ test "one member can't use up the group's quota" {
   }
 
   expect state.submit(change, chair) fails Refusal { code: :too_large, .. }
+}
+
+test "the chair's edit sends back just the proposals that it overlaps" {
+  var state = meeting()
+  for change in [reword("2.1", "may retry", "stops"), reword("2.1", "retry", "ask"), remove("2")] {
+    _ = state.submit([change])
+  }
+
+  state.edit_now([reword("2.1", "may", "may not")])
+  sent_back = Status.needs_rework(:overlapped_by_edit)
+  expect state.open_statuses() == [sent_back, :ready, sent_back]
+  expect state.proposals.collisions()[2] == []
 }
