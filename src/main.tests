@@ -4,7 +4,7 @@ import json
 import server/scenarios { checkpoint, power_loss, send_sigterm, set_disk_fault, start, write_bytes }
 import ./changes { Change }
 import ./helpers { clause, insert, remove, reword, sample }
-import ./protocol { EditDraft, Request }
+import ./protocol { EditDraft, Request, Select }
 import ./proposals { Submission }
 
 with scenarios
@@ -61,6 +61,8 @@ fn edit_draft(seen: Str, changes: [Change]) -> Text {
 fn propose(seen: Str, change: Change) -> Text {
   json.encode_deep(Request.propose(Submission { title: "T", seen, changes: [change] }))
 }
+
+fn select(proposals: [Int]) -> Text { json.encode_deep(Request.select(Select { proposals })) }
 
 // Signs everyone in and loads the sample draft. Returns its fingerprint.
 fn open_meeting() -> Text {
@@ -154,5 +156,23 @@ test "screens are shown which proposals collide, and where they now are" {
     list = latest(receive("bob"), "proposals")
     expect list.contains(`"clauses":["3.1"],"collides_with":[2]`)
     expect list.contains(`"clauses":["3"],"collides_with":[1]`)
+  })
+}
+
+test "a selected preview is mirrored as the draft changes" {
+  with_server(() => {
+    var seen = open_meeting()
+    _ = send("ann", propose(seen, reword("2.1", "may", "shall")))
+    expect kinds(send("ann", select([1]))) == ["ok", "preview"]
+    expect kinds(send("ann", propose(seen, remove("2")))) == ["proposed", "proposals"]
+    expect send("ann", select([1, 2])).map(line => field(line, "code")) == ["collision"]
+
+    seen = fingerprint(send("cat", edit_draft(seen, [remove("1")])), "draft")
+    expect text_in(receive("ann"), "preview")
+      == "1 Retries | 1.1 A peer shall retry twice. | 2 See [[1.1]]."
+
+    _ = send("cat", edit_draft(seen, [remove("1.1")]))
+    expect kinds(receive("ann")) == ["draft", "proposals", "no_preview"]
+    expect kinds(send("ann", select([]))) == ["ok"]
   })
 }

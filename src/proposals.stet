@@ -62,8 +62,25 @@ pub fn Proposal.is_open(self) -> Bool { @status is :ready | :needs_rework(_) }
 
 // ## Reading
 
+pub fn Proposals.get(self, id: ProposalId) -> Proposal {
+  @rows.get(id) else fail Refusal(:unknown_proposal, "there's no proposal {id}")
+}
+
 pub fn Proposals.open(self) -> List<(ProposalId, Proposal)> {
   @rows.all_by(it => it.open).to_list()
+}
+
+// Returns the proposals that a preview of the selection applies, in order.
+pub fn Proposals.plan(self, selection: [ProposalId]) -> List<ProposalId> {
+  plan = Set.of(selection)
+  for id in plan {
+    if @get(id).status is not :ready { fail Refusal(:not_ready, "proposal {id} needs rework") }
+    if @overlapping(id).first_where(other => plan.has(other)) is some(other) {
+      fail Refusal(:collision, "proposals {id} and {other} overlap")
+    }
+  }
+
+  plan.keys()
 }
 
 // Returns, for each proposal that's ready, those that can't be accepted along with it.
@@ -79,7 +96,7 @@ fn Proposals.find_overlapping(self, patch: Patch) -> List<ProposalId> {
   @patches.all().keys().filter(id => patch.overlaps(@patch(id).value))
 }
 
-fn Proposals.patch(self, id: ProposalId) -> Frozen<Patch> {
+pub fn Proposals.patch(self, id: ProposalId) -> Frozen<Patch> {
   @patches.get(id) else panic("a proposal that's ready has a patch")
 }
 

@@ -5,14 +5,17 @@ import ./draft { Clause }
 import ./proposals { ProposalId, ReworkReason, Submission }
 import ./refusal { Refusal }
 
+const max_selected = 1000
+
 // ## From a client
 
-pub type Request = hello(Hello) | edit_draft(EditDraft) | propose(Submission)
+pub type Request = hello(Hello) | edit_draft(EditDraft) | propose(Submission) | select(Select)
 
 pub Request is Json { tag = :member("type") }
 
 pub data Hello { token: Text }
 pub data EditDraft { seen: Text, changes: Bundle }
+pub data Select { proposals: List<ProposalId> } where proposals.size <= max_selected
 
 pub fn parse(line: [u8]) -> Request {
   json.decode_strict<Request>(line) catch e { fail Refusal(:bad_request, "{e}") }
@@ -36,11 +39,16 @@ pub data Proposed { proposal: ProposalId }
 pub fn Reply.line(self) -> Text { json.encode(self) + "\n" }
 
 // An update comes unasked, and replaces what the last one of its kind said.
-pub type Update = draft(DraftUpdate) | proposals(ProposalList)
+pub type Update =
+  | draft(DraftUpdate)
+  | proposals(ProposalList)
+  | preview(Preview)
+  | no_preview(Refusal)
 
 pub Update is Json { tag = :member("type") }
 
 pub data DraftUpdate { revision: Int, fingerprint: Text, clauses: List<Clause> }
+pub data Preview { proposals: List<ProposalId>, fingerprint: Text, clauses: List<Clause> }
 pub data ProposalList { ready: List<Ready> = [], need_rework: List<NeedsRework> = [] }
 
 pub data Ready {

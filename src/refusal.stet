@@ -6,6 +6,9 @@ pub type Code =
   | bad_change  // A change doesn't fit the text that it was written against.
   | not_allowed
   | outdated  // The text isn't the one whose fingerprint was sent.
+  | unknown_proposal
+  | not_ready  // The proposal needs rework, or is closed.
+  | collision
   | too_large
   | try_later
 

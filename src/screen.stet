@@ -1,22 +1,50 @@
 // Tracks what one client has been sent. Updates come from comparing that with the saved state, so a
 // slow client skips ahead, and nothing queues up for it.
-import ./protocol { DraftUpdate, NeedsRework, ProposalList, Ready, Update }
+import ./protocol { DraftUpdate, NeedsRework, Preview, ProposalList, Ready, Update }
+import ./proposals { ProposalId }
+import ./refusal { Refusal }
 import ./state { State }
 
-pub type Screen { saves: Int? = none, revision: Int? = none }
+// All that a preview depends on, besides the draft. It's only made again when one of them changes.
+type Ingredients = planned(List<ProposalId>) | refused(Refusal)
+
+pub type Screen {
+  selection: List<ProposalId> = [],
+  // The rest are as of the last update.
+  saves: Int? = none,
+  revision: Int? = none,
+  ingredients: Ingredients? = none,
+}
 
 pub fn Screen.new() -> Screen { Screen {} }
+
+// If the selection is refused, the earlier one stays. An empty one turns the preview off.
+pub fn Screen.select(edit self, state: State, selection: [ProposalId]) {
+  _ = state.proposals.plan(selection)
+  @selection = selection
+  @ingredients = none
+}
 
 pub fn Screen.is_behind(self, state: State) -> Bool { @saves != state.saves }
 
 // Returns the lines that bring the client up to date.
 pub fn Screen.catch_up(edit self, state: State) -> Text {
-  if not @is_behind(state) { return "" }
   var lines = ""
-  if @revision != state.revision { lines.add(draft_update(state).line()) }
-  lines.add(proposal_list(state).line())
+  if @revision != state.revision {
+    lines.add(draft_update(state).line())
+    @ingredients = none
+  }
+
+  if @is_behind(state) { lines.add(proposal_list(state).line()) }
+
+  ingredients = ingredients_of(state, @selection)
+  if @ingredients != ingredients and not @selection.is_empty() {
+    lines.add(preview_update(state, @selection).line())
+  }
+
   @saves = state.saves
   @revision = state.revision
+  @ingredients = ingredients
   lines
 }
 
@@ -43,4 +71,17 @@ fn proposal_list(state: State) -> Update {
   }
 
   :proposals(list)
+}
+
+fn ingredients_of(state: State, selection: [ProposalId]) -> Ingredients {
+  plan = state.proposals.plan(selection) catch refusal { return :refused(refusal) }
+  :planned(plan)
+}
+
+fn preview_update(state: State, selection: [ProposalId]) -> Update {
+  (plan, draft) = (state.proposals.plan(selection), state.preview(selection)) catch refusal {
+    return :no_preview(refusal)
+  }
+
+  :preview(Preview { proposals: plan, fingerprint: draft.fingerprint, clauses: draft.clauses })
 }

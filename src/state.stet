@@ -51,18 +51,18 @@ pub fn State.edit_draft(edit self, member: Member, seen: Str, changes: [Change])
   @proposals.follow_edit(patch.value)
 }
 
-fn State.set_draft(edit self, take draft: Draft) {
+fn State.set_draft(edit self, take draft: Frozen<Draft>) {
   @drafts.remove(@revision)
   @revision += 1
-  @drafts.put(@revision, Frozen.of(draft))
+  @drafts.put(@revision, draft)
 }
 
-fn amend(base: Draft, patches: [Frozen<Patch>]) -> Draft {
+fn amend(base: Draft, patches: [Frozen<Patch>]) -> Frozen<Draft> {
   claim if succeeds { result.tokens == patched_in_turn(base.tokens, patches) }
 
   text = apply_all(base.tokens, patches)
   if size_of(text) > max_draft_size { fail Refusal(:too_large, "the draft would be too long") }
-  Draft(text)
+  Frozen.of(Draft(text))
 }
 
 fn check_chair(member: Member) {
@@ -76,6 +76,13 @@ fn check_seen(draft: Draft, seen: Str) {
 }
 
 // ## Proposals
+
+// Returns what the draft would be if the selected proposals were accepted.
+pub fn State.preview(self, selection: [ProposalId]) -> Frozen<Draft> {
+  plan = @proposals.plan(selection)
+  if plan.is_empty() { return @draft() }
+  amend(@draft().value, plan.map(id => @proposals.patch(id)))
+}
 
 pub fn State.propose(edit self, member: Member, submission: Submission) -> ProposalId {
   base = @draft()

@@ -1,4 +1,4 @@
-import ./helpers { clause, insert, move, remove, reword, rewrite, sample }
+import ./helpers { clause, insert, move, remove, reword, rewrite, sample, sample_text, text_of }
 import ./proposals { Status }
 
 const ann = Member { name: "ann", is_chair: false }
@@ -72,4 +72,23 @@ test "the chair's edit sends back just the proposals that it overlaps" {
   sent_back = Status.needs_rework(:overlapped_by_edit)
   expect state.open_statuses() == [sent_back, :ready, sent_back]
   expect state.proposals.collisions()[2] == []
+}
+
+test "any compatible set can be previewed, and the draft stays as it is" {
+  var state = meeting()
+  for change in [
+    reword("2.1", "may", "shall"),
+    reword("2.1", "twice", "once"),
+    move("2", "0"),
+    remove("2"),
+  ] {
+    _ = state.submit([change])
+  }
+
+  expected = "1 Retries | 1.1 A peer shall retry once. | 2 Scope | 3 See [[1.1]]."
+  expect text_of(state.preview([1, 2, 3])) == expected
+  expect text_of(state.preview([3, 2, 1, 2])) == expected
+  expect text_of(state.draft()) == sample_text
+  expect state.preview([1, 4]) fails Refusal { code: :collision, .. }
+  expect state.preview([5]) fails Refusal { code: :unknown_proposal, .. }
 }

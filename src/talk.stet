@@ -53,7 +53,7 @@ fn serve_member(edit connection: listener.Connection, member: Member) {
 
     connection.mark_idle()
     line = connection.read_line_or(max_request_size, news.key, () => news.is_due()) else continue
-    reply = respond(member, line) catch e {
+    reply = respond(member, edit screen, line) catch e {
       match e {
         Refusal(refusal) => Reply.error(refusal)
         error.Error(failure) => report_unsaved(failure)
@@ -64,9 +64,10 @@ fn serve_member(edit connection: listener.Connection, member: Member) {
   }
 }
 
-fn respond(member: Member, line: [u8]) -> Reply {
+fn respond(member: Member, edit screen: Screen, line: [u8]) -> Reply {
   match protocol.parse(line) {
     :hello(_) => fail Refusal(:bad_request, "you're signed in already")
+    :select(it) => screen.select(database.state(), it.proposals)
     :edit_draft(it) => save(state => state.edit_draft(member, it.seen, it.changes))
     :propose(it) =>
       return :proposed(Proposed { proposal: save(state => state.propose(member, it)) })
