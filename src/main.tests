@@ -1,13 +1,17 @@
 // These tests run the real main on a simulated network, disk and clock. Each connection is named
 // after the member who uses it, and Cat chairs.
 import json
+import tasks
 import server/scenarios { checkpoint, power_loss, send_sigterm, set_disk_fault, start, write_bytes }
 import ./changes { Change }
-import ./helpers { clause, insert, remove, reword, sample }
-import ./protocol { EditDraft, Request, Select }
+import ./helpers { clause, insert, remove, reword, sample, sample_text }
+import ./protocol { Accept, EditDraft, Request, Select }
 import ./proposals { Submission }
 
 with scenarios
+
+// The sample draft, once its first clause is removed.
+const without_scope = "1 Retries | 1.1 A peer may retry twice. | 2 See [[1.1]]."
 
 fn token(member: Str) -> Text { "{member}-0123456789abcdef" }
 
@@ -64,6 +68,10 @@ fn propose(seen: Str, change: Change) -> Text {
 
 fn select(proposals: [Int]) -> Text { json.encode_deep(Request.select(Select { proposals })) }
 
+fn accept(proposal: Int, seen: Str) -> Text {
+  json.encode_deep(Request.accept(Accept { proposal, seen }))
+}
+
 // Signs everyone in and loads the sample draft. Returns its fingerprint.
 fn open_meeting() -> Text {
   empty = fingerprint(join("cat"), "draft")
@@ -106,15 +114,14 @@ test "the chair's edit reaches every screen, and survives a power failure" {
     expect field(send("ann", edit_draft(seen, [remove("1")]))[0], "code") == "not_allowed"
     expect kinds(send("cat", edit_draft(seen, [remove("1")])))[0] == "ok"
 
-    expected = "1 Retries | 1.1 A peer may retry twice. | 2 See [[1.1]]."
-    for member in ["ann", "bob"] { expect text_in(receive(member), "draft") == expected }
+    for member in ["ann", "bob"] { expect text_in(receive(member), "draft") == without_scope }
 
     // Clause 1 is now another clause, so the same request mustn't remove it.
     expect field(send("cat", edit_draft(seen, [remove("1")]))[0], "code") == "outdated"
 
     power_loss()
     start([])
-    expect text_in(send("later", hello("ann")), "draft") == expected
+    expect text_in(send("later", hello("ann")), "draft") == without_scope
   })
 }
 
@@ -174,5 +181,77 @@ test "a selected preview is mirrored as the draft changes" {
     _ = send("cat", edit_draft(seen, [remove("1.1")]))
     expect kinds(receive("ann")) == ["draft", "proposals", "no_preview"]
     expect kinds(send("ann", select([]))) == ["ok"]
+  })
+}
+
+// Ann proposes to remove clause 1, and Bob to reword it. Returns the requests that accept each.
+fn propose_rivals() -> List<Text> {
+  seen = open_meeting()
+  _ = send("ann", propose(seen, remove("1")))
+  _ = send("bob", propose(seen, reword("1", "Scope", "Purpose")))
+  [1, 2].map(id => accept(id, fingerprint(send("cat", select([id])), "preview")))
+}
+
+test "when the chair accepts, every screen gets the new text and what needs rework" {
+  with_server(() => {
+    expect send("cat", propose_rivals()[0])[0] == `{"type":"ok"}`
+    for member in ["ann", "bob"] {
+      lines = receive(member)
+      expect text_in(lines, "draft") == without_scope
+      expect latest(lines, "proposals")
+        == `{"type":"proposals","ready":[],"need_rework":[`
+          + `{"proposal":2,"author":"bob","title":"T","reason":"overlaps_accepted","because_of":1}]}`
+    }
+  })
+}
+
+test "when rivals are accepted at the same moment, only one goes in" {
+  with_server(() => {
+    requests = propose_rivals()
+    for i in 0..2 { _ = send("desk-{i}", hello("cat")) }
+
+    replies =
+      simulate(only: [], () => tasks.map_index(2, i => kinds(send("desk-{i}", requests[i]))))
+    expect replies[0].has("ok") != replies[1].has("ok")
+    expect text_in(receive("ann"), "draft")
+      == if replies[0].has("ok") { without_scope } else { sample_text.replace("Scope", "Purpose") }
+  })
+}
+
+test "a proposal that races with a renumbering is refused or keeps to its clause" {
+  with_server(() => {
+    seen = open_meeting()
+    (replies, _) = simulate(
+      only: [],
+      () => tasks.all(
+        () => send("ann", propose(seen, remove("2"))),
+        () => send("cat", edit_draft(seen, [remove("1")])),
+      ),
+    )
+    list = latest(receive("bob"), "proposals")
+    if kinds(replies).has("proposed") {
+      expect list.contains(`"clauses":["1"]`)
+    } else {
+      expect field(latest(replies, "error"), "code") == "outdated"
+      expect list.contains(`"ready":[]`)
+    }
+  })
+}
+
+test "whatever fails, an acceptance happens whole or not at all, and a confirmed one is kept" {
+  with_server(() => {
+    request = propose_rivals()[0]
+    replies = simulate(() => send("cat", request))
+
+    lines = send("later", hello("ann"))
+    if text_in(lines, "draft") == sample_text {
+      expect not replies.has(`{"type":"ok"}`)
+      expect latest(lines, "proposals").contains(`"collides_with":[1]}],"need_rework":[]`)
+      expect text_in(send("later", select([1])), "preview") == without_scope
+    } else {
+      expect not replies.any(line => line.contains(`"type":"error"`))
+      expect text_in(lines, "draft") == without_scope
+      expect latest(lines, "proposals").contains(`"ready":[],"need_rework":[{"proposal":2,`)
+    }
   })
 }

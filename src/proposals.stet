@@ -17,10 +17,13 @@ pub type ProposalId = Int
 pub type Title = Text
   where 1 <= it.size <= 300 and wording.is_printable(it), "has to be 1 to 300 bytes of text"
 
-pub type Status = ready | needs_rework(ReworkReason)
+pub type Status = ready | needs_rework(Rework) | accepted
+
+pub data Rework { reason: ReworkReason, because_of: ProposalId? = none }
 
 pub type ReworkReason =
-  | overlapped_by_edit  // The chair edited something that it changes.
+  | overlaps_edit  // The chair edited something that it changes.
+  | overlaps_accepted
 
 pub data Proposal {
   author: Text,
@@ -60,6 +63,14 @@ pub fn Proposals.new() -> Proposals { Proposals {} }
 
 pub fn Proposal.is_open(self) -> Bool { @status is :ready | :needs_rework(_) }
 
+pub fn Status.word(self) -> Str {
+  match self {
+    :ready => "ready"
+    :needs_rework(_) => "needs_rework"
+    :accepted => "accepted"
+  }
+}
+
 // ## Reading
 
 pub fn Proposals.get(self, id: ProposalId) -> Proposal {
@@ -70,11 +81,19 @@ pub fn Proposals.open(self) -> List<(ProposalId, Proposal)> {
   @rows.all_by(it => it.open).to_list()
 }
 
-// Returns the proposals that a preview of the selection applies, in order.
+pub fn Proposals.check_ready(self, id: ProposalId) {
+  status = @get(id).status
+  if status is not :ready {
+    fail Refusal(:not_ready, "proposal {id} has the status {status.word()}")
+  }
+}
+
+// Returns the proposals that a preview of the selection applies, in order. Those that have been
+// accepted are in the draft already.
 pub fn Proposals.plan(self, selection: [ProposalId]) -> List<ProposalId> {
-  plan = Set.of(selection)
+  plan = Set.of(selection.filter(id => @get(id).status is not :accepted))
   for id in plan {
-    if @get(id).status is not :ready { fail Refusal(:not_ready, "proposal {id} needs rework") }
+    @check_ready(id)
     if @overlapping(id).first_where(other => plan.has(other)) is some(other) {
       fail Refusal(:collision, "proposals {id} and {other} overlap")
     }
@@ -118,11 +137,20 @@ pub fn Proposals.add(edit self, take proposal: Proposal, take patch: Patch) -> P
 
 // Call this when the chair's own patch has changed the draft.
 pub fn Proposals.follow_edit(edit self, patch: Patch) {
-  for id in @find_overlapping(patch) { @send_back(id, :overlapped_by_edit) }
+  for id in @find_overlapping(patch) { @send_back(id, Rework { reason: :overlaps_edit }) }
 }
 
-fn Proposals.send_back(edit self, id: ProposalId, reason: ReworkReason) {
-  @set_aside(id, :needs_rework(reason))
+// Call this when the draft has become the proposal's preview.
+pub fn Proposals.mark_accepted(edit self, id: ProposalId) {
+  for other in @overlapping(id) {
+    @send_back(other, Rework { reason: :overlaps_accepted, because_of: id })
+  }
+
+  @set_aside(id, :accepted)
+}
+
+fn Proposals.send_back(edit self, id: ProposalId, rework: Rework) {
+  @set_aside(id, :needs_rework(rework))
 }
 
 // Gives a proposal any status but `:ready`.

@@ -9,12 +9,18 @@ const max_selected = 1000
 
 // ## From a client
 
-pub type Request = hello(Hello) | edit_draft(EditDraft) | propose(Submission) | select(Select)
+pub type Request =
+  | hello(Hello)
+  | edit_draft(EditDraft)
+  | propose(Submission)
+  | select(Select)
+  | accept(Accept)
 
 pub Request is Json { tag = :member("type") }
 
 pub data Hello { token: Text }
 pub data EditDraft { seen: Text, changes: Bundle }
+pub data Accept { proposal: ProposalId, seen: Text }
 pub data Select { proposals: List<ProposalId> } where proposals.size <= max_selected
 
 pub fn parse(line: [u8]) -> Request {
@@ -59,6 +65,12 @@ pub data Ready {
   collides_with: List<ProposalId>,
 }
 
-pub data NeedsRework { proposal: ProposalId, author: Text, title: Text, reason: ReworkReason }
+pub data NeedsRework {
+  proposal: ProposalId,
+  author: Text,
+  title: Text,
+  reason: ReworkReason,
+  because_of: ProposalId?,
+}
 
 pub fn Update.line(self) -> Text { json.encode(self) + "\n" }

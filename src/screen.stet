@@ -1,7 +1,7 @@
 // Tracks what one client has been sent. Updates come from comparing that with the saved state, so a
 // slow client skips ahead, and nothing queues up for it.
 import ./protocol { DraftUpdate, NeedsRework, Preview, ProposalList, Ready, Update }
-import ./proposals { ProposalId }
+import ./proposals { ProposalId, Rework }
 import ./refusal { Refusal }
 import ./state { State }
 
@@ -62,8 +62,8 @@ fn proposal_list(state: State) -> Update {
   var list = ProposalList {}
   for (id, proposal) in state.proposals.open() {
     (author, title) = (proposal.author, proposal.title)
-    if proposal.status is :needs_rework(reason) {
-      list.need_rework.push(NeedsRework { proposal: id, author, title, reason })
+    if proposal.status is :needs_rework(Rework { reason, because_of }) {
+      list.need_rework.push(NeedsRework { proposal: id, author, title, reason, because_of })
     } else {
       clauses = proposal.clauses.filter_map(clause => draft.number_of(clause))
       list.ready.push(Ready { proposal: id, author, title, clauses, collides_with: collisions[id] })

@@ -97,3 +97,19 @@ pub fn State.propose(edit self, member: Member, submission: Submission) -> Propo
 
   @proposals.add(proposal, patch)
 }
+
+// `seen` is the fingerprint of the preview that the chair saw.
+pub fn State.accept(edit self, member: Member, id: ProposalId, seen: Str) {
+  claim if succeeds { member.is_chair }
+
+  // **What you saw.** The draft becomes the proposal's current preview, which is the one seen.
+  claim if succeeds { identical(@draft(), (old self).preview([id])) }
+  claim if succeeds { @draft().fingerprint == seen }
+
+  check_chair(member)
+  @proposals.check_ready(id)
+  preview = @preview([id])
+  check_seen(preview.value, seen)
+  @set_draft(preview)
+  @proposals.mark_accepted(id)
+}

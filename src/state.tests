@@ -1,5 +1,5 @@
 import ./helpers { clause, insert, move, remove, reword, rewrite, sample, sample_text, text_of }
-import ./proposals { Status }
+import ./proposals { Rework, Status }
 
 const ann = Member { name: "ann", is_chair: false }
 const chair = Member { name: "cat", is_chair: true }
@@ -20,6 +20,8 @@ fn State.submit(edit self, changes: [Change], member: Member = ann) -> ProposalI
 }
 
 fn State.open_statuses(self) -> List<Status> { @proposals.open().map(row => row.1.status) }
+
+fn State.accept_now(edit self, id: ProposalId) { @accept(chair, id, @preview([id]).fingerprint) }
 
 fn collide(first: Change, second: Change) -> Bool {
   var state = meeting()
@@ -69,7 +71,7 @@ test "the chair's edit sends back just the proposals that it overlaps" {
   }
 
   state.edit_now([reword("2.1", "may", "may not")])
-  sent_back = Status.needs_rework(:overlapped_by_edit)
+  sent_back = Status.needs_rework(Rework { reason: :overlaps_edit })
   expect state.open_statuses() == [sent_back, :ready, sent_back]
   expect state.proposals.collisions()[2] == []
 }
@@ -91,4 +93,38 @@ test "any compatible set can be previewed, and the draft stays as it is" {
   expect text_of(state.draft()) == sample_text
   expect state.preview([1, 4]) fails Refusal { code: :collision, .. }
   expect state.preview([5]) fails Refusal { code: :unknown_proposal, .. }
+}
+
+test "only the chair accepts, only once, and only the preview that's current" {
+  var state = meeting()
+  id = state.submit([reword("2.1", "may", "shall")])
+  other = state.submit([rewrite("3", "X")])
+  earlier = state.preview([id]).fingerprint
+  state.edit_now([remove("1")])
+  for seen in [earlier, state.draft().fingerprint, state.preview([id, other]).fingerprint] {
+    expect state.accept(chair, id, seen) fails Refusal { code: :outdated, .. }
+  }
+
+  current = state.preview([id]).fingerprint
+  expect state.accept(ann, id, current) fails Refusal { code: :not_allowed, .. }
+  state.accept(chair, id, current)
+  expect text_of(state.draft()) == "1 Retries | 1.1 A peer shall retry twice. | 2 See [[1.1]]."
+  expect state.accept(chair, id, current) fails Refusal { code: :not_ready, .. }
+}
+
+test "a new reference to a clause that's removed is flagged in either order" {
+  var state = meeting()
+  _ = state.submit([rewrite("1", "Unlike [[3]]")])
+  _ = state.submit([remove("3")])
+  for id in each([1, 2], [2, 1]) { state.accept_now(id) }
+
+  expect text_of(state.draft()) == "1 Unlike [[removed]] | 2 Retries | 2.1 A peer may retry twice."
+}
+
+test "a proposal keeps to its word when the same word is added before it" {
+  var state = meeting()
+  id = state.submit([reword("2.1", "may", "shall")])
+  state.edit_now([reword("2.1", "peer", "peer may wait, and")])
+  state.accept_now(id)
+  expect state.draft().clauses[2].text == "A peer may wait, and shall retry twice."
 }

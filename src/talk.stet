@@ -68,6 +68,7 @@ fn respond(member: Member, edit screen: Screen, line: [u8]) -> Reply {
   match protocol.parse(line) {
     :hello(_) => fail Refusal(:bad_request, "you're signed in already")
     :select(it) => screen.select(database.state(), it.proposals)
+    :accept(it) => save(state => state.accept(member, it.proposal, it.seen))
     :edit_draft(it) => save(state => state.edit_draft(member, it.seen, it.changes))
     :propose(it) =>
       return :proposed(Proposed { proposal: save(state => state.propose(member, it)) })
