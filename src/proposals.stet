@@ -24,10 +24,12 @@ pub data Rework { reason: ReworkReason, because_of: ProposalId? = none }
 pub type ReworkReason =
   | overlaps_edit  // The chair edited something that it changes.
   | overlaps_accepted
+  | base_needs_rework  // Its base is the proposal that it builds on.
 
 pub data Proposal {
   author: Text,
   title: Title,
+  builds_on: ProposalId?,
   status: Status = :ready,
   clauses: List<ClauseId>,  // those that its changes name
   size: Int,                // its patch's
@@ -36,15 +38,17 @@ pub data Proposal {
 // A proposal as its author wrote it.
 pub data Submission {
   title: Title,
+  builds_on: ProposalId? = none,
   seen: Text,  // the fingerprint of the text whose numbers and words the changes use
   changes: Bundle,
 }
 
-data ProposalIndexes { open: store.Index<ProposalId> }
+data ProposalIndexes { open: store.Index<ProposalId>, ready_on: store.Index<ProposalId> }
 
 ProposalIndexes is store.Indexes<ProposalId, Proposal> {
   fn add_keys(edit self, id: ProposalId, proposal: Proposal) {
     if proposal.is_open() { @open.add(id) }
+    if proposal.status is :ready and proposal.builds_on is some(base) { @ready_on.add(base) }
   }
 }
 
@@ -88,12 +92,17 @@ pub fn Proposals.check_ready(self, id: ProposalId) {
   }
 }
 
-// Returns the proposals that a preview of the selection applies, in order. Those that have been
-// accepted are in the draft already.
+// Returns the proposals that a preview of the selection applies, each after its base.
 pub fn Proposals.plan(self, selection: [ProposalId]) -> List<ProposalId> {
-  plan = Set.of(selection.filter(id => @get(id).status is not :accepted))
-  for id in plan {
+  bases = @bases()
+  var plan = Set<ProposalId>()
+  for id in selection {
+    if @get(id).status is :accepted { continue }  // It's in the draft already.
     @check_ready(id)
+    plan.extend(lineage(bases, id))
+  }
+
+  for id in plan {
     if @overlapping(id).first_where(other => plan.has(other)) is some(other) {
       fail Refusal(:collision, "proposals {id} and {other} overlap")
     }
@@ -104,7 +113,26 @@ pub fn Proposals.plan(self, selection: [ProposalId]) -> List<ProposalId> {
 
 // Returns, for each proposal that's ready, those that can't be accepted along with it.
 pub fn Proposals.collisions(self) -> Map<ProposalId, List<ProposalId>> {
-  Map.of(@patches.all().keys(), id => (id, @overlapping(id)))
+  bases = @bases()
+  lineages = Map.of(bases.keys(), id => (id, lineage(bases, id)))
+  overlaps = Map.of(bases.keys(), id => (id, @overlapping(id)))
+  Map.of(bases.keys(), id => {
+    rivals = Set.of(lineages[id].flat_map(step => overlaps[step]))
+    (id, bases.keys().filter(other => lineages[other].any(step => rivals.has(step))))
+  })
+}
+
+// Returns each proposal that's ready, with the one that it builds on.
+fn Proposals.bases(self) -> Map<ProposalId, ProposalId?> {
+  Map.of(@open().filter(row => row.1.status is :ready), row => (row.0, row.1.builds_on))
+}
+
+// Returns a ready proposal, after those that it builds on which have yet to be accepted.
+fn lineage(bases: Map<ProposalId, ProposalId?>, id: ProposalId) -> List<ProposalId> {
+  var steps: List<ProposalId> = [id]
+  while bases[steps[steps.size - 1]] is some(base) and bases.has(base) { steps.push(base) }
+
+  steps.reversed()
 }
 
 fn Proposals.overlapping(self, id: ProposalId) -> List<ProposalId> {
@@ -142,15 +170,25 @@ pub fn Proposals.follow_edit(edit self, patch: Patch) {
 
 // Call this when the draft has become the proposal's preview.
 pub fn Proposals.mark_accepted(edit self, id: ProposalId) {
-  for other in @overlapping(id) {
-    @send_back(other, Rework { reason: :overlaps_accepted, because_of: id })
-  }
+  for step in lineage(@bases(), id) {
+    for other in @overlapping(step) {
+      @send_back(other, Rework { reason: :overlaps_accepted, because_of: step })
+    }
 
-  @set_aside(id, :accepted)
+    @set_aside(step, :accepted)
+  }
 }
 
 fn Proposals.send_back(edit self, id: ProposalId, rework: Rework) {
   @set_aside(id, :needs_rework(rework))
+  @send_back_built_on(id, :base_needs_rework)
+}
+
+// This keeps the base of a ready proposal either ready or accepted, which `lineage` relies on.
+fn Proposals.send_back_built_on(edit self, base: ProposalId, reason: ReworkReason) {
+  for id in @rows.all_with_key(it => it.ready_on, base).keys() {
+    @send_back(id, Rework { reason, because_of: base })
+  }
 }
 
 // Gives a proposal any status but `:ready`.

@@ -61,6 +61,7 @@ pub data Ready {
   proposal: ProposalId,
   author: Text,
   title: Text,
+  builds_on: ProposalId?,
   clauses: List<Text>,  // by their numbers in the current draft
   collides_with: List<ProposalId>,
 }

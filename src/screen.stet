@@ -66,7 +66,14 @@ fn proposal_list(state: State) -> Update {
       list.need_rework.push(NeedsRework { proposal: id, author, title, reason, because_of })
     } else {
       clauses = proposal.clauses.filter_map(clause => draft.number_of(clause))
-      list.ready.push(Ready { proposal: id, author, title, clauses, collides_with: collisions[id] })
+      list.ready.push(Ready {
+        proposal: id,
+        author,
+        title,
+        builds_on: proposal.builds_on,
+        clauses,
+        collides_with: collisions[id],
+      })
     }
   }
 

@@ -85,12 +85,13 @@ pub fn State.preview(self, selection: [ProposalId]) -> Frozen<Draft> {
 }
 
 pub fn State.propose(edit self, member: Member, submission: Submission) -> ProposalId {
-  base = @draft()
+  base = if submission.builds_on is some(id) { @preview([id]) } else { @draft() }
   check_seen(base.value, submission.seen)
   patch = anchor(submission.changes, base.value, edit @ids)
   proposal = Proposal {
     author: member.name,
     title: submission.title,
+    builds_on: submission.builds_on,
     clauses: named_clauses(submission.changes, base.value),
     size: patch.size(),
   }
@@ -98,7 +99,8 @@ pub fn State.propose(edit self, member: Member, submission: Submission) -> Propo
   @proposals.add(proposal, patch)
 }
 
-// `seen` is the fingerprint of the preview that the chair saw.
+// `seen` is the fingerprint of the preview that the chair saw. That includes the proposals which
+// this one builds on, so they're accepted with it.
 pub fn State.accept(edit self, member: Member, id: ProposalId, seen: Str) {
   claim if succeeds { member.is_chair }
 

@@ -19,6 +19,15 @@ fn State.submit(edit self, changes: [Change], member: Member = ann) -> ProposalI
   @propose(member, Submission { title: "A proposal", seen: @draft().fingerprint, changes })
 }
 
+fn State.build_on(edit self, base: ProposalId, changes: [Change]) -> ProposalId {
+  @propose(ann, Submission {
+    title: "More",
+    builds_on: base,
+    seen: @preview([base]).fingerprint,
+    changes,
+  })
+}
+
 fn State.open_statuses(self) -> List<Status> { @proposals.open().map(row => row.1.status) }
 
 fn State.accept_now(edit self, id: ProposalId) { @accept(chair, id, @preview([id]).fingerprint) }
@@ -127,4 +136,40 @@ test "a proposal keeps to its word when the same word is added before it" {
   state.edit_now([reword("2.1", "peer", "peer may wait, and")])
   state.accept_now(id)
   expect state.draft().clauses[2].text == "A peer may wait, and shall retry twice."
+}
+
+// Proposal 1 adds a clause, 2 rewords it, and 3 refers to it. Each builds on the one before.
+fn meeting_with_chain() -> State {
+  var state = meeting()
+  _ = state.submit([insert("1", [clause("Old terms")])])
+  _ = state.build_on(1, [reword("2", "Old", "New")])
+  _ = state.build_on(2, [reword("4", "See", "See [[2]] and")])
+  state
+}
+
+test "a chain gives the same text whether it's accepted at once or step by step" {
+  var state = meeting_with_chain()
+  for id in 1..=each(0..3) { state.accept_now(id) }
+
+  state.accept_now(3)
+  expect text_of(state.draft())
+    == "1 Scope | 2 New terms | 3 Retries | 3.1 A peer may retry twice. | 4 See [[2]] and [[3.1]]."
+  expect state.open_statuses() == []
+}
+
+test "a proposal shares its base's collisions and its rework" {
+  var state = meeting_with_chain()
+  rival = state.submit([insert("1", [clause("Symbols")])])
+  sibling = state.build_on(1, [remove("2")])
+  expect state.proposals.collisions().values() == [[4], [4, 5], [4, 5], [1, 2, 3, 5], [2, 3, 4]]
+  expect state.preview([3, sibling]) fails Refusal { code: :collision, .. }
+
+  state.accept_now(rival)
+  expect state.open_statuses() == [
+    :needs_rework(Rework { reason: :overlaps_accepted, because_of: rival }),
+    :needs_rework(Rework { reason: :base_needs_rework, because_of: 1 }),
+    :needs_rework(Rework { reason: :base_needs_rework, because_of: 2 }),
+    :needs_rework(Rework { reason: :base_needs_rework, because_of: 1 }),
+  ]
+  expect state.preview([3]) fails Refusal { code: :not_ready, .. }
 }
