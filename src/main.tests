@@ -255,3 +255,17 @@ test "whatever fails, an acceptance happens whole or not at all, and a confirmed
     }
   })
 }
+
+test "a revision reaches the screens that are previewing the proposal" {
+  with_server(() => {
+    seen = open_meeting()
+    _ = send("ann", propose(seen, remove("2")))
+    _ = send("bob", select([1]))
+    _ = send("ann", propose(seen, remove("1")).replace(`"propose"`, `"revise","proposal":1`))
+    expect text_in(receive("bob"), "preview") == without_scope
+
+    expect field(send("ann", `{"type":"reject","proposal":1}`)[0], "code") == "not_allowed"
+    _ = send("ann", `{"type":"withdraw","proposal":1}`)
+    expect field(latest(receive("bob"), "no_preview"), "message") == "proposal 1 has been withdrawn"
+  })
+}

@@ -17,7 +17,7 @@ pub type ProposalId = Int
 pub type Title = Text
   where 1 <= it.size <= 300 and wording.is_printable(it), "has to be 1 to 300 bytes of text"
 
-pub type Status = ready | needs_rework(Rework) | accepted
+pub type Status = ready | needs_rework(Rework) | accepted | rejected | withdrawn
 
 pub data Rework { reason: ReworkReason, because_of: ProposalId? = none }
 
@@ -25,10 +25,13 @@ pub type ReworkReason =
   | overlaps_edit  // The chair edited something that it changes.
   | overlaps_accepted
   | base_needs_rework  // Its base is the proposal that it builds on.
+  | base_revised
+  | base_dropped  // rejected or withdrawn
 
 pub data Proposal {
   author: Text,
   title: Title,
+  version: Int,
   builds_on: ProposalId?,
   status: Status = :ready,
   clauses: List<ClauseId>,  // those that its changes name
@@ -72,6 +75,8 @@ pub fn Status.word(self) -> Str {
     :ready => "ready"
     :needs_rework(_) => "needs_rework"
     :accepted => "accepted"
+    :rejected => "rejected"
+    :withdrawn => "withdrawn"
   }
 }
 
@@ -85,10 +90,18 @@ pub fn Proposals.open(self) -> List<(ProposalId, Proposal)> {
   @rows.all_by(it => it.open).to_list()
 }
 
+pub fn Proposals.get_open(self, id: ProposalId) -> Proposal {
+  proposal = @get(id)
+  if not proposal.is_open() {
+    fail Refusal(:closed, "proposal {id} has been {proposal.status.word()}")
+  }
+
+  proposal
+}
+
 pub fn Proposals.check_ready(self, id: ProposalId) {
-  status = @get(id).status
-  if status is not :ready {
-    fail Refusal(:not_ready, "proposal {id} has the status {status.word()}")
+  if @get_open(id).status is not :ready {
+    fail Refusal(:needs_rework, "proposal {id} needs rework")
   }
 }
 
@@ -151,6 +164,29 @@ pub fn Proposals.patch(self, id: ProposalId) -> Frozen<Patch> {
 
 pub fn Proposals.add(edit self, take proposal: Proposal, take patch: Patch) -> ProposalId {
   id = @rows.size() + 1
+  @put_ready(id, proposal, patch)
+  id
+}
+
+pub fn Proposals.revise(edit self, id: ProposalId, take proposal: Proposal, take patch: Patch) {
+  if proposal.builds_on is some(base) and @plan([base]).has(id) {
+    fail Refusal(:bad_change, "proposal {id} would build on itself")
+  }
+
+  @send_back_built_on(id, :base_revised)
+  @drop_patch(id)
+  @put_ready(id, proposal, patch)
+}
+
+pub fn Proposals.drop(edit self, id: ProposalId, status: Status) {
+  require status is :rejected | :withdrawn
+
+  _ = @get_open(id)
+  @set_aside(id, status)
+  @send_back_built_on(id, :base_dropped)
+}
+
+fn Proposals.put_ready(edit self, id: ProposalId, take proposal: Proposal, take patch: Patch) {
   author = proposal.author
   @rows.put(id, proposal)
   @check_quotas(author)
@@ -160,7 +196,6 @@ pub fn Proposals.add(edit self, take proposal: Proposal, take patch: Patch) -> P
   }
 
   @patches.put(id, Frozen.of(patch))
-  id
 }
 
 // Call this when the chair's own patch has changed the draft.
@@ -194,6 +229,10 @@ fn Proposals.send_back_built_on(edit self, base: ProposalId, reason: ReworkReaso
 // Gives a proposal any status but `:ready`.
 fn Proposals.set_aside(edit self, id: ProposalId, status: Status) {
   _ = @rows.update(id, proposal => { proposal.status = status })
+  @drop_patch(id)
+}
+
+fn Proposals.drop_patch(edit self, id: ProposalId) {
   @patches.remove(id)
   for other in @overlapping(id) {
     @overlaps.remove((id, other))

@@ -1,4 +1,5 @@
 // What clients and the server say to each other. Each message is one line of JSON.
+import format
 import json { Json }
 import ./changes { Bundle }
 import ./draft { Clause }
@@ -13,13 +14,18 @@ pub type Request =
   | hello(Hello)
   | edit_draft(EditDraft)
   | propose(Submission)
+  | revise(Revise)
+  | withdraw(ProposalNumber)
   | select(Select)
   | accept(Accept)
+  | reject(ProposalNumber)
 
 pub Request is Json { tag = :member("type") }
 
 pub data Hello { token: Text }
 pub data EditDraft { seen: Text, changes: Bundle }
+pub data Revise { proposal: ProposalId, submission: format.Flat<Submission> }
+pub data ProposalNumber { proposal: ProposalId }
 pub data Accept { proposal: ProposalId, seen: Text }
 pub data Select { proposals: List<ProposalId> } where proposals.size <= max_selected
 
@@ -33,14 +39,13 @@ pub fn parse(line: [u8]) -> Request {
 pub type Reply =
   | welcome(Welcome)
   | ok
-  | proposed(Proposed)
+  | proposed(ProposalNumber)
   | error(Refusal)
   | unconfirmed  // Saving failed in a way that may have left the change on the disk.
 
 pub Reply is Json { tag = :member("type") }
 
 pub data Welcome { member: Text, chair: Text }
-pub data Proposed { proposal: ProposalId }
 
 pub fn Reply.line(self) -> Text { json.encode(self) + "\n" }
 
@@ -61,6 +66,7 @@ pub data Ready {
   proposal: ProposalId,
   author: Text,
   title: Text,
+  version: Int,
   builds_on: ProposalId?,
   clauses: List<Text>,  // by their numbers in the current draft
   collides_with: List<ProposalId>,

@@ -7,7 +7,8 @@ pub type Code =
   | not_allowed
   | outdated  // The text isn't the one whose fingerprint was sent.
   | unknown_proposal
-  | not_ready  // The proposal needs rework, or is closed.
+  | closed  // The proposal has been accepted, rejected or withdrawn.
+  | needs_rework
   | collision
   | too_large
   | try_later

@@ -6,7 +6,7 @@ import ./refusal { Refusal }
 import ./state { State }
 
 // All that a preview depends on, besides the draft. It's only made again when one of them changes.
-type Ingredients = planned(List<ProposalId>) | refused(Refusal)
+type Ingredients = versions(List<(ProposalId, Int)>) | refused(Refusal)
 
 pub type Screen {
   selection: List<ProposalId> = [],
@@ -70,6 +70,7 @@ fn proposal_list(state: State) -> Update {
         proposal: id,
         author,
         title,
+        version: proposal.version,
         builds_on: proposal.builds_on,
         clauses,
         collides_with: collisions[id],
@@ -81,8 +82,12 @@ fn proposal_list(state: State) -> Update {
 }
 
 fn ingredients_of(state: State, selection: [ProposalId]) -> Ingredients {
-  plan = state.proposals.plan(selection) catch refusal { return :refused(refusal) }
-  :planned(plan)
+  versions = state.proposals.plan(selection)
+      .map(id => (id, state.proposals.get(id).version)) catch refusal {
+    return :refused(refusal)
+  }
+
+  :versions(versions)
 }
 
 fn preview_update(state: State, selection: [ProposalId]) -> Update {

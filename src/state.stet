@@ -85,18 +85,56 @@ pub fn State.preview(self, selection: [ProposalId]) -> Frozen<Draft> {
 }
 
 pub fn State.propose(edit self, member: Member, submission: Submission) -> ProposalId {
+  (proposal, patch) = @prepare(member, submission, version: 1)
+  @proposals.add(proposal, patch)
+}
+
+pub fn State.revise(edit self, member: Member, id: ProposalId, submission: Submission) {
+  claim if succeeds { (old @proposals).get(id).author == member.name }
+
+  earlier = @proposals.get_open(id)
+  check_author(member, earlier)
+  (proposal, patch) = @prepare(member, submission, earlier.version + 1)
+  @proposals.revise(id, proposal, patch)
+}
+
+pub fn State.withdraw(edit self, member: Member, id: ProposalId) {
+  claim if succeeds { (old @proposals).get(id).author == member.name }
+
+  check_author(member, @proposals.get(id))
+  @proposals.drop(id, :withdrawn)
+}
+
+pub fn State.reject(edit self, member: Member, id: ProposalId) {
+  claim if succeeds { member.is_chair }
+
+  check_chair(member)
+  @proposals.drop(id, :rejected)
+}
+
+fn check_author(member: Member, proposal: Proposal) {
+  if member.name != proposal.author { fail Refusal(:not_allowed, "only its author may do that") }
+}
+
+fn State.prepare(
+  edit self,
+  member: Member,
+  submission: Submission,
+  version: Int,
+) -> (Proposal, Patch) {
   base = if submission.builds_on is some(id) { @preview([id]) } else { @draft() }
   check_seen(base.value, submission.seen)
   patch = anchor(submission.changes, base.value, edit @ids)
   proposal = Proposal {
     author: member.name,
     title: submission.title,
+    version,
     builds_on: submission.builds_on,
     clauses: named_clauses(submission.changes, base.value),
     size: patch.size(),
   }
 
-  @proposals.add(proposal, patch)
+  (proposal, patch)
 }
 
 // `seen` is the fingerprint of the preview that the chair saw. That includes the proposals which

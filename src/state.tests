@@ -118,7 +118,7 @@ test "only the chair accepts, only once, and only the preview that's current" {
   expect state.accept(ann, id, current) fails Refusal { code: :not_allowed, .. }
   state.accept(chair, id, current)
   expect text_of(state.draft()) == "1 Retries | 1.1 A peer shall retry twice. | 2 See [[1.1]]."
-  expect state.accept(chair, id, current) fails Refusal { code: :not_ready, .. }
+  expect state.accept(chair, id, current) fails Refusal { code: :closed, .. }
 }
 
 test "a new reference to a clause that's removed is flagged in either order" {
@@ -171,5 +171,51 @@ test "a proposal shares its base's collisions and its rework" {
     :needs_rework(Rework { reason: :base_needs_rework, because_of: 2 }),
     :needs_rework(Rework { reason: :base_needs_rework, because_of: 1 }),
   ]
-  expect state.preview([3]) fails Refusal { code: :not_ready, .. }
+  expect state.preview([3]) fails Refusal { code: :needs_rework, .. }
+}
+
+fn State.revision_on(self, base: ProposalId, change: Change) -> Submission {
+  Submission {
+    title: "Again",
+    builds_on: base,
+    seen: @preview([base]).fingerprint,
+    changes: [change],
+  }
+}
+
+test "a revision replaces a proposal, and sends back those that build on it" {
+  var state = meeting_with_chain()
+  seen = state.preview([2]).fingerprint
+  revised = state.revision_on(1, reword("2", "terms", "words"))
+  expect state.revise(chair, 2, revised) fails Refusal { code: :not_allowed, .. }
+
+  state.revise(ann, 2, revised)
+  expect state.open_statuses()
+    == [:ready, :ready, :needs_rework(Rework { reason: :base_revised, because_of: 2 })]
+  expect state.accept(chair, 2, seen) fails Refusal { code: :outdated, .. }
+
+  state.revise(ann, 3, state.revision_on(2, reword("2", "Old", "Odd")))
+  state.accept_now(3)
+  expect state.draft().clauses[1].text == "Odd words"
+  expect state.revise(ann, 2, state.revision_on(1, remove("1"))) fails Refusal { code: :closed, .. }
+}
+
+test "a proposal can't come to build on itself" {
+  var state = meeting_with_chain()
+  revised = state.revision_on(each(1..4), remove("1"))
+  expect state.revise(ann, 1, revised) fails Refusal { code: :bad_change, .. }
+}
+
+test "the author withdraws and the chair rejects" {
+  var state = meeting_with_chain()
+  expect state.withdraw(chair, 2) fails Refusal { code: :not_allowed, .. }
+  expect state.reject(ann, 2) fails Refusal { code: :not_allowed, .. }
+
+  if each(true, false) { state.withdraw(ann, 2) } else { state.reject(chair, 2) }
+  expect state.open_statuses()
+    == [:ready, :needs_rework(Rework { reason: :base_dropped, because_of: 2 })]
+  expect state.accept_now(2) fails Refusal { code: :closed, .. }
+
+  state.accept_now(1)
+  expect state.withdraw(ann, 1) fails Refusal { code: :closed, .. }
 }

@@ -5,7 +5,7 @@ import server/auth_throttle
 import server/config
 import server/listener
 import server/rules
-import ./protocol { Proposed, Reply, Welcome }
+import ./protocol { ProposalNumber, Reply, Welcome }
 import ./refusal { Refusal }
 import ./screen { Screen }
 import ./state { Member, State, database }
@@ -68,10 +68,13 @@ fn respond(member: Member, edit screen: Screen, line: [u8]) -> Reply {
   match protocol.parse(line) {
     :hello(_) => fail Refusal(:bad_request, "you're signed in already")
     :select(it) => screen.select(database.state(), it.proposals)
+    :revise(it) => save(state => state.revise(member, it.proposal, it.submission.value))
+    :withdraw(it) => save(state => state.withdraw(member, it.proposal))
+    :reject(it) => save(state => state.reject(member, it.proposal))
     :accept(it) => save(state => state.accept(member, it.proposal, it.seen))
     :edit_draft(it) => save(state => state.edit_draft(member, it.seen, it.changes))
     :propose(it) =>
-      return :proposed(Proposed { proposal: save(state => state.propose(member, it)) })
+      return :proposed(ProposalNumber { proposal: save(state => state.propose(member, it)) })
   }
 
   :ok
