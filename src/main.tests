@@ -269,3 +269,16 @@ test "a revision reaches the screens that are previewing the proposal" {
     expect field(latest(receive("bob"), "no_preview"), "message") == "proposal 1 has been withdrawn"
   })
 }
+
+test "any member can look up what a proposal said and what became of it" {
+  with_server(() => {
+    _ = send("cat", propose_rivals()[0])
+    expect field(latest(send("bob", `{"type":"show","proposal":1}`), "proposal"), "status")
+      == "accepted"
+
+    details = latest(send("bob", `{"type":"show","proposal":2}`), "proposal")
+    expect field(details, "status") == "needs_rework"
+    expect details.contains(`[{"type":"reword","clause":"1","strike":"Scope","text":"Purpose"}]`)
+    expect field(send("bob", `{"type":"show","proposal":-1}`)[0], "code") == "unknown_proposal"
+  })
+}

@@ -16,6 +16,7 @@ pub type Request =
   | propose(Submission)
   | revise(Revise)
   | withdraw(ProposalNumber)
+  | show(ProposalNumber)
   | select(Select)
   | accept(Accept)
   | reject(ProposalNumber)
@@ -40,6 +41,7 @@ pub type Reply =
   | welcome(Welcome)
   | ok
   | proposed(ProposalNumber)
+  | proposal(Details)
   | error(Refusal)
   | unconfirmed  // Saving failed in a way that may have left the change on the disk.
 
@@ -47,7 +49,20 @@ pub Reply is Json { tag = :member("type") }
 
 pub data Welcome { member: Text, chair: Text }
 
-pub fn Reply.line(self) -> Text { json.encode(self) + "\n" }
+pub data Details {
+  proposal: ProposalId,
+  author: Text,
+  title: Text,
+  version: Int,
+  builds_on: ProposalId?,
+  status: Text,
+  changes: Bundle?,  // none once it's withdrawn
+}
+
+pub fn Reply.line(self) -> Text {
+  text = json.encode_deep(self) catch _ { panic("a saved proposal's clauses aren't nested deeply") }
+  text + "\n"
+}
 
 // An update comes unasked, and replaces what the last one of its kind said.
 pub type Update =

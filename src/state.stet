@@ -2,7 +2,7 @@
 // which is discarded if the command is refused, so it needn't undo its earlier steps.
 import server/saved_state
 import server/store
-import ./changes { Change, anchor, named_clauses }
+import ./changes { Bundle, Change, anchor, named_clauses }
 import ./draft { Draft }
 import ./patch { Patch, apply_all, patched_in_turn }
 import ./proposals { Proposal, ProposalId, Proposals, Submission }
@@ -13,11 +13,15 @@ const max_draft_size = 8_000_000  // about 350,000 words
 
 pub data Member { name: Text, is_chair: Bool }
 
+// A proposal's changes as they were written, which its author needs in order to rework it.
+pub data Original { changes: Bundle }
+
 pub type State {
   pub readonly revision: Size = 0,  // how many times the draft has changed
   // Only the current revision is kept. It's in a table so that other changes don't write it again.
   drafts: store.Table<Int, Frozen<Draft>> = store.Table(),
   pub readonly proposals: Proposals = Proposals(),
+  pub readonly originals: store.Table<ProposalId, Original> = store.Table(),
   pub readonly saves: Size = 0,  // how many times anything has changed
   ids: Ids = Ids(),
 }
@@ -86,7 +90,9 @@ pub fn State.preview(self, selection: [ProposalId]) -> Frozen<Draft> {
 
 pub fn State.propose(edit self, member: Member, submission: Submission) -> ProposalId {
   (proposal, patch) = @prepare(member, submission, version: 1)
-  @proposals.add(proposal, patch)
+  id = @proposals.add(proposal, patch)
+  @originals.put(id, Original { changes: submission.changes })
+  id
 }
 
 pub fn State.revise(edit self, member: Member, id: ProposalId, submission: Submission) {
@@ -96,6 +102,7 @@ pub fn State.revise(edit self, member: Member, id: ProposalId, submission: Submi
   check_author(member, earlier)
   (proposal, patch) = @prepare(member, submission, earlier.version + 1)
   @proposals.revise(id, proposal, patch)
+  @originals.put(id, Original { changes: submission.changes })
 }
 
 pub fn State.withdraw(edit self, member: Member, id: ProposalId) {
@@ -103,6 +110,7 @@ pub fn State.withdraw(edit self, member: Member, id: ProposalId) {
 
   check_author(member, @proposals.get(id))
   @proposals.drop(id, :withdrawn)
+  @originals.remove(id)  // Or proposing and withdrawing would get around the quotas.
 }
 
 pub fn State.reject(edit self, member: Member, id: ProposalId) {

@@ -5,7 +5,8 @@ import server/auth_throttle
 import server/config
 import server/listener
 import server/rules
-import ./protocol { ProposalNumber, Reply, Welcome }
+import ./protocol { Details, ProposalNumber, Reply, Welcome }
+import ./proposals { ProposalId }
 import ./refusal { Refusal }
 import ./screen { Screen }
 import ./state { Member, State, database }
@@ -67,6 +68,7 @@ fn serve_member(edit connection: listener.Connection, member: Member) {
 fn respond(member: Member, edit screen: Screen, line: [u8]) -> Reply {
   match protocol.parse(line) {
     :hello(_) => fail Refusal(:bad_request, "you're signed in already")
+    :show(it) => return :proposal(details_of(database.state(), it.proposal))
     :select(it) => screen.select(database.state(), it.proposals)
     :revise(it) => save(state => state.revise(member, it.proposal, it.submission.value))
     :withdraw(it) => save(state => state.withdraw(member, it.proposal))
@@ -78,6 +80,19 @@ fn respond(member: Member, edit screen: Screen, line: [u8]) -> Reply {
   }
 
   :ok
+}
+
+fn details_of(state: State, id: ProposalId) -> Details {
+  proposal = state.proposals.get(id)
+  Details {
+    proposal: id,
+    author: proposal.author,
+    title: proposal.title,
+    version: proposal.version,
+    builds_on: proposal.builds_on,
+    status: proposal.status.word(),
+    changes: state.originals.get(id)?.changes,
+  }
 }
 
 // Runs a command, and returns once its changes are on disk.
