@@ -36,6 +36,8 @@ pub State is saved_state.Stored {
   fn rules(_before: State, _after: State, edit _tx: saved_state.Tx) {}
 }
 
+pub fn State.new() -> State { State {} }
+
 // ## The draft
 
 pub fn State.draft(self) -> Frozen<Draft> {

@@ -1,0 +1,178 @@
+// A plain model of a meeting, which shares no code with the server.
+//
+// Every word and every clause has a name that's used only once, so the model needs no anchors. It
+// keeps a proposal's changes by those names, and carries them out one at a time.
+
+pub type Name = Int
+
+pub type Word = plain(Name) | reference(name: Name, to: Name)
+pub data Section { name: Name, depth: Int, words: List<Word> }
+pub type Place = top | after(Name) | first_under(Name)
+
+pub type Action =
+  | strike(section: Name, struck: List<Word>, added: List<Word>)
+  | insert(Place, Name, List<Word>)
+  | remove(Name)
+  | move(Name, Place)
+
+// Two proposals overlap if they take the same one of these.
+pub type Part = word(Word) | section(Name) | place(Place)
+
+pub data Document { sections: List<Section> = [] }
+
+fn Document.position(self, name: Name) -> Int {
+  @sections.find_where(it => it.name == name) else panic("a change lost its clause")
+}
+
+// Returns a section and all that's under it.
+pub fn Document.family(self, name: Name) -> List<Section> {
+  at = @position(name)
+  var end = at + 1
+  while end < @sections.size and @sections[end].depth > @sections[at].depth { end += 1 }
+
+  copy @sections[at..end]
+}
+
+pub fn Document.number(self, name: Name) -> Text {
+  at = @sections.find_where(it => it.name == name) else return "removed"
+  depth = @sections[at].depth
+  parent = @sections[..at].find_last_where(it => it.depth < depth)
+  rank = @sections[(parent else 0)..at + 1].count(it => it.depth == depth)
+  if parent is some(i) { "{@number(@sections[i].name)}.{rank}" } else { "{rank}" }
+}
+
+pub fn Document.spell(self, words: [Word]) -> Text {
+  spelled = words.map(word => match word {
+    :plain(name) => "w{name}"
+    :reference(name, to) => "r{name}[[{@number(to)}]]"
+  })
+
+  spelled.join(" ")
+}
+
+pub fn Document.text(self) -> Text {
+  @sections.map(it => "{@number(it.name)} {@spell(it.words)}").join(" | ")
+}
+
+pub fn Document.parts_taken(self, action: Action) -> List<Part> {
+  match action {
+    :strike(_, struck, _) => struck.map(word => Part.word(word))
+    :insert(place, _, _) => [:place(place)]
+    :remove(name) =>
+      @frame(name) + @family(name).flat_map(it => it.words).map(word => Part.word(word))
+    :move(name, place) => @frame(name) + [Part.place(place)]
+  }
+}
+
+fn Document.frame(self, name: Name) -> List<Part> {
+  @family(name).flat_map(it => [
+    Part.section(it.name),
+    Part.place(:after(it.name)),
+    Part.place(:first_under(it.name)),
+  ])
+}
+
+pub fn Document.carry_out(edit self, action: Action) {
+  match action {
+    :strike(name, struck, added) => {
+      position = @position(name)
+      edit words = @sections[position].words
+      at = words.find(struck[0]) else panic("a change lost its words")
+      if words[at..].first_items(struck.size) != struck {
+        panic("a change would overwrite unseen words")
+      }
+
+      words = words[..at] + added + words[at + struck.size..]
+    }
+    :insert(place, name, words) => @put(place, [Section { name, depth: 1, words }])
+    :remove(name) => _ = @cut(name)
+    :move(name, place) => {
+      family = @cut(name)
+      @put(place, family)
+    }
+  }
+}
+
+fn Document.cut(edit self, name: Name) -> List<Section> {
+  family = @family(name)
+  @sections.retain(it => not family.has(it))
+  family
+}
+
+fn Document.put(edit self, place: Place, family: [Section]) {
+  (at, depth) = match place {
+    :top => (0, 1)
+    :after(name) => (@position(name) + @family(name).size, @family(name)[0].depth)
+    :first_under(name) => (@position(name) + 1, @family(name)[0].depth + 1)
+  }
+
+  shifted = family.map(it => Section { ..it, depth: it.depth - family[0].depth + depth })
+  @sections = @sections[..at] + shifted + @sections[at..]
+}
+
+// ## Proposals
+
+pub type Standing = ready | needs_rework | accepted | withdrawn
+
+pub data Motion {
+  base: Int?,
+  actions: List<Action>,
+  parts: List<Part>,
+  standing: Standing = :ready,
+}
+
+pub data Meeting { document: Document = Document {}, motions: Map<Int, Motion> = Map() }
+
+pub fn Meeting.with_standing(self, standing: Standing) -> List<Int> {
+  @motions.keys().filter(id => @motions[id].standing == standing)
+}
+
+pub fn Meeting.chain(self, last: Int?) -> List<Int> {
+  id = last else return []
+  if @motions[id].standing is :accepted { [] } else { @chain(@motions[id].base) + [id] }
+}
+
+pub fn Meeting.collide(self, a: Int, b: Int) -> Bool {
+  @chain(a).any(x => @chain(b).any(y => @overlap(x, y)))
+}
+
+// A proposal is free to change what those that it builds on have changed.
+fn Meeting.overlap(self, a: Int, b: Int) -> Bool {
+  not @chain(a).has(b) and not @chain(b).has(a) and @takes_any(a, @motions[b].parts)
+}
+
+fn Meeting.takes_any(self, id: Int, parts: [Part]) -> Bool {
+  @motions[id].parts.any(part => parts.has(part))
+}
+
+pub fn Meeting.preview(self, ids: [Int]) -> Document {
+  var trial = copy self
+  for id in ids { trial.accept(id) }
+
+  trial.document
+}
+
+pub fn Meeting.accept(edit self, id: Int) {
+  for step in @chain(id) {
+    for action in @motions[step].actions { @document.carry_out(action) }
+    for other in @with_standing(:ready) {
+      if @overlap(step, other) { @stand_down(other, :needs_rework) }
+    }
+
+    @motions[step].standing = :accepted
+  }
+}
+
+pub fn Meeting.edit_draft(edit self, motion: Motion) {
+  for action in motion.actions { @document.carry_out(action) }
+  for id in @with_standing(:ready) {
+    if @takes_any(id, motion.parts) { @stand_down(id, :needs_rework) }
+  }
+}
+
+pub fn Meeting.stand_down(edit self, id: Int, standing: Standing) {
+  @motions[id].standing = standing
+  for other in @with_standing(:ready) {
+    if @motions[other].base == id { @stand_down(other, :needs_rework) }
+  }
+}
