@@ -25,27 +25,22 @@ pub fn Screen.select(edit self, state: State, selection: [ProposalId]) {
   @ingredients = none
 }
 
-pub fn Screen.is_behind(self, state: State) -> Bool { @saves != state.saves }
+pub fn Screen.is_behind(self, state: State) -> Bool {
+  @saves != state.saves or @ingredients is none
+}
 
-// Returns the lines that bring the client up to date.
-pub fn Screen.catch_up(edit self, state: State) -> Text {
-  var lines = ""
-  if @revision != state.revision {
-    lines.add(draft_update(state).line())
-    @ingredients = none
-  }
-
-  if @is_behind(state) { lines.add(proposal_list(state).line()) }
-
+// Returns the lines that bring the client up to date, after the Screen that it will then have.
+pub fn Screen.catch_up(self, state: State) -> (Screen, Text) {
   ingredients = ingredients_of(state, @selection)
-  if @ingredients != ingredients and not @selection.is_empty() {
+  is_new_draft = @revision != state.revision
+  var lines = ""
+  if is_new_draft { lines.add(draft_update(state).line()) }
+  if @saves != state.saves { lines.add(proposal_list(state).line()) }
+  if not @selection.is_empty() and (is_new_draft or @ingredients != ingredients) {
     lines.add(preview_update(state, @selection).line())
   }
 
-  @saves = state.saves
-  @revision = state.revision
-  @ingredients = ingredients
-  lines
+  (Screen { ..self, saves: state.saves, revision: state.revision, ingredients }, lines)
 }
 
 fn draft_update(state: State) -> Update {

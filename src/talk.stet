@@ -1,10 +1,12 @@
 // Handles one connection: signs the member in, answers requests, and keeps the screen up to date.
+import cores
 import error
 import net
 import server/auth_throttle
 import server/config
 import server/listener
 import server/rules
+import server/slots
 import ./protocol { Details, ProposalNumber, Reply, Welcome }
 import ./proposals { ProposalId }
 import ./refusal { Refusal }
@@ -13,6 +15,7 @@ import ./state { Member, State, database }
 
 const max_hello_size = 1 << 10
 const max_request_size = 1 << 20
+const max_updates_at_once = 4
 
 pub const options: listener.Options = listener.Options {
   request_read_timeout: 60s,
@@ -46,8 +49,7 @@ fn sign_in(socket: net.Conn, line: [u8], group: Group) -> Text {
 fn serve_member(edit connection: listener.Connection, member: Member) {
   var screen = Screen()
   loop {
-    updates = screen.catch_up(database.state())
-    connection.send(updates)
+    send_updates(edit connection, edit screen)
     news = database.watch(state => screen.is_behind(state)) catch _ {
       fail listener.EndReason.aborted
     }
@@ -63,6 +65,21 @@ fn serve_member(edit connection: listener.Connection, member: Member) {
 
     connection.send(reply.line())
   }
+}
+
+fn send_updates(edit connection: listener.Connection, edit screen: Screen) {
+  if not screen.is_behind(database.state()) { return }
+  connection.flush()
+
+  // Every screen wakes at once, and a long preview takes time and memory. So they take turns, and
+  // work on other threads while this one goes on answering requests.
+  (caught_up, lines) = slots.run_when_free("screens", () => max_updates_at_once, forever, () => {
+    state = database.state()
+    cores.compute(() => screen.catch_up(state)) else fail listener.EndReason.aborted
+  }) else fail listener.EndReason.aborted
+
+  screen = caught_up
+  connection.send(lines)
 }
 
 fn respond(member: Member, edit screen: Screen, line: [u8]) -> Reply {
