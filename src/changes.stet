@@ -68,6 +68,7 @@ pub fn anchor(changes: [Change], draft: Draft, edit ids: Ids) -> Patch {
     }
   }
 
+  builder.check_for_false_references()
   builder.fill_gaps()
   ids = builder.ids
   builder.patch
@@ -108,6 +109,17 @@ fn Builder.words_of(self, text: Wording) -> List<Content> {
     some(name) => Content.reference(@labels.get(name) else @outline.clause(name))
     none => Content.word(piece)
   })
+}
+
+// New brackets next to old ones could look like a reference, which then wouldn't follow its clause.
+fn Builder.check_for_false_references(self) {
+  for clause, _ in @searchables {
+    words = @patch.apply(@wordings.of(clause))
+    plain = words.map(token => if token.content is :word(word) { word } else { " " }).join("")
+    if wording.split(plain).any(piece => wording.leading_reference(piece) is not none) {
+      fail Refusal(:bad_change, "a cross-reference has to be written whole, in one change")
+    }
+  }
 }
 
 // A label can be used before the clause that has it.

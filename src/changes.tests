@@ -113,3 +113,8 @@ test "a new reference has to name exactly one clause" {
     expect changed([rewrite("1", text)]) fails Refusal { code: :bad_change, .. }
   }
 }
+
+test "a reference can't be pieced together from plain brackets" {
+  expect reworded("See [1].", [reword("1", "1", "[1]")]) fails Refusal { code: :bad_change, .. }
+  expect reworded("See [1].", [reword("1", "[1]", "[[1]]")]) == "See [[1]]."
+}

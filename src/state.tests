@@ -219,3 +219,10 @@ test "the author withdraws and the chair rejects" {
   state.accept_now(1)
   expect state.withdraw(ann, 1) fails Refusal { code: :closed, .. }
 }
+
+test "a flagged reference can be struck and mended" {
+  var state = meeting()
+  state.edit_now([remove("2.1")])
+  state.edit_now([reword("3", "[[removed]]", "[[2]]")])
+  expect text_of(state.draft()) == "1 Scope | 2 Retries | 3 See [[2]]."
+}
