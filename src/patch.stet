@@ -63,7 +63,10 @@ pub fn apply_all(text: [Token], patches: [Frozen<Patch>]) -> List<Token> {
   all.apply(text)
 }
 
+// Combining by halves keeps a long chain from being copied once for each of its patches.
+// allow(deep-input): Each call halves the list.
 fn combine(patches: [Frozen<Patch>]) -> Patch {
+  claim terminates
   claim does_all(result, patches)
 
   match patches {

@@ -214,6 +214,7 @@ pub fn Proposals.mark_accepted(edit self, id: ProposalId) {
   }
 }
 
+// allow(may-not-terminate): It only goes on to ready proposals, and each step leaves one fewer.
 fn Proposals.send_back(edit self, id: ProposalId, rework: Rework) {
   @set_aside(id, :needs_rework(rework))
   @send_back_built_on(id, :base_needs_rework)

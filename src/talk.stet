@@ -20,6 +20,7 @@ const max_updates_at_once = 4
 pub const options: listener.Options = listener.Options {
   request_read_timeout: 60s,
   shutdown_timeout: 4s,
+  memory_per_connection: 4 << 20,  // A slow screen holds a whole draft and a preview.
 }
 
 // Who may sign in, and which of them chairs.
