@@ -16,3 +16,17 @@ SPEC.md leaves these open. Each has the answer that the server gives today.
 5. Every screen ends up with the current wording, the current list of proposals and the current preview of its selection.
 6. Only the chair changes the draft, and only I revise or withdraw my proposal.
 7. Nothing that the server has confirmed is lost in a crash, and nothing is half done.
+
+## Other rules
+- Revising a proposal sends back all that build on it, even if the revision doesn't touch their words.
+- A proposal that needs rework stays so until it's revised, even if the old wording is put back. It counts toward the quotas meanwhile.
+- A proposal whose base has been accepted carries on against the draft.
+- The changes in one request mustn't overlap each other, except that several may put clauses in the same place, in the order given, or directly after a clause that's removed or moved. To move a subclause out and remove its parent, build one proposal on another.
+- A proposal's `clauses` leaves out those that aren't in the draft yet.
+- A refused `select` leaves the earlier selection in place. A selection ends with its connection, and passes over proposals that have been accepted.
+- New wording can't refer to a clause that doesn't exist, so it can't contain `[[removed]]`, and there's no way to write `[[name]]` as plain text. If separate proposals happen to spell that between them, it's plain text, and isn't in the clause's `references`.
+- Wordings and titles can have tabs and line feeds, but no other control characters, and no marks that change the direction of text.
+- A word ends at a space, a punctuation mark or a symbol, in any script.
+- A withdrawn proposal's changes are forgotten. Those of accepted and rejected ones are kept, but earlier versions of proposals and of the draft aren't.
+- The limit on the draft's length applies at each acceptance. So near it, a proposal that shortens the draft may have to be accepted first.
+- The connection is closed after a failed sign-in or a line that's too long. After any other error it stays open.

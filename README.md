@@ -1,3 +1,123 @@
 # Live draft
 
-A TCP server that keeps a working group's proposals attached to its changing draft. SPEC.md says what it's for.
+A TCP server for a standards working group. It keeps pending proposals attached to the draft as the text changes, shows which of them collide, and mirrors a preview of any compatible set. When the chair accepts one, every screen gets the new wording, the renumbered references and the list of proposals that need rework.
+
+## Running it
+
+    stet build
+    TOKENS=cat:cat-example-token,ann:ann-example-token tmp/main --listen 127.0.0.1:7000 --chair cat
+
+`TOKENS` names the members. In real use, make each token from 16 random bytes. The draft and its proposals are saved in `data`, or in the folder that `--data` names. Connections aren't encrypted, so outside a trusted network, use a TLS or SSH tunnel.
+
+## A short meeting
+
+Each message is one line of JSON. Here the chair sends the lines marked `>` to a new server, and gets those marked `<`.
+
+```
+> {"type":"hello","token":"cat-example-token"}
+< {"type":"welcome","member":"cat","chair":"cat"}
+< {"type":"draft","revision":0,"fingerprint":"4f53cda18c2baa0c0354bb5f9a3ecbe5","clauses":[]}
+< {"type":"proposals","ready":[],"need_rework":[]}
+
+> {"type":"edit_draft","seen":"4f53cda18c2baa0c0354bb5f9a3ecbe5","changes":[{"type":"insert","after":"0","clauses":[{"text":"A peer may retry.","label":"retry"},{"text":"See [[retry]]."}]}]}
+< {"type":"ok"}
+< {"type":"draft","revision":1,"fingerprint":"ab043cf38fbb7ad42029be35c0fb244d","clauses":[{"id":1,"number":"1","text":"A peer may retry.","references":[]},{"id":2,"number":"2","text":"See [[1]].","references":["1"]}]}
+< {"type":"proposals","ready":[],"need_rework":[]}
+
+> {"type":"propose","title":"Add a scope","seen":"ab043cf38fbb7ad42029be35c0fb244d","changes":[{"type":"insert","after":"0","clauses":[{"text":"Scope"}]},{"type":"reword","clause":"1","strike":"may","text":"shall"}]}
+< {"type":"proposed","proposal":1}
+< {"type":"proposals","ready":[{"proposal":1,"author":"cat","title":"Add a scope","version":1,"clauses":["1"],"collides_with":[]}],"need_rework":[]}
+
+> {"type":"propose","title":"No retries","seen":"ab043cf38fbb7ad42029be35c0fb244d","changes":[{"type":"remove","clause":"1"}]}
+< {"type":"proposed","proposal":2}
+< {"type":"proposals","ready":[{"proposal":1,"author":"cat","title":"Add a scope","version":1,"clauses":["1"],"collides_with":[2]},{"proposal":2,"author":"cat","title":"No retries","version":1,"clauses":["1"],"collides_with":[1]}],"need_rework":[]}
+
+> {"type":"select","proposals":[1]}
+< {"type":"ok"}
+< {"type":"preview","proposals":[1],"fingerprint":"2710a0fa6b33061bda51ad056d76b96b","clauses":[{"id":24,"number":"1","text":"Scope","references":[]},{"id":1,"number":"2","text":"A peer shall retry.","references":[]},{"id":2,"number":"3","text":"See [[2]].","references":["2"]}]}
+
+> {"type":"accept","proposal":1,"seen":"2710a0fa6b33061bda51ad056d76b96b"}
+< {"type":"ok"}
+< {"type":"draft","revision":2,"fingerprint":"2710a0fa6b33061bda51ad056d76b96b","clauses":[{"id":24,"number":"1","text":"Scope","references":[]},{"id":1,"number":"2","text":"A peer shall retry.","references":[]},{"id":2,"number":"3","text":"See [[2]].","references":["2"]}]}
+< {"type":"proposals","ready":[],"need_rework":[{"proposal":2,"author":"cat","title":"No retries","reason":"overlaps_accepted","because_of":1}]}
+< {"type":"preview","proposals":[],"fingerprint":"2710a0fa6b33061bda51ad056d76b96b","clauses":[{"id":24,"number":"1","text":"Scope","references":[]},{"id":1,"number":"2","text":"A peer shall retry.","references":[]},{"id":2,"number":"3","text":"See [[2]].","references":["2"]}]}
+```
+
+## The protocol
+
+### Requests
+
+Each request gets one reply, in order, and a change is on disk before it's confirmed. Fields in brackets are optional.
+
+| `type` | Fields | Who | Reply |
+|-|-|-|-|
+| `hello` | `token` | Everyone, first | `welcome` |
+| `propose` | `title`, [`builds_on`], `seen`, `changes` | Any member | `proposed` |
+| `revise` | `proposal`, and the fields of `propose` | Its author | `ok` |
+| `withdraw` | `proposal` | Its author | `ok` |
+| `show` | `proposal` | Any member | `proposal`, with its `status` and its `changes` as they were written |
+| `select` | `proposals` to preview on this connection, or `[]` to stop | Any member | `ok` |
+| `accept` | `proposal`, `seen` | The chair | `ok` |
+| `reject` | `proposal` | The chair | `ok` |
+| `edit_draft` | `seen`, `changes` | The chair | `ok` |
+
+`seen` is the `fingerprint` of the text that you were looking at. For `accept`, that's the proposal's own preview. With `builds_on`, it's the preview of that proposal. Otherwise it's the draft. If the text is different now, the request is refused as `outdated`.
+
+A refused request changes nothing, and gets an `error` with a `message` and one of these as its `code`: `bad_request`, `bad_token`, `bad_change`, `not_allowed`, `outdated`, `unknown_proposal`, `closed`, `needs_rework`, `collision`, `too_large` or `try_later`. If the reply is `unconfirmed`, or none comes, the change may have been saved, so reconnect and look before you send it again.
+
+### Changes
+
+| `type` | Fields | What it does |
+|-|-|-|
+| `reword` | `clause`, [`strike`], `text` | Puts `text` in place of the passage that `strike` quotes, or else of the clause's whole wording. The passage has to be whole words, and to occur just once in the clause. |
+| `insert` | `after`, `clauses` | Adds clauses, each with `text`, [`label`] and [`clauses`] of its own. |
+| `remove` | `clause` | Removes a clause and its subclauses. |
+| `move` | `clause`, `after` | Moves a clause and its subclauses. |
+
+`"after":"3.1"` is the place of a new 3.2. Write `"3.0"` for the first place under clause 3, and `"0"` for the top of the draft. All the changes in a request use the numbers of the text that was `seen`.
+
+A cross-reference is written `[[3.1]]`, or `[[label]]` for a clause that the same request adds. It's always shown with its clause's current number, or as `[[removed]]`, and is listed the same way in the clause's `references`.
+
+Two proposals **overlap** if they take the same thing:
+
+- A rewording takes the words that it strikes. To add words, strike a neighbor and repeat it.
+- An insertion takes its place.
+- A removal takes the clause and its subclauses, their words, and the places in and directly after it.
+- A move takes what a removal would, and its new place, but not the words. So rewordings follow a clause that moves.
+
+Proposals **collide** if they overlap, counting the pending ones that they build on.
+
+### Updates
+
+These come unasked, between replies. Each replaces the last of its kind, and a slow screen skips to the latest.
+
+| `type` | When | What it has |
+|-|-|-|
+| `draft` | At sign-in, and when the draft changes | All the clauses, and their `fingerprint` |
+| `proposals` | At sign-in, and after every change | The open proposals. Those that are `ready` have `collides_with`, and the current numbers of their `clauses`. Those that `need_rework` have a `reason`, and `because_of` if another proposal is the cause. |
+| `preview` | After `select`, and when the draft or those proposals change | The text with the selection applied, its `fingerprint`, and the pending `proposals` that went into it |
+| `no_preview` | In place of `preview`, while the selection can't be shown | A `code` and a `message` |
+
+The reasons for rework are `overlaps_accepted`, `overlaps_edit`, `base_needs_rework`, `base_revised` and `base_dropped`. A `revise` makes the proposal ready again.
+
+### Limits
+
+A request can have 1 MiB and 500 changes, a title 300 bytes, and a selection 1,000 entries. Clauses nest 12 deep. A draft or a preview can have about 350,000 words. Each member can have 100 open proposals that add about 90,000 words in all, and the group 300 that add about 700,000.
+
+On four cores, an acceptance reached 50 screens with their own previews of a 100,000-word draft in 0.5 s. With 100 screens and the longest draft, it took 3 s and under 1 GB.
+
+## What's proved, and what's tested
+
+Inside the server, a proposal is a *patch*, which replaces certain words and places of the text. These are proved:
+
+- If an acceptance succeeds, the draft is exactly that proposal's preview from just before. That it has the fingerprint which the chair sent is checked on every call.
+- Two patches that don't overlap, where neither builds on the other, give the same text in either order. Each leaves in place everything that the other is anchored to, and the test for whether two patches overlap is exact.
+- Applying a set of patches together, as a preview does, gives the same text as applying them one by one.
+- The name that's looked up for a cross-reference is the number that its clause is shown with, or "removed" if that clause isn't shown.
+- Accepting, rejecting and editing succeed only for the chair, and revising and withdrawing only for the author.
+
+The rest is only tested:
+
+- Random meetings are compared with a separate, plain model. That covers turning changes into patches, numbering clauses, writing references into the text, which proposals go into a preview, the lists of collisions and rework, and that valid requests succeed.
+- Tests of the whole server on a simulated network and disk cover sign-in, the protocol, updates to screens, simultaneous requests, crashes and disk failures.
+- test/largest.py runs the built server at its limits.
