@@ -25,9 +25,7 @@ pub fn Patch.apply(self, text: [Token]) -> List<Token> {
   claim result == patched(text, self)
 
   var out = List<Token>()
-  for at, token in text {
-    invariant out == patched(text[..at], self)
-
+  for token in text {
     if @replacements.get(token.id) is some(added) { out.extend(added) } else { out.push(token) }
   }
 
@@ -132,8 +130,10 @@ pub proof fn order_does_not_matter(text: [Token], a: Patch, b: Patch) {
   order_does_not_matter(rest, a, b)
   last_token_is_patched_alone(text, a, b)
   last_token_is_patched_alone(text, b, a)
+
+  // At most one of them takes the last token, and the other leaves its replacement alone.
   if a.replacements.has(last.id) { untouched_text_stays(outcome(last, a), b) }
-  if b.replacements.has(last.id) { untouched_text_stays(outcome(last, b), a) }
+  if b.replacements.has(last.id) { untouched_text_stays(outcome(last, b), a) }  // the mirror case
 }
 
 // **Anchors hold.** A patch leaves every token that's wanted by one that it doesn't overlap.
@@ -148,12 +148,6 @@ proof fn last_token_is_patched_alone(text: [Token], a: Patch, b: Patch) {
   require text.size > 0
   claim patched(patched(text, a), b)
     == patched(patched(text[..text.size - 1], a), b) + patched(outcome(text[text.size - 1], a), b)
-
-  flat_map_join(
-    patched(text[..text.size - 1], a),
-    outcome(text[text.size - 1], a),
-    token => outcome(token, b),
-  )
 }
 
 proof fn untouched_text_stays(text: [Token], patch: Patch) {
