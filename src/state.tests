@@ -226,3 +226,63 @@ test "a flagged reference can be struck and mended" {
   state.edit_now([reword("3", "[[removed]]", "[[2]]")])
   expect text_of(state.draft()) == "1 Scope | 2 Retries | 3 See [[2]]."
 }
+
+test "changes are refused unless they were written against the text that they'd apply to" {
+  var state = meeting_with_chain()
+  id = state.submit([rewrite("1", "Purpose")])
+  builds_on: ProposalId? = each(none, 1, 2)
+  earlier = state.preview(if builds_on is some(base) { [base] } else { [] }).fingerprint
+  state.edit_now([reword("2.1", "may", "shall")])
+
+  texts = [state.draft(), state.preview([1]), state.preview([2])]
+  current = texts[builds_on else 0].fingerprint
+  for seen in texts.map(text => text.fingerprint) + [earlier, ""] {
+    submission = Submission { title: "T", builds_on, seen, changes: [remove("2")] }
+    var trial = copy state
+    if seen == current {
+      expect trial.propose(ann, submission) succeeds
+      expect trial.revise(ann, id, submission) succeeds
+    } else {
+      expect trial.propose(ann, submission) fails Refusal { code: :outdated, .. }
+      expect trial.revise(ann, id, submission) fails Refusal { code: :outdated, .. }
+    }
+  }
+}
+
+test "even an empty wording can be taken by only one proposal" {
+  var state = meeting()
+  state.edit_now([each(rewrite("2.1", ""), reword("2.1", "A peer may retry twice.", ""))])
+  filler = state.submit([rewrite("2.1", "A peer may wait.")])
+  rival = state.submit([each(remove("2.1"), remove("2"), rewrite("2.1", "Void."))])
+  expect state.proposals.collisions()[filler] == [rival]
+
+  state.accept_now(filler)
+  expect state.open_statuses()
+    == [:needs_rework(Rework { reason: :overlaps_accepted, because_of: filler })]
+}
+
+test "the changes that are kept are those of a proposal's latest version" {
+  var state = meeting_with_chain()
+  revised = state.revision_on(1, reword("2", "terms", "words"))
+  state.revise(ann, 2, revised)
+  expect state.proposals.get(2).version == 2 and state.proposals.get(2).title == "Again"
+  expect state.originals.get(2)?.changes == revised.changes
+
+  state.reject(chair, 2)
+  state.withdraw(ann, 3)
+  expect state.originals.get(2)?.changes == revised.changes
+  expect state.originals.get(3) is none
+}
+
+test "when a chain is accepted, each rival is told which step it overlapped" {
+  var state = meeting_with_chain()
+  _ = state.submit([insert("1", [clause("Symbols")])])
+  _ = state.build_on(1, [remove("2")])
+  _ = state.submit([remove("3")])
+  state.accept_now(3)
+  expect state.open_statuses() == [
+    :needs_rework(Rework { reason: :overlaps_accepted, because_of: 1 }),
+    :needs_rework(Rework { reason: :overlaps_accepted, because_of: 2 }),
+    :needs_rework(Rework { reason: :overlaps_accepted, because_of: 3 }),
+  ]
+}
