@@ -2,7 +2,7 @@
 import random
 import ./changes { Change }
 import ./helpers { clause, insert, move, remove, reword, rewrite, text_of }
-import ./model { Action, Document, Meeting, Motion, Name, Place, Word }
+import ./model { Action, Blame, Document, Meeting, Motion, Name, Place, Word }
 import ./proposals { Submission }
 import ./refusal { Refusal }
 import ./state { Member, State }
@@ -26,7 +26,11 @@ fn Trial.compare(self) {
   expect text_of(draft) == @model.document.text()
   expect Set.of(draft.tokens.map(token => token.id)).size == draft.tokens.size
   for id, motion in @model.motions {
-    expect @state.proposals.get(id).status.word() == motion.standing.name
+    status = @state.proposals.get(id).status
+    expect status.word() == motion.standing.name
+    if status is :needs_rework(rework) {
+      expect motion.blame == Blame { reason: rework.reason.name, because_of: rework.because_of }
+    }
   }
 
   ready = @model.with_standing(:ready)
@@ -75,16 +79,20 @@ fn Trial.take_step(edit self) {
     }
     3 => {
       id = @rng.choice(open) else return
-      @state.withdraw(chair, id)
-      @model.stand_down(id, :withdrawn)
+      if @rng.below(2) == 0 {
+        @state.withdraw(chair, id)
+        @model.drop(id, :withdrawn)
+      } else {
+        @state.reject(chair, id)
+        @model.drop(id, :rejected)
+      }
     }
     4 | 5 => {
       candidates = open.filter(it => not @model.chain(base).has(it))
       id = @rng.choice(candidates) else return
       (motion, submission) = @make_up(base)
       @state.revise(chair, id, submission)
-      @model.stand_down(id, :needs_rework)
-      @model.motions[id] = motion
+      @model.revise(id, motion)
     }
     else => {
       (motion, submission) = @make_up(base)

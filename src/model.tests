@@ -112,13 +112,17 @@ fn Document.put(edit self, place: Place, family: [Section]) {
 
 // ## Proposals
 
-pub type Standing = ready | needs_rework | accepted | withdrawn
+pub type Standing = ready | needs_rework | accepted | rejected | withdrawn
+
+// Why a proposal needs rework, in README.md's words.
+pub data Blame { reason: Text, because_of: Int? = none }
 
 pub data Motion {
   base: Int?,
   actions: List<Action>,
   parts: List<Part>,
   standing: Standing = :ready,
+  blame: Blame? = none,
 }
 
 pub data Meeting { document: Document = Document {}, motions: Map<Int, Motion> = Map() }
@@ -154,25 +158,45 @@ pub fn Meeting.preview(self, ids: [Int]) -> Document {
 
 pub fn Meeting.accept(edit self, id: Int) {
   for step in @chain(id) {
-    for action in @motions[step].actions { @document.carry_out(action) }
-    for other in @with_standing(:ready) {
-      if @overlap(step, other) { @stand_down(other, :needs_rework) }
-    }
-
+    rivals = @with_standing(:ready).filter(other => not @chain(other).has(step))
+    @change_draft(@motions[step], rivals, Blame { reason: "overlaps_accepted", because_of: step })
     @motions[step].standing = :accepted
   }
 }
 
 pub fn Meeting.edit_draft(edit self, motion: Motion) {
-  for action in motion.actions { @document.carry_out(action) }
-  for id in @with_standing(:ready) {
-    if @takes_any(id, motion.parts) { @stand_down(id, :needs_rework) }
-  }
+  @change_draft(motion, @with_standing(:ready), Blame { reason: "overlaps_edit" })
 }
 
-pub fn Meeting.stand_down(edit self, id: Int, standing: Standing) {
-  @motions[id].standing = standing
-  for other in @with_standing(:ready) {
-    if @motions[other].base == id { @stand_down(other, :needs_rework) }
+fn Meeting.change_draft(edit self, motion: Motion, rivals: [Int], blame: Blame) {
+  for action in motion.actions { @document.carry_out(action) }
+
+  // If a proposal and its base take the same part, only the base takes it from the draft.
+  losers = rivals.filter(id => {
+    bases = @chain(@motions[id].base)
+    @takes_any(id, motion.parts.filter(part => not bases.any(base => @takes_any(base, [part]))))
+  })
+
+  for id in losers { @send_back(id, blame) }
+}
+
+pub fn Meeting.revise(edit self, id: Int, take motion: Motion) {
+  @send_back_built_on(id, "base_revised")
+  @motions[id] = motion
+}
+
+pub fn Meeting.drop(edit self, id: Int, standing: Standing) {
+  @motions[id] = Motion { ..@motions[id], standing, blame: none }
+  @send_back_built_on(id, "base_dropped")
+}
+
+fn Meeting.send_back(edit self, id: Int, blame: Blame) {
+  @motions[id] = Motion { ..@motions[id], standing: :needs_rework, blame }
+  @send_back_built_on(id, "base_needs_rework")
+}
+
+fn Meeting.send_back_built_on(edit self, base: Int, reason: Str) {
+  for id in @with_standing(:ready) {
+    if @motions[id].base == base { @send_back(id, Blame { reason, because_of: base }) }
   }
 }
