@@ -1,6 +1,7 @@
 // Short ways for tests to write changes and read drafts.
 import ./changes { Change, Insert, Move, NewClause, Remove, Reword }
-import ./draft { Draft }
+import ./draft { Clause, Draft }
+import ./model { Line }
 
 pub fn clause(text: Str, clauses: [NewClause] = []) -> NewClause { NewClause { text, clauses } }
 
@@ -26,4 +27,8 @@ pub fn sample() -> Change {
 
 pub fn text_of(draft: Draft) -> Text {
   draft.clauses.map(it => "{it.number} {it.text}").join(" | ")
+}
+
+pub fn lines_of(clauses: [Clause]) -> List<Line> {
+  clauses.map(it => (it.number, it.text, it.references))
 }

@@ -11,12 +11,13 @@ pub type Place = top | after(Name) | first_under(Name)
 
 pub type Action =
   | strike(section: Name, struck: List<Word>, added: List<Word>)
-  | insert(Place, Name, List<Word>)
+  | rewrite(section: Name, added: List<Word>)
+  | insert(Place, List<Section>)  // Those that go directly in the place have depth 1.
   | remove(Name)
   | move(Name, Place)
 
 // Two proposals overlap if they take the same one of these.
-pub type Part = word(Word) | section(Name) | place(Place)
+pub type Part = word(Word) | wording(Name) | section(Name) | place(Place)
 
 pub data Document { sections: List<Section> = [] }
 
@@ -41,27 +42,65 @@ pub fn Document.number(self, name: Name) -> Text {
   if parent is some(i) { "{@number(@sections[i].name)}.{rank}" } else { "{rank}" }
 }
 
-pub fn Document.spell(self, words: [Word]) -> Text {
+// Each word brings its own space, so that any of them can be struck out cleanly.
+pub fn spell(words: [Word], name_of: fn(Name) -> Text) -> Text {
   spelled = words.map(word => match word {
-    :plain(name) => "w{name}"
-    :reference(name, to) => "r{name}[[{@number(to)}]]"
+    :plain(name) => "w{name} "
+    :reference(name, to) => "r{name}[[{name_of(to)}]] "
   })
 
-  spelled.join(" ")
+  spelled.join("")
 }
 
-pub fn Document.text(self) -> Text {
-  @sections.map(it => "{@number(it.name)} {@spell(it.words)}").join(" | ")
+// A clause's number, its text and its references.
+pub type Line = (Text, Text, List<Text>)
+
+pub fn Document.lines(self) -> List<Line> {
+  @sections.map(
+    it => (
+      @number(it.name),
+      spell(it.words, to => @number(to)),
+      it.words.filter_map(word => if word is :reference(_, to) { @number(to) } else { none }),
+    )
+  )
 }
 
-pub fn Document.parts_taken(self, action: Action) -> List<Part> {
+pub fn Document.parts_taken(self, actions: [Action]) -> List<Part> {
+  actions.flat_map(action => @parts_cleared(action))
+    + actions.filter_map(destination).map(place => Part.place(place))
+}
+
+// A bundle may fill a place several times, and may fill the one after a clause that it takes away.
+pub fn Document.allows(self, actions: [Action]) -> Bool {
+  cleared = actions.flat_map(action => @parts_cleared(action))
+  vacated = actions.filter_map(action => match action {
+    :remove(name) | :move(name, _) => some(Place.after(name))
+    else => none
+  })
+
+  Set.of(cleared).size == cleared.size
+    and actions.filter_map(destination).all(it => vacated.has(it) or not cleared.has(:place(it)))
+}
+
+fn destination(action: Action) -> Place? {
+  match action {
+    :insert(place, _) | :move(_, place) => place
+    else => none
+  }
+}
+
+fn Document.parts_cleared(self, action: Action) -> List<Part> {
   match action {
     :strike(_, struck, _) => struck.map(word => Part.word(word))
-    :insert(place, _, _) => [:place(place)]
-    :remove(name) =>
-      @frame(name) + @family(name).flat_map(it => it.words).map(word => Part.word(word))
-    :move(name, place) => @frame(name) + [Part.place(place)]
+    :rewrite(name, _) => whole_wording(@family(name)[0])
+    :insert(_, _) => []
+    :remove(name) => @frame(name) + @family(name).flat_map(whole_wording)
+    :move(name, _) => @frame(name)
   }
+}
+
+fn whole_wording(section: Section) -> List<Part> {
+  [Part.wording(section.name)] + section.words.map(word => Part.word(word))
 }
 
 fn Document.frame(self, name: Name) -> List<Part> {
@@ -72,7 +111,21 @@ fn Document.frame(self, name: Name) -> List<Part> {
   ])
 }
 
-pub fn Document.carry_out(edit self, action: Action) {
+// Each destination is marked first, since the clause that it follows may be about to go.
+fn Document.carry_out(edit self, actions: [Action]) {
+  for i, action in reverse actions {
+    if destination(action) is some(place) {
+      @put(place, [Section { name: marker(i), depth: 1, words: [] }])
+    }
+  }
+
+  for i, action in actions { @carry_out_one(action, :after(marker(i))) }
+  @sections.retain(it => it.name > marker(0))
+}
+
+fn marker(action: Int) -> Name { -1 - action }
+
+fn Document.carry_out_one(edit self, action: Action, marked: Place) {
   match action {
     :strike(name, struck, added) => {
       position = @position(name)
@@ -84,11 +137,15 @@ pub fn Document.carry_out(edit self, action: Action) {
 
       words = words[..at] + added + words[at + struck.size..]
     }
-    :insert(place, name, words) => @put(place, [Section { name, depth: 1, words }])
+    :rewrite(name, added) => {
+      position = @position(name)
+      @sections[position].words = added
+    }
+    :insert(_, sections) => @put(marked, sections)
     :remove(name) => _ = @cut(name)
-    :move(name, place) => {
+    :move(name, _) => {
       family = @cut(name)
-      @put(place, family)
+      @put(marked, family)
     }
   }
 }
@@ -169,7 +226,11 @@ pub fn Meeting.edit_draft(edit self, motion: Motion) {
 }
 
 fn Meeting.change_draft(edit self, motion: Motion, rivals: [Int], blame: Blame) {
-  for action in motion.actions { @document.carry_out(action) }
+  if @document.parts_taken(motion.actions) != motion.parts {
+    panic("a change would take something that its author hadn't seen")
+  }
+
+  @document.carry_out(motion.actions)
 
   // If a proposal and its base take the same part, only the base takes it from the draft.
   losers = rivals.filter(id => {
