@@ -7,13 +7,13 @@ import ./changes { Change }
 import ./helpers { clause, insert, remove, reword, sample, sample_text }
 import ./protocol { Accept, EditDraft, Request, Select }
 import ./proposals { Submission }
+import ./room
+import ./wire { field, hello, join, receive, send, token }
 
 with scenarios
 
 // The sample draft, once its first clause is removed.
 const without_scope = "1 Retries | 1.1 A peer may retry twice. | 2 See [[1.1]]."
-
-fn token(member: Str) -> Text { "{member}-0123456789abcdef" }
 
 fn with_server(scenario: fn()) {
   members = ["ann", "bob", "cat"].map(name => "{name}:{token(name)}").join(",")
@@ -23,24 +23,6 @@ fn with_server(scenario: fn()) {
     scenario,
   )
 }
-
-// Sends a request, and returns the lines that have arrived on that connection since it was last
-// used.
-fn send(member: Str, request: Str) -> List<Text> { exchange(member, "{request}\n") }
-
-fn receive(member: Str) -> List<Text> { exchange(member, "") }
-
-fn exchange(member: Str, text: Str) -> List<Text> {
-  write_bytes(member, text, 1s).bytes().utf8_lossy().lines().map(line => "{line}")
-}
-
-fn hello(member: Str) -> Text {
-  json.object().put("type", "hello").put("token", token(member)).finish()
-}
-
-fn join(member: Str) -> List<Text> { send(member, hello(member)) }
-
-fn field(line: Str, name: Str) -> Text { json.parse(line).at(name).text() }
 
 fn kinds(lines: [Text]) -> List<Text> { lines.map(line => field(line, "type")) }
 
@@ -281,4 +263,10 @@ test "any member can look up what a proposal said and what became of it" {
     expect details.contains(`[{"type":"reword","clause":"1","strike":"Scope","text":"Purpose"}]`)
     expect field(send("bob", `{"type":"show","proposal":-1}`)[0], "code") == "unknown_proposal"
   })
+}
+
+test "through a random meeting and its power failures, screens show what the model says" (
+  seed: u64,
+) {
+  with_server(() => room.hold_meeting(seed))
 }

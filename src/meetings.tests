@@ -1,21 +1,30 @@
 // Holds random meetings on the real State and on the model, and compares them after every step.
+import format
 import random
 import ./bundles { Author, write_bundle }
 import ./helpers { lines_of }
 import ./model { Blame, Meeting, Motion }
 import ./proposals { Submission }
+import ./protocol { Accept, EditDraft, ProposalNumber, Request, Revise }
 import ./refusal { Refusal }
 import ./state { Member, State }
 
 const chair = Member { name: "cat", is_chair: true }
 
-type Trial { rng: random.Rng, author: Author, state: State = State(), model: Meeting = Meeting {} }
+pub type Trial {
+  rng: random.Rng,
+  author: Author,
+  pub readonly state: State = State(),
+  pub readonly model: Meeting = Meeting {},
+}
+
+pub fn Trial.new(seed: u64) -> Trial { Trial { rng: random.new(seed), author: Author(~seed) } }
 
 test "a meeting goes as the model says" (seed: u64) {
-  var trial = Trial { rng: random.new(seed), author: Author(~seed) }
-  for _ in 0..6 { trial.edit_draft(only_inserts: true) }
+  var trial = Trial(seed)
+  for _ in 0..6 { _ = trial.edit_draft(only_inserts: true) }
   for _ in 0..40 {
-    trial.take_step()
+    _ = trial.take_step()
     trial.compare()
     trial.compare_selection()
   }
@@ -66,46 +75,65 @@ fn Trial.compare_selection(edit self) {
 
 // ## Steps
 
-fn Trial.take_step(edit self) {
+// Ann and Bob take turns to propose.
+pub fn author_of(id: Int) -> Member {
+  Member { name: if id % 2 == 1 { "ann" } else { "bob" }, is_chair: false }
+}
+
+// Returns the request that would have a server take the same step.
+pub fn Trial.take_step(edit self) -> Request? {
   ready = @model.with_standing(:ready)
   open = ready + @model.with_standing(:needs_rework)
-  base: Int? = if @rng.below(2) == 0 { @rng.choice(ready) } else { none }
+  bases = if @rng.below(8) == 0 { @model.with_standing(:accepted) } else { ready }
+  base: Int? = if @rng.below(2) == 0 { @rng.choice(bases) } else { none }
   match @rng.below(12) {
     0 => @edit_draft(only_inserts: false)
-    1 | 2 => {
-      id = @rng.choice(ready) else return
-      @state.accept(chair, id, @state.preview([id]).fingerprint)
-      @model.accept(id)
-    }
-    3 => {
-      id = @rng.choice(open) else return
-      if @rng.below(2) == 0 {
-        @state.withdraw(chair, id)
-        @model.drop(id, :withdrawn)
-      } else {
-        @state.reject(chair, id)
-        @model.drop(id, :rejected)
-      }
-    }
-    4 | 5 => {
-      candidates = open.filter(it => not @model.chain(base).has(it))
-      id = @rng.choice(candidates) else return
-      (motion, submission) = @make_up(base)
-      @state.revise(chair, id, submission)
-      @model.revise(id, motion)
-    }
-    else => {
-      (motion, submission) = @make_up(base)
-      id = @state.propose(chair, submission)
-      @model.motions[id] = motion
-    }
+    1 | 2 => @accept(try @rng.choice(ready))
+    3 => @drop(try @rng.choice(open))
+    4 | 5 => @revise(try @rng.choice(open.filter(it => not @model.chain(base).has(it))), base)
+    else => @propose(base)
   }
 }
 
-fn Trial.edit_draft(edit self, only_inserts: Bool) {
+pub fn Trial.edit_draft(edit self, only_inserts: Bool) -> Request {
   (motion, submission) = @make_up(none, only_inserts)
   @state.edit_draft(chair, submission.seen, submission.changes)
   @model.edit_draft(motion)
+  :edit_draft(EditDraft { seen: submission.seen, changes: submission.changes })
+}
+
+fn Trial.accept(edit self, id: Int) -> Request {
+  seen = @state.preview([id]).fingerprint
+  @state.accept(chair, id, seen)
+  @model.accept(id)
+  :accept(Accept { proposal: id, seen })
+}
+
+fn Trial.drop(edit self, id: Int) -> Request {
+  if @rng.below(2) == 0 {
+    @state.withdraw(author_of(id), id)
+    @model.drop(id, :withdrawn)
+    :withdraw(ProposalNumber { proposal: id })
+  } else {
+    @state.reject(chair, id)
+    @model.drop(id, :rejected)
+    :reject(ProposalNumber { proposal: id })
+  }
+}
+
+fn Trial.revise(edit self, id: Int, base: Int?) -> Request {
+  (motion, submission) = @make_up(base)
+  @state.revise(author_of(id), id, submission)
+  @model.revise(id, motion)
+  :revise(Revise { proposal: id, submission: format.Flat { value: submission } })
+}
+
+fn Trial.propose(edit self, base: Int?) -> Request {
+  (motion, submission) = @make_up(base)
+  id = @model.motions.size + 1
+  expect @state.propose(author_of(id), submission) == id
+  @model.motions[id] = motion
+  :propose(submission)
 }
 
 // Returns the same bundle in the model's terms and in the protocol's. Any change that the model
@@ -115,7 +143,7 @@ fn Trial.make_up(edit self, base: Int?, only_inserts: Bool = false) -> (Motion, 
   (document, seen) = (@model.preview(chain), @state.preview(chain).fingerprint)
   (actions, misfits) = @author.make_up_bundle(document, only_inserts)
   submission = Submission {
-    title: "T",
+    title: "Title {@rng.below(1000)}",
     builds_on: base,
     seen,
     changes: write_bundle(document, actions),

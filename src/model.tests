@@ -82,6 +82,15 @@ pub fn Document.allows(self, actions: [Action]) -> Bool {
     and actions.filter_map(destination).all(it => vacated.has(it) or not cleared.has(:place(it)))
 }
 
+// The clause that an action is about, or that it inserts something after or under.
+pub fn subject(action: Action) -> Name? {
+  match action {
+    :strike(name, _, _) | :rewrite(name, _) | :remove(name) | :move(name, _) => name
+    :insert(:after(name) | :first_under(name), _) => name
+    :insert(:top, _) => none
+  }
+}
+
 fn destination(action: Action) -> Place? {
   match action {
     :insert(place, _) | :move(_, place) => place
