@@ -5,7 +5,7 @@ import tasks
 import server/scenarios { checkpoint, power_loss, send_sigterm, set_disk_fault, start, write_bytes }
 import ./changes { Change }
 import ./helpers { clause, insert, remove, reword, sample, sample_text }
-import ./protocol { Accept, EditDraft, Request, Select }
+import ./protocol { Accept, EditDraft, ProposalNumber, Request, Select }
 import ./proposals { Submission }
 import ./room
 import ./wire { field, hello, join, receive, send, token }
@@ -49,6 +49,8 @@ fn propose(seen: Str, change: Change) -> Text {
 }
 
 fn select(proposals: [Int]) -> Text { json.encode_deep(Request.select(Select { proposals })) }
+
+fn show(proposal: Int) -> Text { json.encode_deep(Request.show(ProposalNumber { proposal })) }
 
 fn accept(proposal: Int, seen: Str) -> Text {
   json.encode_deep(Request.accept(Accept { proposal, seen }))
@@ -234,6 +236,53 @@ test "whatever fails, an acceptance happens whole or not at all, and a confirmed
       expect not replies.any(line => line.contains(`"type":"error"`))
       expect text_in(lines, "draft") == without_scope
       expect latest(lines, "proposals").contains(`"ready":[],"need_rework":[{"proposal":2,`)
+    }
+  })
+}
+
+// All that a member who signs in can learn about the first three proposals and the draft.
+fn snapshot(connection: Str) -> List<Text> {
+  send(connection, hello("ann")) + [1, 2, 3].flat_map(id => {
+    send(connection, show(id)) + send(connection, select([id])) + send(connection, select([]))
+  })
+}
+
+type Command = edit_draft | propose | revise | withdraw | reject
+
+// Returns who sends the command, and the request, once there are two proposals that collide.
+fn prepare(command: Command) -> (Text, Text) {
+  _ = propose_rivals()
+  seen = fingerprint(send("desk", hello("cat")), "draft")
+  proposal = propose(seen, remove("2"))
+  match command {
+    :edit_draft => ("cat", edit_draft(seen, [reword("1", "Scope", "Aim")]))
+    :propose => ("ann", proposal)
+    :revise => ("ann", proposal.replace(`"propose"`, `"revise","proposal":1`))
+    :withdraw => ("ann", `{"type":"withdraw","proposal":1}`)
+    :reject => ("cat", `{"type":"reject","proposal":1}`)
+  }
+}
+
+test "whatever fails, each other command happens whole or not at all, and is kept if confirmed" {
+  command = each(Command.all)
+  var whole = List<Text>()
+  with_server(() => {
+    (member, request) = prepare(command)
+    expect kinds(send(member, request)).any(kind => kind is "ok" | "proposed")
+    whole = snapshot("later")
+  })
+
+  with_server(() => {
+    (member, request) = prepare(command)
+    before = snapshot("earlier")
+    expect before != whole
+
+    replies = kinds(simulate(() => send(member, request)))
+    if snapshot("later") == whole {
+      expect not replies.has("error")
+    } else {
+      expect snapshot("again") == before
+      expect not replies.has("ok") and not replies.has("proposed")
     }
   })
 }
