@@ -34,8 +34,24 @@ pub fn Draft.new(take text: List<Token>) -> Draft {
     name_of(id, result.numbers) == "removed" or any clause in result.clauses { clause.id == id }
   }
 
+  // Those names are what each clause's text and list of references hold.
+  claim every clause in result.clauses {
+    is_written(clause, wording_in(old text, clause.id), result.clauses)
+  }
+
+  // The clauses that are shown are those that have headings.
+  claim every id: ClauseId {
+    has_heading(old text, id) == result.clauses.any(it => it.id == id)
+  }
+
+  // A name can mean only one thing, since no two clauses share a number or have the flag for one.
+  claim every a in result.clauses {
+    a.number != "removed" and every b in result.clauses { (a.number == b.number) == (a.id == b.id) }
+  }
+
   numbers = number_clauses(text)
   clauses = write_clauses(text, numbers)
+  prove every id: ClauseId { name_of(id, numbers) == shown_name(id, clauses) }
   fingerprint = codec.hex(sha256.sha256(json.encode(clauses))[..16])
   Draft { tokens: text, clauses, fingerprint, numbers }
 }
@@ -48,8 +64,14 @@ pub fn Draft.spell(self, content: Content) -> Text { spell(content, @numbers) }
 
 // Returns each clause's number, in reading order.
 fn number_clauses(text: [Token]) -> Map<ClauseId, Text> {
+  claim every id: ClauseId { result.has(id) == has_heading(text, id) }
+  claim are_unambiguous(result)
+
   var numbers = Map<ClauseId, Text>(), counters = List<Int>()
   for token in text {
+    invariant are_unambiguous(numbers)
+    invariant every _, number in numbers { levels_of(number) <= counters }
+
     if token.content is :heading(clause, depth) {
       numbers[clause] = next_number(edit counters, depth)
     }
@@ -59,19 +81,31 @@ fn number_clauses(text: [Token]) -> Map<ClauseId, Text> {
 }
 
 fn next_number(edit counters: List<Int>, depth: Depth) -> Text {
+  claim old counters < counters
+  claim levels_of(result) == counters and result != "removed"
+
   counters.truncate(depth)
   counters.grow_to(depth, 0)
   counters[depth - 1] += 1
+  proof number_reads_as_its_levels(counters)
   counters.map(counter => "{counter}").join(".")
 }
 
 fn write_clauses(text: [Token], numbers: Map<ClauseId, Text>) -> List<Clause> {
+  claim every clause in result { numbers.get(clause.id) == clause.number }
+  claim every id, _ in numbers {
+    any clause in result { clause.id == id }
+  }
+
+  claim every clause in result { is_spelled(clause, wording_in(text, clause.id), numbers) }
+
   wordings = Wordings(text)
   numbers.map((id, number) => write_clause(id, number, wordings.of(id), numbers))
 }
 
 fn write_clause(id: ClauseId, number: Str, words: [Token], numbers: Map<ClauseId, Text>) -> Clause {
   claim result.id == id and result.number == number
+  claim is_spelled(result, words, numbers)
 
   var clause = Clause { id, number }
   for token in words {
@@ -98,11 +132,23 @@ fn name_of(clause: ClauseId, numbers: Map<ClauseId, Text>) -> Text {
 pub type Wordings { by_clause: Map<ClauseId, [Token]> }
 
 pub fn Wordings.new(text: [Token]) -> Wordings {
+  claim result.are_of(text)
+
   var by_clause = Map<ClauseId, [Token]>()
   for at, token in text {
+    invariant every clause, words in by_clause {
+      last_start(text, clause, at) is some(start)
+        and words == text[start..end_of_words(text, start + 1)]
+    }
+
     :start(clause) = token.content else continue
     var end = at + 1
-    while end < text.size and text[end].content is :word(_) | :reference(_) { end += 1 }
+    while end < text.size and text[end].content is :word(_) | :reference(_) {
+      invariant end_of_words(text, end) == end_of_words(text, at + 1)
+
+      end += 1
+    }
+
     by_clause[clause] = text[at..end]
   }
 
@@ -112,4 +158,83 @@ pub fn Wordings.new(text: [Token]) -> Wordings {
 // The first token is the wording's `start`, so even an empty wording has an anchor.
 pub fn Wordings.of(self, clause: ClauseId) -> [Token] {
   @by_clause.get(clause) else panic("every clause has a wording")
+}
+
+// ## What's proved
+
+// Whether a clause shows these words, with each reference named as its target is among `shown`.
+spec fn is_written(clause: Clause, words: [Token], shown: [Clause]) -> Bool {
+  clause.text == words.flat_map(token => match token.content {
+    :word(word) => word.bytes
+    :reference(to) => "[[".bytes + shown_name(to, shown) + "]]"
+    else => []
+  })
+    and clause.references.size == targets(words).size
+    and every i, to in targets(words) { clause.references[i] == shown_name(to, shown) }
+}
+
+spec fn shown_name(id: ClauseId, shown: [Clause]) -> [u8] {
+  if shown.first_where(clause => clause.id == id) is some(target) {
+    target.number
+  } else {
+    "removed"
+  }
+}
+
+spec fn targets(words: [Token]) -> [ClauseId] {
+  words.flat_map(token => if token.content is :reference(to) { [to] } else { [] })
+}
+
+spec fn has_heading(text: [Token], id: ClauseId) -> Bool {
+  any token in text { token.content is :heading(clause, _) and clause == id }
+}
+
+// A clause's `start`, and the words that directly follow it.
+spec fn wording_in(text: [Token], clause: ClauseId) -> [Token] {
+  start = last_start(text, clause, text.size) else return []
+  text[start..end_of_words(text, start + 1)]
+}
+
+spec fn last_start(text: [Token], clause: ClauseId, before: Int) -> Int? {
+  claim if result is some(at) { 0 <= at < before and at < text.size }
+
+  token = text.get(before - 1) else return none
+  if token.content == :start(clause) { before - 1 } else { last_start(text, clause, before - 1) }
+}
+
+spec fn end_of_words(text: [Token], from: Int) -> Int {
+  claim from <= result <= max(from, text.size)
+  decreases text.size - from
+
+  token = text.get(from) else return from
+  if token.content is :word(_) | :reference(_) { end_of_words(text, from + 1) } else { from }
+}
+
+pub spec fn Wordings.are_of(self, text: [Token]) -> Bool {
+  every clause, words in @by_clause { words == wording_in(text, clause) }
+}
+
+// The same as `is_written`, but by the table that the code looks names up in.
+spec fn is_spelled(clause: Clause, words: [Token], numbers: Map<ClauseId, Text>) -> Bool {
+  clause.text == words.flat_map(token => match token.content {
+    :word(word) => word.bytes
+    :reference(to) => "[[".bytes + (numbers.get(to) else "removed") + "]]"
+    else => []
+  })
+    and clause.references.size == targets(words).size
+    and every i, to in targets(words) { clause.references[i] == (numbers.get(to) else "removed") }
+}
+
+spec fn are_unambiguous(numbers: Map<ClauseId, Text>) -> Bool {
+  every a, number in numbers {
+    number != "removed" and every b, other in numbers { a == b or number != other }
+  }
+}
+
+// The levels of "4.2" are [4, 2].
+spec fn levels_of(number: [u8]) -> [Int] { number.parts('.').map(part => parsed_int(part) else 0) }
+
+proof fn number_reads_as_its_levels(levels: [Int]) {
+  require levels.size > 0
+  claim levels_of(levels.map(level => signed_decimal(level)).join(".")) == levels
 }
