@@ -5,7 +5,7 @@ import ./draft { Draft, Wordings }
 import ./outline { Gap, Outline }
 import ./patch { Patch }
 import ./refusal { Refusal }
-import ./tokens { ClauseId, Content, Depth, Ids, Token, TokenId, max_depth }
+import ./tokens { ClauseId, Content, Depth, Ids, Token, TokenId, has_id, max_depth }
 import ./wording { Label, Searchable, Wording }
 
 const max_changes = 500
@@ -50,11 +50,27 @@ type Builder {
   arrivals: Map<Gap, List<Content>> = Map(),
   // The gaps that followed the clauses which are removed or moved. Others can take their place.
   vacated: Set<Gap> = Set(),
+  first_ids: ProofOnly<Ids>,
 }
+  claim @outline.is_of(@base.tokens), @wordings.are_of(@base.tokens), @ids.follows(@first_ids)
+  claim every gap, _ in @arrivals { has_id(@base.tokens, gap.id) }
+  claim @patch.takes_only_from(@base.tokens)
+  claim @patch.adds_only_new(@first_ids, @ids), @patch.adds_no_id_twice()
+  claim every method {
+    identical(@base.tokens, old @base.tokens) and @first_ids == old @first_ids
+  }
 
 pub fn anchor(changes: [Change], draft: Draft, edit ids: Ids) -> Patch {
+  // **Anchors.** It takes only tokens of this text, and each token that it adds has a new id.
+  claim if succeeds { result.takes_only_from(draft.tokens) }
+  claim if succeeds {
+    result.adds_only_new(old ids, ids) and result.adds_no_id_twice()
+  }
+
+  claim ids.follows(old ids)
+
   (outline, wordings) = (Outline(draft), Wordings(draft.tokens))
-  var builder = Builder { base: draft, outline, wordings, ids }
+  var builder = Builder { base: draft, outline, wordings, ids, first_ids: proof_only(ids) }
   for change in changes {
     if change is :insert(insert) { builder.declare_labels(insert.clauses) }
   }
@@ -143,6 +159,8 @@ fn Builder.insert(edit self, insert: Insert) {
 }
 
 fn Builder.add_clause(edit self, gap: Gap, clause: NewClause, depth: Depth) fails Refusal {
+  proved require has_id(@base.tokens, gap.id)
+
   id = if clause.label is some(label) { @labels[label] } else { @ids.new_clause() }
   @put_in(gap, :heading(id, depth))
   @put_in(gap, :start(id))
@@ -188,6 +206,8 @@ fn checked_depth(depth: Int) -> Depth {
 }
 
 fn Builder.put_in(edit self, gap: Gap, take content: Content) {
+  proved require has_id(@base.tokens, gap.id)
+
   @arrivals.get_or_insert(gap, []).push(content)
 }
 
@@ -203,7 +223,9 @@ fn Builder.fill_gaps(edit self) {
 }
 
 fn Builder.replace(edit self, id: TokenId, contents: [Content]) {
+  proved require has_id(@base.tokens, id)
+
   if @patch.takes(id) { fail Refusal(:bad_change, "the changes overlap each other") }
-  added = contents.map(content => @ids.new_token(content))
+  added = @ids.new_tokens(contents)
   @patch.replacements[id] = added
 }

@@ -1,7 +1,7 @@
 // Finds the tokens that a clause number means in one version of the draft.
 import ./draft { Draft }
 import ./refusal { Refusal }
-import ./tokens { ClauseId, Depth, Token, TokenId }
+import ./tokens { ClauseId, Depth, Token, TokenId, has_id }
 
 pub data Gap { id: TokenId, depth: Depth }
 
@@ -16,6 +16,8 @@ pub type Outline {
 }
 
 pub fn Outline.new(draft: Draft) -> Outline {
+  claim result.is_of(draft.tokens)
+
   var outline = Outline {}
 
   // The latest number at each depth. The gap before clause 3.1 counts as following "3.0".
@@ -58,3 +60,8 @@ pub fn Outline.branch(self, number: Str) -> [Token] {
 }
 
 fn no_such_clause(number: Str) -> Refusal { Refusal(:bad_change, "there's no clause {number}") }
+
+pub spec fn Outline.is_of(self, text: [Token]) -> Bool {
+  (every mark in @marks { has_id(text, mark.id) })
+    and every _, it in @gaps { has_id(text, it.gap.id) }
+}

@@ -1,7 +1,7 @@
 // A patch takes some tokens out of a text, and puts new ones in their places. Even an insertion
 // takes a token, the gap that it fills. So two patches overlap just when they take the same token,
 // and a patch still applies as long as all of its tokens are there.
-import ./tokens { Token, TokenId, size_of, token_overhead }
+import ./tokens { Ids, Token, TokenId, has_distinct_ids, has_id, size_of, token_overhead }
 
 pub data Patch { replacements: Map<TokenId, List<Token>> = Map() }
 
@@ -117,6 +117,29 @@ pub spec fn are_apart(a: Patch, b: Patch) -> Bool {
 spec fn builds_on(later: Patch, earlier: Patch) -> Bool {
   any _, added in earlier.replacements {
     any token in added { later.replacements.has(token.id) }
+  }
+}
+
+pub spec fn Patch.adds(self, id: TokenId) -> Bool {
+  any _, added in @replacements { has_id(added, id) }
+}
+
+pub spec fn Patch.takes_only_from(self, text: [Token]) -> Bool {
+  every id, _ in @replacements { has_id(text, id) }
+}
+
+// Whether the ids that it adds were all handed out between those two times.
+pub spec fn Patch.adds_only_new(self, before: Ids, after: Ids) -> Bool {
+  every _, added in @replacements {
+    every token in added { after.has_given(token.id) and not before.has_given(token.id) }
+  }
+}
+
+pub spec fn Patch.adds_no_id_twice(self) -> Bool {
+  every id, added in @replacements {
+    has_distinct_ids(added) and every other, others in @replacements {
+      id == other or every token in added { not has_id(others, token.id) }
+    }
   }
 }
 

@@ -50,11 +50,39 @@ pub fn Ids.new() -> Ids { Ids {} }
 
 pub fn Ids.new_clause(edit self) -> ClauseId { ClauseId(@draw()) }
 
-pub fn Ids.new_token(edit self, take content: Content) -> Token {
-  Token { id: TokenId(@draw()), content }
+pub fn Ids.new_tokens(edit self, contents: [Content]) -> List<Token> {
+  claim @follows(old self) and has_distinct_ids(result)
+  claim every token in result { @has_given(token.id) and not (old self).has_given(token.id) }
+
+  var tokens = List<Token>()
+  tokens.reserve(contents.size)
+  for content in contents {
+    invariant @next == old @next + tokens.size
+    invariant every i, token in tokens { Int(token.id) == old @next + i }
+
+    tokens.push(Token { id: TokenId(@draw()), content })
+  }
+
+  tokens
 }
 
 fn Ids.draw(edit self) -> Int {
   @next += 1
   @next - 1
+}
+
+// ## For claims
+
+pub spec fn Ids.has_given(self, id: TokenId) -> Bool { Int(id) < @next }
+
+pub spec fn Ids.follows(self, earlier: Ids) -> Bool { @next >= earlier.next }
+
+pub spec fn has_id(text: [Token], id: TokenId) -> Bool {
+  any token in text { token.id == id }
+}
+
+pub spec fn has_distinct_ids(text: [Token]) -> Bool {
+  every j in 0..text.size {
+    every i in 0..j { text[i].id != text[j].id }
+  }
 }
