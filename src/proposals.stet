@@ -1,7 +1,9 @@
 // The proposals, and how they stand with each other.
+part proofs/proposals
+
 import server/store
 import ./changes { Bundle }
-import ./patch { Patch }
+import ./patch { Patch, are_apart }
 import ./refusal { Refusal }
 import ./tokens { ClauseId }
 import ./wording
@@ -87,6 +89,11 @@ pub fn Proposals.get(self, id: ProposalId) -> Proposal {
 }
 
 pub fn Proposals.open(self) -> List<(ProposalId, Proposal)> {
+  claim every row in result { @rows.row(row.0) is some(kept) and identical(kept, row.1) }
+  claim every id: ProposalId {
+    @is_open(id) == any row in result { row.0 == id }
+  }
+
   @rows.all_by(it => it.open).to_list()
 }
 
@@ -107,12 +114,27 @@ pub fn Proposals.check_ready(self, id: ProposalId) {
 
 // Returns the proposals that a preview of the selection applies, each after its base.
 pub fn Proposals.plan(self, selection: [ProposalId]) -> List<ProposalId> {
+  claim if succeeds { @is_in_order(result) and @lists_no_overlap(result) }
+  claim if succeeds {
+    every id in selection { result.has(id) or @is_accepted(id) }
+  }
+
   bases = @bases()
   var plan = Set<ProposalId>()
-  for id in selection {
+  for at, id in selection {
+    invariant @is_in_order(plan.keys())
+    invariant every done in selection[..at] { plan.has(done) or @is_accepted(done) }
+
     if @get(id).status is :accepted { continue }  // It's in the draft already.
     @check_ready(id)
-    plan.extend(lineage(bases, id))
+    steps = lineage(bases, id)
+    for i, step in steps {
+      invariant @is_in_order(plan.keys()) and (i == 0 or plan.has(steps[i - 1]))
+      invariant every done in selection[..at] { plan.has(done) or @is_accepted(done) }
+
+      proof order_can_grow(self, plan.keys(), step)
+      plan.add(step)
+    }
   }
 
   for id in plan {
@@ -137,22 +159,40 @@ pub fn Proposals.collisions(self) -> Map<ProposalId, List<ProposalId>> {
 
 // Returns each proposal that's ready, with the one that it builds on.
 fn Proposals.bases(self) -> Map<ProposalId, ProposalId?> {
+  claim every id: ProposalId { result.has(id) == @is_ready(id) }
+  claim every id, base in result { base == @base_of(id) }
+
   Map.of(@open().filter(row => row.1.status is :ready), row => (row.0, row.1.builds_on))
 }
 
 // Returns a ready proposal, after those that it builds on which have yet to be accepted.
 fn lineage(bases: Map<ProposalId, ProposalId?>, id: ProposalId) -> List<ProposalId> {
+  claim result.last() == id
+  claim every step in result { bases.has(step) }
+  claim every i in 1..result.size { bases[result[i]] == result[i - 1] }
+  claim if bases[result[0]] is some(base) { not bases.has(base) }
+
   var steps: List<ProposalId> = [id]
-  while bases[steps[steps.size - 1]] is some(base) and bases.has(base) { steps.push(base) }
+  while bases[steps[steps.size - 1]] is some(base) and bases.has(base) {
+    invariant every i in 1..steps.size { bases.get(steps[i - 1]) is some(it) and it == steps[i] }
+
+    steps.push(base)
+  }
 
   steps.reversed()
 }
 
 fn Proposals.overlapping(self, id: ProposalId) -> List<ProposalId> {
+  claim every other: ProposalId { result.has(other) == @lists_overlap(id, other) }
+
   @overlaps.all().under(id).keys().map(pair => pair.1)
 }
 
 fn Proposals.find_overlapping(self, patch: Patch) -> List<ProposalId> {
+  claim every id: ProposalId {
+    result.has(id) == (@has_patch(id) and not are_apart(patch, @patch_of(id).value))
+  }
+
   @patches.all().keys().filter(id => patch.overlaps(@patch(id).value))
 }
 
@@ -163,23 +203,49 @@ pub fn Proposals.patch(self, id: ProposalId) -> Frozen<Patch> {
 // ## Changing
 
 pub fn Proposals.add(edit self, take proposal: Proposal, take patch: Patch) -> ProposalId {
+  claim if succeeds and (old self).is_sound() and (old self).can_bear(old proposal) {
+    @is_sound()
+      and @has_put(result, old proposal, old patch, old self)
+      and (old @rows).row(result) is none
+      and every id: ProposalId { id == result or @is_ready(id) == (old self).is_ready(id) }
+  }
+
   id = @rows.size() + 1
   @put_ready(id, proposal, patch)
   id
 }
 
 pub fn Proposals.revise(edit self, id: ProposalId, take proposal: Proposal, take patch: Patch) {
+  spec is_fit =
+    (old self).is_sound() and (old self).is_open(id) and (old self).can_bear(old proposal)
+  claim if succeeds and is_fit {
+    @is_sound() and @has_put(id, old proposal, old patch, old self)
+  }
+
   if proposal.builds_on is some(base) and @plan([base]).has(id) {
     fail Refusal(:bad_change, "proposal {id} would build on itself")
   }
 
   @send_back_built_on(id, :base_revised)
+  proof if is_fit and proposal.builds_on is some(base) {
+    plan_stays_ready(self, old self, (old self).plan([base]), id)
+  }
+
+  spec cleared = self
+  prove if is_fit {
+    @is_sound() and @is_open(id) and @can_bear(proposal) and proposal.builds_on != id
+  }
+
   @drop_patch(id)
   @put_ready(id, proposal, patch)
+  prove if is_fit {
+    @has_sound_tables() and @has_put(id, old proposal, old patch, cleared)
+  }
 }
 
 pub fn Proposals.drop(edit self, id: ProposalId, status: Status) {
   require status is :rejected | :withdrawn
+  claim if succeeds and (old self).is_sound() { @is_sound() and @has_dropped(id, old self) }
 
   _ = @get_open(id)
   @set_aside(id, status)
@@ -187,10 +253,38 @@ pub fn Proposals.drop(edit self, id: ProposalId, status: Status) {
 }
 
 fn Proposals.put_ready(edit self, id: ProposalId, take proposal: Proposal, take patch: Patch) {
+  claim if succeeds {
+    @rows.differs_only_at(old @rows, id) and identical(@rows.row(id), some(old proposal))
+  }
+
+  claim if succeeds {
+    @rows.size() == old @rows.size() + if (old @rows).row(id) is none { 1 } else { 0 }
+  }
+
+  claim if succeeds {
+    @patches.differs_only_at(old @patches, id)
+      and @has_patch(id)
+      and identical(@patch_of(id).value, old patch)
+  }
+
+  claim if succeeds and (old self).has_exact_overlaps() and not (old self).has_patch(id) {
+    @has_exact_overlaps()
+  }
+
   author = proposal.author
   @rows.put(id, proposal)
   @check_quotas(author)
-  for other in @find_overlapping(patch) {
+  rivals = @find_overlapping(patch)
+  for at, other in rivals {
+    invariant every a: ProposalId {
+      every b: ProposalId {
+        @lists_overlap(a, b)
+          == ((old self).lists_overlap(a, b)
+            or (a == id and rivals[..at].has(b))
+            or (b == id and rivals[..at].has(a)))
+      }
+    }
+
     @overlaps.put((id, other), Overlap {})
     @overlaps.put((other, id), Overlap {})
   }
@@ -200,42 +294,112 @@ fn Proposals.put_ready(edit self, id: ProposalId, take proposal: Proposal, take 
 
 // Call this when the chair's own patch has changed the draft.
 pub fn Proposals.follow_edit(edit self, patch: Patch) {
-  for id in @find_overlapping(patch) { @send_back(id, Rework { reason: :overlaps_edit }) }
+  claim if (old self).is_sound() { @is_sound() and @has_only_sent_back(old self) }
+  claim if (old self).is_sound() {
+    every id: ProposalId {
+      @is_ready(id)
+        == ((old self).is_ready(id)
+          and are_apart(patch, (old self).patch_of(id).value)
+          and not @has_lost_base(id))
+    }
+  }
+
+  @send_all_back(@find_overlapping(patch), Rework { reason: :overlaps_edit })
 }
 
 // Call this when the draft has become the proposal's preview.
 pub fn Proposals.mark_accepted(edit self, id: ProposalId) {
-  for step in lineage(@bases(), id) {
-    for other in @overlapping(step) {
-      @send_back(other, Rework { reason: :overlaps_accepted, because_of: step })
-    }
+  claim if succeeds and (old self).is_sound() {
+    @is_sound() and @has_accepted((old self).plan([id]), old self)
+  }
 
-    @set_aside(step, :accepted)
+  plan = @plan([id])
+  for at, step in plan {
+    invariant if (old self).is_sound() { @is_sound() and @has_accepted(plan[..at], old self) }
+
+    spec earlier = self
+    proof if (old self).is_sound() { next_step_is_ready(self, old self, plan, at) }
+    @mark_step_accepted(step)
+    proof if (old self).is_sound() { acceptances_add_up(old self, earlier, self, plan, at) }
   }
 }
 
+fn Proposals.mark_step_accepted(edit self, step: ProposalId) {
+  claim if (old self).is_sound() and (old self).is_next(step) {
+    @is_sound() and @has_accepted([step], old self)
+  }
+
+  @send_all_back(@overlapping(step), Rework { reason: :overlaps_accepted, because_of: step })
+  prove if (old self).is_sound() and (old self).is_next(step) { @is_sound() and @is_ready(step) }
+  @set_aside(step, :accepted)
+}
+
+// Whatever builds on them is sent back too.
 // allow(may-not-terminate): It only goes on to ready proposals, and each step leaves one fewer.
+fn Proposals.send_all_back(edit self, ids: [ProposalId], rework: Rework) {
+  claim if (old self).has_sound_tables() and (old self).are_open(ids) {
+    @has_sent_back(ids, old self)
+  }
+
+  for at, id in ids {
+    invariant if (old self).has_sound_tables() and (old self).are_open(ids) {
+      @has_sent_back(ids[..at], old self)
+    }
+
+    @send_back(id, rework)
+  }
+}
+
 fn Proposals.send_back(edit self, id: ProposalId, rework: Rework) {
+  claim if (old self).has_sound_tables() and (old self).is_open(id) {
+    @has_sent_back([id], old self)
+  }
+
   @set_aside(id, :needs_rework(rework))
   @send_back_built_on(id, :base_needs_rework)
 }
 
 // This keeps the base of a ready proposal either ready or accepted, which `lineage` relies on.
 fn Proposals.send_back_built_on(edit self, base: ProposalId, reason: ReworkReason) {
-  for id in @rows.all_with_key(it => it.ready_on, base).keys() {
-    @send_back(id, Rework { reason, because_of: base })
-  }
+  claim if (old self).has_sound_tables() { @has_sent_back_built_on(base, old self) }
+
+  @send_all_back(@built_on(base), Rework { reason, because_of: base })
+}
+
+fn Proposals.built_on(self, base: ProposalId) -> List<ProposalId> {
+  claim every id: ProposalId { result.has(id) == (@is_ready(id) and @base_of(id) == base) }
+
+  @rows.all_with_key(it => it.ready_on, base).keys()
 }
 
 // Gives a proposal any status but `:ready`.
 fn Proposals.set_aside(edit self, id: ProposalId, status: Status) {
+  claim @rows.differs_only_at(old @rows, id) and @rows.size() == old @rows.size()
+  claim identical(@rows.row(id), (old @rows).row(id).map(it => Proposal { ..it, status }))
+  claim @patches.differs_only_at(old @patches, id) and not @has_patch(id)
+  claim if (old self).has_sound_tables() and status is not :ready { @has_sound_tables() }
+
   _ = @rows.update(id, proposal => { proposal.status = status })
   @drop_patch(id)
 }
 
 fn Proposals.drop_patch(edit self, id: ProposalId) {
+  claim identical(@rows, old @rows)
+  claim @patches.differs_only_at(old @patches, id) and not @has_patch(id)
+  claim if (old self).has_exact_overlaps() { @has_exact_overlaps() }
+
   @patches.remove(id)
-  for other in @overlapping(id) {
+  rivals = @overlapping(id)
+  for at, other in rivals {
+    invariant every a: ProposalId {
+      every b: ProposalId {
+        @lists_overlap(a, b)
+          == ((old self).lists_overlap(a, b)
+            and not (a == id and rivals[..at].has(b))
+            and not (b == id and rivals[..at].has(a)))
+      }
+    }
+
     @overlaps.remove((id, other))
     @overlaps.remove((other, id))
   }

@@ -33,7 +33,10 @@ pub const database = saved_state.Database<State>.new()
 pub State is saved_state.Stored {
   fn add_to_change(_before: State, edit after: State, edit _tx: saved_state.Tx) { after.saves += 1 }
 
-  fn rules(_before: State, _after: State, edit _tx: saved_state.Tx) {}
+  // Every command has to prove these, including any that's added later. They never run.
+  fn rules(before: State, after: State, edit _tx: saved_state.Tx) {
+    proved require if before.is_sound() { after.is_sound() }
+  }
 }
 
 pub fn State.new() -> State { State {} }
@@ -47,6 +50,7 @@ pub fn State.draft(self) -> Frozen<Draft> {
 
 // Changes the draft without a proposal. `seen` is the fingerprint of the text that the chair saw.
 pub fn State.edit_draft(edit self, member: Member, seen: Str, changes: [Change]) {
+  claim if succeeds and (old self).is_sound() { @is_sound() }
   claim if succeeds { member.is_chair }
 
   check_chair(member)
@@ -85,12 +89,18 @@ fn check_seen(draft: Draft, seen: Str) {
 
 // Returns what the draft would be if the selected proposals were accepted.
 pub fn State.preview(self, selection: [ProposalId]) -> Frozen<Draft> {
+  claim if succeeds {
+    every id in selection { @proposals.is_ready(id) or @proposals.is_accepted(id) }
+  }
+
   plan = @proposals.plan(selection)
   if plan.is_empty() { return @draft() }
   amend(@draft().value, plan.map(id => @proposals.patch(id)))
 }
 
 pub fn State.propose(edit self, member: Member, submission: Submission) -> ProposalId {
+  claim if succeeds and (old self).is_sound() { @is_sound() }
+
   (proposal, patch) = @prepare(member, submission, version: 1)
   id = @proposals.add(proposal, patch)
   @originals.put(id, Original { changes: submission.changes })
@@ -98,6 +108,7 @@ pub fn State.propose(edit self, member: Member, submission: Submission) -> Propo
 }
 
 pub fn State.revise(edit self, member: Member, id: ProposalId, submission: Submission) {
+  claim if succeeds and (old self).is_sound() { @is_sound() }
   claim if succeeds { (old @proposals).get(id).author == member.name }
 
   earlier = @proposals.get_open(id)
@@ -108,6 +119,7 @@ pub fn State.revise(edit self, member: Member, id: ProposalId, submission: Submi
 }
 
 pub fn State.withdraw(edit self, member: Member, id: ProposalId) {
+  claim if succeeds and (old self).is_sound() { @is_sound() }
   claim if succeeds { (old @proposals).get(id).author == member.name }
 
   check_author(member, @proposals.get(id))
@@ -116,6 +128,7 @@ pub fn State.withdraw(edit self, member: Member, id: ProposalId) {
 }
 
 pub fn State.reject(edit self, member: Member, id: ProposalId) {
+  claim if succeeds and (old self).is_sound() { @is_sound() }
   claim if succeeds { member.is_chair }
 
   check_chair(member)
@@ -150,6 +163,7 @@ fn State.prepare(
 // `seen` is the fingerprint of the preview that the chair saw. That includes the proposals which
 // this one builds on, so they're accepted with it.
 pub fn State.accept(edit self, member: Member, id: ProposalId, seen: Str) {
+  claim if succeeds and (old self).is_sound() { @is_sound() }
   claim if succeeds { member.is_chair }
 
   // **What you saw.** The draft becomes the proposal's current preview, which is the one seen.
@@ -163,3 +177,9 @@ pub fn State.accept(edit self, member: Member, id: ProposalId, seen: Str) {
   @set_draft(preview)
   @proposals.mark_accepted(id)
 }
+
+// ## What always holds
+
+spec fn State.is_sound(self) -> Bool { @proposals.is_sound() }
+
+pub proof fn new_state_is_sound() { claim State {}.is_sound() }
