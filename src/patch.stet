@@ -114,7 +114,7 @@ pub spec fn are_apart(a: Patch, b: Patch) -> Bool {
 }
 
 // Whether `later` takes a token that `earlier` adds.
-spec fn builds_on(later: Patch, earlier: Patch) -> Bool {
+pub spec fn builds_on(later: Patch, earlier: Patch) -> Bool {
   any _, added in earlier.replacements {
     any token in added { later.replacements.has(token.id) }
   }
@@ -122,6 +122,10 @@ spec fn builds_on(later: Patch, earlier: Patch) -> Bool {
 
 pub spec fn Patch.adds(self, id: TokenId) -> Bool {
   any _, added in @replacements { has_id(added, id) }
+}
+
+pub spec fn Patch.adds_token(self, token: Token) -> Bool {
+  any _, added in @replacements { added.has(token) }
 }
 
 pub spec fn Patch.takes_only_from(self, text: [Token]) -> Bool {
@@ -165,6 +169,44 @@ pub proof fn anchors_survive(text: [Token], accepted: Patch, pending: Patch) {
   claim every token in text {
     if pending.replacements.has(token.id) { patched(text, accepted).has(token) }
   }
+}
+
+// A patch that finds all of its tokens takes out just those, and puts in all of its own.
+pub proof fn what_a_patch_leaves(text: [Token], patch: Patch) {
+  require patch.takes_only_from(text)
+  claim every id: TokenId {
+    has_id(patched(text, patch), id)
+      == (patch.adds(id) or (has_id(text, id) and not patch.replacements.has(id)))
+  }
+
+  claim every token in patched(text, patch) { text.has(token) or patch.adds_token(token) }
+
+  prove every id: TokenId {
+    has_id(patched(text, patch), id) == any token in text { has_id(outcome(token, patch), id) }
+  } by {
+    ids_come_from_outcomes(text, patch, id)
+  }
+}
+
+proof fn ids_come_from_outcomes(text: [Token], patch: Patch, id: TokenId) {
+  claim has_id(patched(text, patch), id) == any token in text { has_id(outcome(token, patch), id) }
+
+  if text.size > 0 { ids_come_from_outcomes(text[..text.size - 1], patch, id) }
+}
+
+pub proof fn ids_stay_distinct(text: [Token], patch: Patch) {
+  require has_distinct_ids(text), patch.adds_no_id_twice()
+  require every token in text { not patch.adds(token.id) }
+  claim has_distinct_ids(patched(text, patch))
+
+  last = text.last() else return
+  rest = text[..text.size - 1]
+  ids_stay_distinct(rest, patch)
+  prove every token in outcome(last, patch) { not has_id(patched(rest, patch), token.id) } by {
+    ids_come_from_outcomes(rest, patch, token.id)
+  }
+
+  prove patched(text, patch) == patched(rest, patch) + outcome(last, patch)
 }
 
 proof fn last_token_is_patched_alone(text: [Token], a: Patch, b: Patch) {

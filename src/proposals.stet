@@ -1,11 +1,13 @@
 // The proposals, and how they stand with each other.
-part proofs/proposals
+part proofs/proposals, proofs/anchors
 
 import server/store
 import ./changes { Bundle }
-import ./patch { Patch, are_apart }
+import ./patch {
+  Patch, are_apart, ids_stay_distinct, patched, patched_in_turn, what_a_patch_leaves,
+}
 import ./refusal { Refusal }
-import ./tokens { ClauseId }
+import ./tokens { ClauseId, Ids, Token, TokenId, has_distinct_ids, has_id }
 import ./wording
 
 // Quotas on open proposals.
@@ -46,6 +48,11 @@ pub data Submission {
   builds_on: ProposalId? = none,
   seen: Text,  // the fingerprint of the text whose numbers and words the changes use
   changes: Bundle,
+}
+
+// Returns the selection whose preview it was written against. An empty one gives the draft.
+pub fn Submission.bases(self) -> List<ProposalId> {
+  if @builds_on is some(base) { [base] } else { [] }
 }
 
 data ProposalIndexes { open: store.Index<ProposalId>, ready_on: store.Index<ProposalId> }
@@ -115,6 +122,8 @@ pub fn Proposals.check_ready(self, id: ProposalId) {
 // Returns the proposals that a preview of the selection applies, each after its base.
 pub fn Proposals.plan(self, selection: [ProposalId]) -> List<ProposalId> {
   claim if succeeds { @is_in_order(result) and @lists_no_overlap(result) }
+  claim if succeeds and @is_sound() { @is_plan(result) }
+  claim if succeeds { @covers(result, selection) }
   claim if succeeds {
     every id in selection { result.has(id) or @is_accepted(id) }
   }
@@ -122,13 +131,16 @@ pub fn Proposals.plan(self, selection: [ProposalId]) -> List<ProposalId> {
   bases = @bases()
   var plan = Set<ProposalId>()
   for at, id in selection {
-    invariant @is_in_order(plan.keys())
+    invariant @is_in_order(plan.keys()) and @covers(plan.keys(), selection[..at])
     invariant every done in selection[..at] { plan.has(done) or @is_accepted(done) }
 
     if @get(id).status is :accepted { continue }  // It's in the draft already.
     @check_ready(id)
     steps = lineage(bases, id)
+    proof lineage_has_what_it_rests_on(self, steps)
+    spec earlier = plan
     for i, step in steps {
+      invariant every it: ProposalId { plan.has(it) == (earlier.has(it) or steps[..i].has(it)) }
       invariant @is_in_order(plan.keys()) and (i == 0 or plan.has(steps[i - 1]))
       invariant every done in selection[..at] { plan.has(done) or @is_accepted(done) }
 
@@ -216,6 +228,7 @@ pub fn Proposals.add(edit self, take proposal: Proposal, take patch: Patch) -> P
 }
 
 pub fn Proposals.revise(edit self, id: ProposalId, take proposal: Proposal, take patch: Patch) {
+  claim if succeeds and old proposal.builds_on is some(base) { not (old self).rests_on(base, id) }
   spec is_fit =
     (old self).is_sound() and (old self).is_open(id) and (old self).can_bear(old proposal)
   claim if succeeds and is_fit {

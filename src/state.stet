@@ -4,10 +4,13 @@ import server/saved_state
 import server/store
 import ./changes { Bundle, Change, anchor, named_clauses }
 import ./draft { Draft }
-import ./patch { Patch, apply_all, patched_in_turn }
-import ./proposals { Proposal, ProposalId, Proposals, Submission }
+import ./patch { Patch, apply_all, patched, patched_in_turn, what_a_patch_leaves }
+import ./proposals {
+  Proposal, ProposalId, Proposals, Submission, fit_after_accept, fit_after_drop, fit_after_edit,
+  fit_after_put, plan_applies,
+}
 import ./refusal { Refusal }
-import ./tokens { Ids, size_of }
+import ./tokens { Ids, Token, TokenId, size_of }
 
 const max_draft_size = 8_000_000  // about 350,000 words
 
@@ -35,7 +38,7 @@ pub State is saved_state.Stored {
 
   // Every command has to prove these, including any that's added later. They never run.
   fn rules(before: State, after: State, edit _tx: saved_state.Tx) {
-    proved require if before.is_sound() { after.is_sound() }
+    proved require if before.is_sound() { after.follows(before) }
   }
 }
 
@@ -44,13 +47,16 @@ pub fn State.new() -> State { State {} }
 // ## The draft
 
 pub fn State.draft(self) -> Frozen<Draft> {
+  claim result.tokens == @text()
+
   if @revision == 0 { return Frozen.of(Draft.empty()) }
   @drafts.get(@revision) else panic("the current revision is kept")
 }
 
 // Changes the draft without a proposal. `seen` is the fingerprint of the text that the chair saw.
 pub fn State.edit_draft(edit self, member: Member, seen: Str, changes: [Change]) {
-  claim if succeeds and (old self).is_sound() { @is_sound() }
+  claim if succeeds { seen == (old self).draft().fingerprint }
+  claim if succeeds and (old self).is_sound() { @follows(old self) }
   claim if succeeds { member.is_chair }
 
   check_chair(member)
@@ -59,6 +65,11 @@ pub fn State.edit_draft(edit self, member: Member, seen: Str, changes: [Change])
   patch = Frozen.of(anchor(changes, base.value, edit @ids))
   @set_draft(amend(base.value, [patch]))
   @proposals.follow_edit(patch.value)
+  proof if (old self).is_sound() {
+    prove @text() == patched((old self).text(), patch.value)
+    fit_after_edit(@proposals, old @proposals, (old self).text(), old @ids, @ids, patch.value)
+    what_a_patch_leaves((old self).text(), patch.value)
+  }
 }
 
 fn State.set_draft(edit self, take draft: Frozen<Draft>) {
@@ -93,46 +104,82 @@ pub fn State.preview(self, selection: [ProposalId]) -> Frozen<Draft> {
     every id in selection { @proposals.is_ready(id) or @proposals.is_accepted(id) }
   }
 
+  claim if succeeds {
+    result.tokens == @proposals.applied(@proposals.plan(selection), @text())
+  }
+
+  // **Anchors hold.** Each proposal finds every token that it takes, in the text that it applies
+  // to.
+  claim if succeeds and @is_sound() {
+    @proposals.find_their_tokens(@proposals.plan(selection), @text())
+  }
+
   plan = @proposals.plan(selection)
+  proof if @is_sound() { plan_applies(@proposals, @text(), @ids, plan) }
   if plan.is_empty() { return @draft() }
   amend(@draft().value, plan.map(id => @proposals.patch(id)))
 }
 
 pub fn State.propose(edit self, member: Member, submission: Submission) -> ProposalId {
-  claim if succeeds and (old self).is_sound() { @is_sound() }
+  claim if succeeds {
+    submission.seen == (old self).preview(submission.bases()).fingerprint
+  }
+
+  claim if succeeds and (old self).is_sound() { @follows(old self) }
 
   (proposal, patch) = @prepare(member, submission, version: 1)
+  spec made = (proposal, patch)
   id = @proposals.add(proposal, patch)
+  proof if (old self).is_sound() {
+    put_follows(self, old self, id, made.0, made.1, (old @proposals).plan(submission.bases()))
+  }
+
   @originals.put(id, Original { changes: submission.changes })
   id
 }
 
 pub fn State.revise(edit self, member: Member, id: ProposalId, submission: Submission) {
-  claim if succeeds and (old self).is_sound() { @is_sound() }
+  claim if succeeds {
+    submission.seen == (old self).preview(submission.bases()).fingerprint
+  }
+
+  claim if succeeds and (old self).is_sound() { @follows(old self) }
   claim if succeeds { (old @proposals).get(id).author == member.name }
 
   earlier = @proposals.get_open(id)
   check_author(member, earlier)
   (proposal, patch) = @prepare(member, submission, earlier.version + 1)
+  spec made = (proposal, patch)
   @proposals.revise(id, proposal, patch)
+  proof if (old self).is_sound() {
+    put_follows(self, old self, id, made.0, made.1, (old @proposals).plan(submission.bases()))
+  }
+
   @originals.put(id, Original { changes: submission.changes })
 }
 
 pub fn State.withdraw(edit self, member: Member, id: ProposalId) {
-  claim if succeeds and (old self).is_sound() { @is_sound() }
+  claim if succeeds and (old self).is_sound() { @follows(old self) }
   claim if succeeds { (old @proposals).get(id).author == member.name }
 
   check_author(member, @proposals.get(id))
   @proposals.drop(id, :withdrawn)
+  proof if (old self).is_sound() {
+    fit_after_drop(@proposals, old @proposals, @text(), @ids, id)
+  }
+
   @originals.remove(id)  // Or proposing and withdrawing would get around the quotas.
 }
 
 pub fn State.reject(edit self, member: Member, id: ProposalId) {
-  claim if succeeds and (old self).is_sound() { @is_sound() }
+  claim if succeeds and (old self).is_sound() { @follows(old self) }
   claim if succeeds { member.is_chair }
 
   check_chair(member)
   @proposals.drop(id, :rejected)
+  proof if (old self).is_sound() {
+    fit_after_drop(@proposals, old @proposals, @text(), @ids, id)
+  }
 }
 
 fn check_author(member: Member, proposal: Proposal) {
@@ -145,7 +192,22 @@ fn State.prepare(
   submission: Submission,
   version: Int,
 ) -> (Proposal, Patch) {
-  base = if submission.builds_on is some(id) { @preview([id]) } else { @draft() }
+  claim identical(self, State { ..old self, ids: @ids }) and @ids.follows(old @ids)
+  claim if succeeds {
+    submission.seen == (old self).preview(submission.bases()).fingerprint
+  }
+
+  claim if succeeds {
+    @proposals.can_bear(result.0) and result.0.builds_on == submission.builds_on
+  }
+
+  claim if succeeds {
+    result.1.takes_only_from(@proposals.applied(@proposals.plan(submission.bases()), @text()))
+      and result.1.adds_only_new(old @ids, @ids)
+      and result.1.adds_no_id_twice()
+  }
+
+  base = @preview(submission.bases())
   check_seen(base.value, submission.seen)
   patch = anchor(submission.changes, base.value, edit @ids)
   proposal = Proposal {
@@ -163,7 +225,7 @@ fn State.prepare(
 // `seen` is the fingerprint of the preview that the chair saw. That includes the proposals which
 // this one builds on, so they're accepted with it.
 pub fn State.accept(edit self, member: Member, id: ProposalId, seen: Str) {
-  claim if succeeds and (old self).is_sound() { @is_sound() }
+  claim if succeeds and (old self).is_sound() { @follows(old self) }
   claim if succeeds { member.is_chair }
 
   // **What you saw.** The draft becomes the proposal's current preview, which is the one seen.
@@ -176,10 +238,66 @@ pub fn State.accept(edit self, member: Member, id: ProposalId, seen: Str) {
   check_seen(preview.value, seen)
   @set_draft(preview)
   @proposals.mark_accepted(id)
+  proof if (old self).is_sound() {
+    plan = (old @proposals).plan([id])
+    plan_applies(old @proposals, (old self).text(), @ids, plan)
+    fit_after_accept(@proposals, old @proposals, (old self).text(), @ids, plan, @text())
+  }
 }
 
 // ## What always holds
 
-spec fn State.is_sound(self) -> Bool { @proposals.is_sound() }
+spec fn State.text(self) -> [Token] {
+  if @revision == 0 { return [Token { id: TokenId(0), content: :gap(1) }] }
+  if @drafts.row(@revision) is some(draft) { draft.tokens } else { [] }
+}
+
+spec fn State.is_sound(self) -> Bool { @proposals.fit(@text(), @ids) }
+
+// Whether the token is in the draft, or would be added by a proposal that's ready.
+spec fn State.holds(self, token: Token) -> Bool {
+  @text().has(token) or any id: ProposalId {
+    @proposals.is_ready(id) and @proposals.patch_of(id).value.adds_token(token)
+  }
+}
+
+// **Ids aren't reused.** Each token is one that was there before, or has a new id.
+spec fn State.follows(self, before: State) -> Bool {
+  @is_sound() and @ids.follows(before.ids) and every token: Token {
+    if @holds(token) { before.holds(token) or not before.ids.has_given(token.id) }
+  }
+}
 
 pub proof fn new_state_is_sound() { claim State {}.is_sound() }
+
+proof fn put_follows(
+  now: State,
+  before: State,
+  id: ProposalId,
+  proposal: Proposal,
+  patch: Patch,
+  plan: [ProposalId],
+) {
+  require before.is_sound(), now.text() == before.text(), now.ids.follows(before.ids)
+  require now.proposals.is_sound(), now.proposals.has_put(id, proposal, patch, before.proposals)
+  require before.proposals.is_plan(plan), not plan.has(id)
+  require before.proposals.covers(plan, if proposal.builds_on is some(base) { [base] } else { [] })
+  require patch.takes_only_from(before.proposals.applied(plan, before.text()))
+  require patch.adds_only_new(before.ids, now.ids), patch.adds_no_id_twice()
+  claim now.follows(before)
+
+  text = before.text()
+  plan_applies(before.proposals, text, before.ids, plan)
+  fit_after_put(
+    now.proposals,
+    before.proposals,
+    text,
+    before.ids,
+    now.ids,
+    id,
+    proposal,
+    patch,
+    plan,
+    before.proposals.applied(plan, text),
+  )
+}

@@ -88,6 +88,44 @@ spec fn Proposals.lists_no_overlap(self, plan: [ProposalId]) -> Bool {
   }
 }
 
+pub spec fn Proposals.is_plan(self, plan: [ProposalId]) -> Bool {
+  @is_in_order(plan) and every a in plan {
+    every b in plan { not @overlap(a, b) }
+  }
+}
+
+// Whether the plan has the selected proposals that are ready, all that they build on, and no
+// others.
+pub spec fn Proposals.covers(self, plan: [ProposalId], selection: [ProposalId]) -> Bool {
+  every step: ProposalId {
+    plan.has(step) == any id in selection { @rests_on(id, step) }
+  }
+}
+
+// Whether `id` is ready, and is `base` or builds on it through a chain of ready proposals.
+pub spec fn Proposals.rests_on(self, id: ProposalId, base: ProposalId) -> Bool {
+  opaque
+  @is_ready(id) and every group: SpecSet<ProposalId> {
+    if @is_whole(group) and group.has(id) { group.has(base) }
+  }
+}
+
+// A group of ready proposals is whole if it has every ready one that they build on.
+spec fn Proposals.is_whole(self, group: SpecSet<ProposalId>) -> Bool {
+  every id: ProposalId {
+    if group.has(id) {
+      @is_ready(id) and if @base_of(id) is some(base) and @is_ready(base) { group.has(base) }
+    }
+  }
+}
+
+spec fn Proposals.is_lineage(self, steps: [ProposalId]) -> Bool {
+  steps.size > 0
+    and (every step in steps { @is_ready(step) })
+    and (every i in 1..steps.size { @base_of(steps[i]) == steps[i - 1] })
+    and if @base_of(steps[0]) is some(base) { not @is_ready(base) }
+}
+
 // ## Changes
 
 // Whether the proposal can be added as it is.
@@ -230,4 +268,46 @@ proof fn order_can_grow(proposals: Proposals, plan: [ProposalId], id: ProposalId
   require proposals.is_in_order(plan), proposals.is_ready(id)
   require if proposals.base_of(id) is some(base) and proposals.is_ready(base) { plan.has(base) }
   claim plan.has(id) or proposals.is_in_order(plan + [id])
+}
+
+proof fn lineage_has_what_it_rests_on(proposals: Proposals, steps: [ProposalId]) {
+  require proposals.is_lineage(steps)
+  claim every base: ProposalId {
+    steps.has(base) == proposals.rests_on(steps[steps.size - 1], base)
+  }
+
+  prove proposals.is_whole(SpecSet.of(steps))
+  prove every group: SpecSet<ProposalId> {
+    if proposals.is_whole(group) and group.has(steps[steps.size - 1]) {
+      every step in steps { group.has(step) }
+    }
+  } by {
+    whole_group_has_lineage(proposals, steps, group)
+  }
+}
+
+proof fn whole_group_has_lineage(
+  proposals: Proposals,
+  steps: [ProposalId],
+  group: SpecSet<ProposalId>,
+) {
+  require proposals.is_lineage(steps), proposals.is_whole(group), group.has(steps[steps.size - 1])
+  claim every step in steps { group.has(step) }
+
+  if steps.size > 1 {
+    whole_group_has_lineage(proposals, steps[..steps.size - 1], group)
+  }
+}
+
+proof fn whole_group_has_bases(proposals: Proposals, group: SpecSet<ProposalId>, id: ProposalId) {
+  require proposals.is_whole(group), group.has(id)
+  claim every base: ProposalId {
+    if proposals.rests_on(id, base) { group.has(base) }
+  }
+}
+
+proof fn rests_on_only_ready(proposals: Proposals, id: ProposalId) {
+  claim every base: ProposalId {
+    if proposals.rests_on(id, base) { proposals.is_ready(id) }
+  }
 }
