@@ -1,5 +1,5 @@
 // The proposals, and how they stand with each other.
-part proofs/proposals, proofs/anchors
+part proofs/proposals, proofs/anchors, proofs/collisions
 
 import server/store
 import ./changes { Bundle }
@@ -124,6 +124,7 @@ pub fn Proposals.plan(self, selection: [ProposalId]) -> List<ProposalId> {
   claim if succeeds { @is_in_order(result) and @lists_no_overlap(result) }
   claim if succeeds and @is_sound() { @is_plan(result) }
   claim if succeeds { @covers(result, selection) }
+  claim if @is_sound() { succeeds == @are_compatible(selection) }
   claim if succeeds {
     every id in selection { result.has(id) or @is_accepted(id) }
   }
@@ -134,6 +135,7 @@ pub fn Proposals.plan(self, selection: [ProposalId]) -> List<ProposalId> {
     invariant @is_in_order(plan.keys()) and @covers(plan.keys(), selection[..at])
     invariant every done in selection[..at] { plan.has(done) or @is_accepted(done) }
 
+    proof rests_on_only_ready(self, id)
     if @get(id).status is :accepted { continue }  // It's in the draft already.
     @check_ready(id)
     steps = lineage(bases, id)
@@ -160,13 +162,75 @@ pub fn Proposals.plan(self, selection: [ProposalId]) -> List<ProposalId> {
 
 // Returns, for each proposal that's ready, those that can't be accepted along with it.
 pub fn Proposals.collisions(self) -> Map<ProposalId, List<ProposalId>> {
+  claim every id: ProposalId { result.has(id) == @is_ready(id) }
+
+  // **Collisions.** Two proposals are listed just if they overlap, or any that they build on do.
+  claim if @is_sound() {
+    every id, rivals in result {
+      every other: ProposalId { rivals.has(other) == @collide(id, other) }
+    }
+  }
+
+  lineages = @lineages()
+  var overlaps = Map<ProposalId, List<ProposalId>>()
+  for id, _ in lineages { overlaps[id] = @overlapping(id) }
+
+  var collisions = Map<ProposalId, List<ProposalId>>()
+  for id, _ in lineages { collisions[id] = @colliding(id, lineages, overlaps) }
+
+  collisions
+}
+
+// The two tables are made once, for all the proposals that are ready.
+fn Proposals.colliding(
+  self,
+  id: ProposalId,
+  lineages: Map<ProposalId, List<ProposalId>>,
+  overlaps: Map<ProposalId, List<ProposalId>>,
+) -> List<ProposalId> {
+  proved require @is_ready(id) and @has_lineages(lineages) and @has_overlaps(overlaps)
+  claim if @is_sound() {
+    every other: ProposalId { result.has(other) == @collide(id, other) }
+  }
+
+  var rivals = Set<ProposalId>()
+  steps = lineages[id]
+  for at, step in steps {
+    invariant every y: ProposalId {
+      rivals.has(y) == any x in steps[..at] { @lists_overlap(x, y) }
+    }
+
+    rivals.extend(overlaps[step])
+  }
+
+  prove every other: ProposalId {
+    if @is_sound() {
+      @collide(id, other) == (lineages.has(other) and any y in lineages[other] { rivals.has(y) })
+    }
+  } by {
+    rests_on_only_ready(self, other)
+  }
+
+  var others = List<ProposalId>()
+  for other, its_steps in lineages {
+    if its_steps.any(step => rivals.has(step)) { others.push(other) }
+  }
+
+  others
+}
+
+fn Proposals.lineages(self) -> Map<ProposalId, List<ProposalId>> {
+  claim @has_lineages(result)
+
   bases = @bases()
-  lineages = Map.of(bases.keys(), id => (id, lineage(bases, id)))
-  overlaps = Map.of(bases.keys(), id => (id, @overlapping(id)))
-  Map.of(bases.keys(), id => {
-    rivals = Set.of(lineages[id].flat_map(step => overlaps[step]))
-    (id, bases.keys().filter(other => lineages[other].any(step => rivals.has(step))))
-  })
+  var lineages = Map<ProposalId, List<ProposalId>>()
+  for id, _ in bases {
+    steps = lineage(bases, id)
+    proof lineage_has_what_it_rests_on(self, steps)
+    lineages[id] = steps
+  }
+
+  lineages
 }
 
 // Returns each proposal that's ready, with the one that it builds on.

@@ -16,7 +16,7 @@ pub spec fn Proposals.applied(self, plan: [ProposalId], text: [Token]) -> [Token
 // ## What always holds
 
 pub spec fn Proposals.fit(self, text: [Token], ids: Ids) -> Bool {
-  @is_sound() and @have_own_ids(text, ids) and @are_anchored(text)
+  @is_sound() and @have_own_ids(text, ids) and @are_anchored(text) and @are_coherent()
 }
 
 // No two tokens share an id, in the draft or in any ready proposal, and all have been handed out.
@@ -142,6 +142,8 @@ pub proof fn fit_after_drop(
   require before.fit(text, ids), now.is_sound(), now.has_dropped(id, before)
   claim now.fit(text, ids)
 
+  collisions_are_not_new(now, before, none)
+  prove now.are_coherent()
   prove every group: SpecSet<ProposalId> {
     if now.is_whole(group) { now.is_anchored(group, text) }
   } by {
@@ -165,6 +167,8 @@ pub proof fn fit_after_edit(
 
   claim now.fit(patched(text, patch), later)
 
+  collisions_are_not_new(now, before, none)
+  prove now.are_coherent()
   what_a_patch_leaves(text, patch)
   prove every token: TokenId {
     if patch.adds(token) { later.has_given(token) and not ids.has_given(token) }
@@ -191,6 +195,8 @@ pub proof fn fit_after_accept(
   require now.is_sound(), now.has_accepted(plan, before)
   claim now.fit(after, ids)
 
+  collisions_are_not_new(now, before, none)
+  prove now.are_coherent()
   prove now.have_own_ids(after, ids)
   prove every group: SpecSet<ProposalId> {
     if now.is_whole(group) { now.is_anchored(group, after) }
@@ -220,7 +226,15 @@ pub proof fn fit_after_put(
     before.covers(plan, if proposal.builds_on is some(base) { [base] } else { [] }),
     not plan.has(id)
   require patch.takes_only_from(seen), patch.adds_only_new(ids, later), patch.adds_no_id_twice()
+  require before.is_plan(plan)
   claim now.fit(text, later)
+
+  prove now.are_coherent() by {
+    collisions_are_not_new(now, before, id)
+    prove every step in plan { are_apart(patch, before.patch_of(step).value) }
+    if proposal.builds_on is some(base) { rests_on_only_ready(before, base) }
+    new_proposal_is_coherent(now, before, id, proposal, patch, plan)
+  }
 
   prove every token: TokenId {
     if now.adds(id, token) { later.has_given(token) and not ids.has_given(token) }

@@ -307,6 +307,7 @@ proof fn whole_group_has_bases(proposals: Proposals, group: SpecSet<ProposalId>,
 }
 
 proof fn rests_on_only_ready(proposals: Proposals, id: ProposalId) {
+  claim proposals.rests_on(id, id) == proposals.is_ready(id)
   claim every base: ProposalId {
     if proposals.rests_on(id, base) { proposals.is_ready(id) }
   }
