@@ -1,10 +1,11 @@
 // The proposals, and how they stand with each other.
-part proofs/proposals, proofs/anchors, proofs/collisions
+part proofs/proposals, proofs/anchors, proofs/collisions, proofs/order
 
 import server/store
 import ./changes { Bundle }
 import ./patch {
-  Patch, are_apart, ids_stay_distinct, patched, patched_in_turn, what_a_patch_leaves,
+  Patch, are_apart, builds_on, ids_stay_distinct, order_does_not_matter, patched, patched_in_turn,
+  what_a_patch_leaves,
 }
 import ./refusal { Refusal }
 import ./tokens { ClauseId, Ids, Token, TokenId, has_distinct_ids, has_id }

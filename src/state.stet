@@ -7,7 +7,7 @@ import ./draft { Draft }
 import ./patch { Patch, apply_all, patched, patched_in_turn, what_a_patch_leaves }
 import ./proposals {
   Proposal, ProposalId, Proposals, Submission, fit_after_accept, fit_after_drop, fit_after_edit,
-  fit_after_put, plan_applies,
+  fit_after_put, plan_applies, plans_agree, rest_gives_the_same_text, rest_stays_compatible,
 }
 import ./refusal { Refusal }
 import ./tokens { Ids, Token, TokenId, size_of }
@@ -232,6 +232,43 @@ pub fn State.accept(edit self, member: Member, id: ProposalId, seen: Str) {
   claim if succeeds { identical(@draft(), (old self).preview([id])) }
   claim if succeeds { @draft().fingerprint == seen }
 
+  // **Rework.** It sends back just the proposals that it overlaps, and those that build on them.
+  claim if succeeds and (old self).is_sound() {
+    @proposals.has_accepted((old @proposals).plan([id]), old @proposals)
+  }
+
+  // **Either order.** Accepting any one of a compatible set leaves the set's preview as it was. So
+  // accepting them all gives that text, whatever the order.
+  claim every selection: List<ProposalId> {
+    if succeeds
+        and (old self).is_sound()
+        and selection.has(id)
+        and (old self).preview(selection) returns joint {
+      @proposals.are_compatible(selection)
+        and if @preview(selection) returns later { later.tokens == joint.tokens }
+    }
+  } by {
+    if succeeds
+        and (old self).is_sound()
+        and selection.has(id)
+        and (old self).preview(selection) returns _ {
+      (joint, accepted) = ((old @proposals).plan(selection), (old @proposals).plan([id]))
+      rest_stays_compatible(@proposals, old @proposals, selection, joint, accepted)
+      if @preview(selection) returns _ {
+        rest_gives_the_same_text(
+          @proposals,
+          old @proposals,
+          (old self).text(),
+          @ids,
+          selection,
+          joint,
+          accepted,
+          @proposals.plan(selection),
+        )
+      }
+    }
+  }
+
   check_chair(member)
   @proposals.check_ready(id)
   preview = @preview([id])
@@ -300,4 +337,22 @@ proof fn put_follows(
     plan,
     before.proposals.applied(plan, text),
   )
+}
+
+// **Any order.** A preview doesn't depend on the order in which its proposals were selected.
+pub proof fn previews_agree(state: State, a: [ProposalId], b: [ProposalId]) {
+  require state.is_sound(), every id: ProposalId { a.has(id) == b.has(id) }
+  claim if state.preview(a) returns first and state.preview(b) returns second {
+    first.tokens == second.tokens
+  }
+
+  if state.preview(a) returns _ and state.preview(b) returns _ {
+    plans_agree(
+      state.proposals,
+      state.text(),
+      state.ids,
+      state.proposals.plan(a),
+      state.proposals.plan(b),
+    )
+  }
 }
