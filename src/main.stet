@@ -9,8 +9,14 @@ import tasks
 import server/config
 import server/listener
 import server/saved_state
-import ./state { database }
+import ./proposals { Proposals }
+import ./state { State, database }
 import ./talk
+
+// Only the commands that check who is asking can change the draft, or revise or drop a proposal.
+claim never uses State.set_draft except [State.accept, State.edit_draft]
+claim never uses Proposals.revise except [State.revise]
+claim never uses Proposals.drop except [State.withdraw, State.reject]
 
 data Options is cli.Cli {
   listen: net.Address,  // where clients connect

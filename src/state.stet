@@ -122,6 +122,10 @@ pub fn State.preview(self, selection: [ProposalId]) -> Frozen<Draft> {
 
 pub fn State.propose(edit self, member: Member, submission: Submission) -> ProposalId {
   claim if succeeds {
+    @originals.row(result) is some(kept) and identical(kept.changes, submission.changes)
+  }
+
+  claim if succeeds {
     submission.seen == (old self).preview(submission.bases()).fingerprint
   }
 
@@ -139,6 +143,10 @@ pub fn State.propose(edit self, member: Member, submission: Submission) -> Propo
 }
 
 pub fn State.revise(edit self, member: Member, id: ProposalId, submission: Submission) {
+  claim if succeeds {
+    @originals.row(id) is some(kept) and identical(kept.changes, submission.changes)
+  }
+
   claim if succeeds {
     submission.seen == (old self).preview(submission.bases()).fingerprint
   }
