@@ -20,3 +20,17 @@ test "a wording belongs to its clause wherever it is in the list" {
   expect far.fingerprint == near.fingerprint
   expect far.fingerprint != Draft.empty().fingerprint
 }
+
+test "the fingerprint changes with anything that a screen is shown" {
+  (a, b) = (ClauseId(1), ClauseId(2))
+  drafts = [
+    draft_of([:heading(a, 1), :heading(b, 1), :start(a), :start(b)]),
+    draft_of([:heading(b, 1), :heading(a, 1), :start(a), :start(b)]),  // Only the ids differ.
+    draft_of([:heading(a, 1), :heading(b, 2), :start(a), :start(b)]),  // only a number
+    draft_of([:heading(a, 1), :heading(b, 1), :start(a), :start(b), :word("[[1]]")]),
+    draft_of([:heading(a, 1), :heading(b, 1), :start(a), :start(b), :reference(a)]),
+    draft_of([:heading(a, 1), :heading(b, 1), :start(a), :start(b), :word("[[2]]")]),
+  ]
+
+  expect Set.of(drafts.map(it => it.fingerprint)).size == drafts.size
+}

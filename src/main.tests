@@ -119,6 +119,15 @@ test "a change that can't be saved reaches no screen" {
   })
 }
 
+test "a change that may have reached the disk isn't reported as refused" {
+  with_server(() => {
+    seen = open_meeting()
+    set_disk_fault(:error)
+    expect send("cat", edit_draft(seen, [remove("1")])) == [`{"type":"unconfirmed"}`]
+    expect receive("ann") == []
+  })
+}
+
 test "a member's malformed request is refused, and the connection carries on" {
   with_server(() => {
     _ = join("cat")
@@ -129,6 +138,10 @@ test "a member's malformed request is refused, and the connection carries on" {
       `{"type":"edit_draft","seen":"","changes":[{"type":"reword","clause":"1","stirke":"a","text":""}]}`,
       `{"type":"edit_draft","seen":"","changes":[{"type":"reword","clause":"1","strike":"","text":""}]}`,
       `{"type":"edit_draft","seen":"","changes":[{"type":"reword","clause":"1","text":"\u0000"}]}`,
+      propose("", remove("1")).replace(`"T"`, `""`),
+      propose("", remove("1")).replace(`"T"`, `"\u202e"`),
+      propose("", remove("1")).replace(`"T"`, "\"{"T".repeat(301)}\""),
+      select(List.filled(1000, 1)).replace("[", "[1,"),
     ] {
       expect send("cat", line).map(reply => field(reply, "code")) == ["bad_request"]
     }

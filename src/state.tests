@@ -286,3 +286,40 @@ test "when a chain is accepted, each rival is told which step it overlapped" {
     :needs_rework(Rework { reason: :overlaps_accepted, because_of: 3 }),
   ]
 }
+
+// One word of this many megabytes, less a little for the tokens around it.
+fn long_word(megabytes: Int) -> Text { "x".repeat(megabytes * 1_000_000 - 1000) }
+
+test "the quotas on size add up all open proposals, including those that need rework" {
+  var state = meeting()
+  change = [rewrite("1", long_word(1))]
+  members = List.filled_by(8, i => Member { name: "member-{i}", is_chair: false })
+  for _ in 0..2 { _ = state.submit(change, members[0]) }
+
+  state.edit_now([rewrite("1", "Purpose")])
+  var trial = copy state
+  expect trial.submit(change, members[0]) fails Refusal { code: :too_large, .. }
+
+  for member in members[1..] { _ = state.submit([rewrite("1", long_word(2))], member) }
+
+  trial = copy state
+  expect trial.submit(change, ann) fails Refusal { code: :too_large, .. }
+
+  state.withdraw(members[0], 1)
+  expect state.submit(change, ann) succeeds
+}
+
+test "proposals that fit by themselves can be too long together, until the draft is shortened" {
+  var state = meeting()
+  state.edit_now([rewrite("1", long_word(7))])
+  longer = ["2", "3"].map(number => state.submit([rewrite(number, "x".repeat(600_000))]))
+  shorter = state.submit([rewrite("1", "Scope")])
+  expect state.preview(longer) fails Refusal { code: :too_large, .. }
+
+  state.accept_now(longer[0])
+  var trial = copy state
+  expect trial.accept(chair, longer[1], "") fails Refusal { code: :too_large, .. }
+
+  for id in [shorter, longer[1]] { state.accept_now(id) }
+  expect state.draft().clauses.map(it => it.text.size) == [5, 600_000, 23, 600_000]
+}
