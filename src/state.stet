@@ -1,5 +1,7 @@
 // The saved data, and everything that members can do to it. A command runs on a copy of the State,
 // which is discarded if the command is refused, so it needn't undo its earlier steps.
+part proofs/state
+
 import server/saved_state
 import server/store
 import ./changes { Bundle, Change, anchor, named_clauses }
@@ -36,7 +38,7 @@ pub const database = saved_state.Database<State>.new()
 pub State is saved_state.Stored {
   fn add_to_change(_before: State, edit after: State, edit _tx: saved_state.Tx) { after.saves += 1 }
 
-  // Every command has to prove these, including any that's added later. They never run.
+  // Every command has to prove this, including any that's added later. It never runs.
   fn rules(before: State, after: State, edit _tx: saved_state.Tx) {
     proved require if before.is_sound() { after.follows(before) }
   }
@@ -108,8 +110,7 @@ pub fn State.preview(self, selection: [ProposalId]) -> Frozen<Draft> {
     result.tokens == @proposals.applied(@proposals.plan(selection), @text())
   }
 
-  // **Anchors hold.** Each proposal finds every token that it takes, in the text that it applies
-  // to.
+  // **Anchors hold.** When its turn comes, each proposal finds every token that it takes.
   claim if succeeds and @is_sound() {
     @proposals.find_their_tokens(@proposals.plan(selection), @text())
   }
@@ -256,24 +257,8 @@ pub fn State.accept(edit self, member: Member, id: ProposalId, seen: Str) {
         and if @preview(selection) returns later { later.tokens == joint.tokens }
     }
   } by {
-    if succeeds
-        and (old self).is_sound()
-        and selection.has(id)
-        and (old self).preview(selection) returns _ {
-      (joint, accepted) = ((old @proposals).plan(selection), (old @proposals).plan([id]))
-      rest_stays_compatible(@proposals, old @proposals, selection, joint, accepted)
-      if @preview(selection) returns _ {
-        rest_gives_the_same_text(
-          @proposals,
-          old @proposals,
-          (old self).text(),
-          @ids,
-          selection,
-          joint,
-          accepted,
-          @proposals.plan(selection),
-        )
-      }
+    if succeeds and (old self).is_sound() and selection.has(id) {
+      preview_survives(self, old self, id, selection)
     }
   }
 
@@ -297,6 +282,7 @@ spec fn State.text(self) -> [Token] {
   if @drafts.row(@revision) is some(draft) { draft.tokens } else { [] }
 }
 
+// The proposals agree with each other and with the draft, as proofs/anchors.stet spells out.
 spec fn State.is_sound(self) -> Bool { @proposals.fit(@text(), @ids) }
 
 // Whether the token is in the draft, or would be added by a proposal that's ready.
@@ -314,38 +300,6 @@ spec fn State.follows(self, before: State) -> Bool {
 }
 
 pub proof fn new_state_is_sound() { claim State {}.is_sound() }
-
-proof fn put_follows(
-  now: State,
-  before: State,
-  id: ProposalId,
-  proposal: Proposal,
-  patch: Patch,
-  plan: [ProposalId],
-) {
-  require before.is_sound(), now.text() == before.text(), now.ids.follows(before.ids)
-  require now.proposals.is_sound(), now.proposals.has_put(id, proposal, patch, before.proposals)
-  require before.proposals.is_plan(plan), not plan.has(id)
-  require before.proposals.covers(plan, if proposal.builds_on is some(base) { [base] } else { [] })
-  require patch.takes_only_from(before.proposals.applied(plan, before.text()))
-  require patch.adds_only_new(before.ids, now.ids), patch.adds_no_id_twice()
-  claim now.follows(before)
-
-  text = before.text()
-  plan_applies(before.proposals, text, before.ids, plan)
-  fit_after_put(
-    now.proposals,
-    before.proposals,
-    text,
-    before.ids,
-    now.ids,
-    id,
-    proposal,
-    patch,
-    plan,
-    before.proposals.applied(plan, text),
-  )
-}
 
 // **Any order.** A preview doesn't depend on the order in which its proposals were selected.
 pub proof fn previews_agree(state: State, a: [ProposalId], b: [ProposalId]) {
