@@ -205,8 +205,6 @@ pub proof fn ids_stay_distinct(text: [Token], patch: Patch) {
   prove every token in outcome(last, patch) { not has_id(patched(rest, patch), token.id) } by {
     ids_come_from_outcomes(rest, patch, token.id)
   }
-
-  prove patched(text, patch) == patched(rest, patch) + outcome(last, patch)
 }
 
 proof fn last_token_is_patched_alone(text: [Token], a: Patch, b: Patch) {

@@ -309,16 +309,12 @@ pub fn Proposals.revise(edit self, id: ProposalId, take proposal: Proposal, take
     plan_stays_ready(self, old self, (old self).plan([base]), id)
   }
 
-  spec cleared = self
   prove if is_fit {
     @is_sound() and @is_open(id) and @can_bear(proposal) and proposal.builds_on != id
   }
 
   @drop_patch(id)
   @put_ready(id, proposal, patch)
-  prove if is_fit {
-    @has_sound_tables() and @has_put(id, old proposal, old patch, cleared)
-  }
 }
 
 pub fn Proposals.drop(edit self, id: ProposalId, status: Status) {

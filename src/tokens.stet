@@ -56,12 +56,7 @@ pub fn Ids.new_tokens(edit self, contents: [Content]) -> List<Token> {
 
   var tokens = List<Token>()
   tokens.reserve(contents.size)
-  for content in contents {
-    invariant @next == old @next + tokens.size
-    invariant every i, token in tokens { Int(token.id) == old @next + i }
-
-    tokens.push(Token { id: TokenId(@draw()), content })
-  }
+  for content in contents { tokens.push(Token { id: TokenId(@draw()), content }) }
 
   tokens
 }

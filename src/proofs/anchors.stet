@@ -168,11 +168,7 @@ pub proof fn fit_after_edit(
   claim now.fit(patched(text, patch), later)
 
   collisions_are_not_new(now, before, none)
-  prove now.are_coherent()
   what_a_patch_leaves(text, patch)
-  prove every token: TokenId {
-    if patch.adds(token) { later.has_given(token) and not ids.has_given(token) }
-  }
 
   ids_stay_distinct(text, patch)
   prove now.have_own_ids(patched(text, patch), later)
@@ -196,7 +192,6 @@ pub proof fn fit_after_accept(
   claim now.fit(after, ids)
 
   collisions_are_not_new(now, before, none)
-  prove now.are_coherent()
   prove now.have_own_ids(after, ids)
   prove every group: SpecSet<ProposalId> {
     if now.is_whole(group) { now.is_anchored(group, after) }
@@ -231,8 +226,6 @@ pub proof fn fit_after_put(
 
   prove now.are_coherent() by {
     collisions_are_not_new(now, before, id)
-    prove every step in plan { are_apart(patch, before.patch_of(step).value) }
-    if proposal.builds_on is some(base) { rests_on_only_ready(before, base) }
     new_proposal_is_coherent(now, before, id, proposal, patch, plan)
   }
 
@@ -246,7 +239,6 @@ pub proof fn fit_after_put(
   } by {
     group_is_anchored(before, text, group.without(id))
     if group.has(id) and proposal.builds_on is some(base) and before.is_ready(base) {
-      prove group.without(id).has(base)
       whole_group_has_bases(before, group.without(id), base)
     }
 

@@ -53,7 +53,6 @@ proof fn bases_are_not_new(
   require now.have_gained_only(new, before), new != id, now.rests_on(id, base)
   claim before.rests_on(id, base) and now.is_ready(base) and new != base
 
-  rests_on_only_ready(now, id)
   whole_group_has_bases(now, SpecSet.of(now.ids()).filter(it => now.is_ready(it) and new != it), id)
   prove every group: SpecSet<ProposalId> {
     if before.is_whole(group) and group.has(id) { group.has(base) }

@@ -74,14 +74,9 @@ proof fn step_can_wait(proposals: Proposals, text: [Token], plan: [ProposalId], 
 
   earlier = plan[..plan.size - 1]
   last_step_comes_last(proposals, text, plan)
-  if at == earlier.size {
-    prove plan.without(at) == earlier
-    return
-  }
+  if at == earlier.size { return }
 
   step_can_wait(proposals, text, earlier, at)
-  last_step_comes_last(proposals, text, plan.without(at))
-  prove plan.without(at)[..plan.size - 2] == earlier.without(at)
   order_does_not_matter(
     proposals.applied(earlier.without(at), text),
     proposals.patch_of(plan[at]).value,
@@ -94,11 +89,6 @@ proof fn last_step_comes_last(proposals: Proposals, text: [Token], plan: [Propos
   claim proposals.applied(plan, text) == patched(
     proposals.applied(plan[..plan.size - 1], text),
     proposals.patch_of(plan[plan.size - 1]).value,
-  )
-
-  prove identical(
-    plan.map(id => proposals.patch_of(id))[..plan.size - 1],
-    plan[..plan.size - 1].map(id => proposals.patch_of(id)),
   )
 }
 
@@ -181,16 +171,12 @@ pub proof fn rest_gives_the_same_text(
       if before.rests_on(selected, id) { both.has(id) }
     }
   } by {
-    rests_on_only_ready(before, selected)
-    rests_on_only_ready(now, selected)
     if before.is_ready(selected) {
       prove joint.has(selected)
-      prove both.has(selected)
       whole_group_has_bases(before, SpecSet.of(both), selected)
     }
   }
 
-  prove every id: ProposalId { both.has(id) == joint.has(id) }
   plans_agree(before, text, ids, both, joint)
   plans_apply_in_turn(now, before, text, accepted, rest)
 }
@@ -226,7 +212,4 @@ proof fn plans_apply_in_turn(
 
   if rest.is_empty() { return }
   plans_apply_in_turn(now, before, text, first, rest[..rest.size - 1])
-  last_step_comes_last(now, before.applied(first, text), rest)
-  last_step_comes_last(before, text, first + rest)
-  prove (first + rest)[..first.size + rest.size - 1] == first + rest[..rest.size - 1]
 }
