@@ -108,16 +108,39 @@ On four cores, an acceptance reached 50 screens with their own previews of a 100
 
 ## What's proved, and what's tested
 
-Inside the server, a proposal is a *patch*, which replaces certain words and places of the text. These are proved:
+Inside the server, a text is a list of *tokens*: its words, references, headings and the places between clauses. A proposal is a *patch*, which replaces certain tokens. The rules are numbered as in NOTES.md.
 
-- If an acceptance succeeds, the draft is exactly that proposal's preview from just before. That it has the fingerprint which the chair sent is checked on every call.
-- Two patches that don't overlap, where neither builds on the other, give the same text in either order. Each leaves in place everything that the other is anchored to, and the test for whether two patches overlap is exact.
-- Applying a set of patches together, as a preview does, gives the same text as applying them one by one.
-- The name that's looked up for a cross-reference is the number that its clause is shown with, or "removed" if that clause isn't shown.
-- Accepting, rejecting and editing succeed only for the chair, and revising and withdrawing only for the author.
+### Proved
 
-The rest is only tested:
+- **What the chair saw (rule 1).** If an acceptance succeeds, the draft is exactly that proposal's preview from just before. That it has the fingerprint which the chair sent is checked on every call.
+- **Either order (rule 2).**
+  - Two proposals are listed as colliding just if they, or pending ones that they build on, take the same token. None collides with itself.
+  - A selection is refused just if two of its proposals collide, or one is neither ready nor accepted. Apart from that, only the limit on length can stop its preview.
+  - A preview is the draft with the selected proposals and those that they build on, and no others. The order of the selection makes no difference.
+  - Accepting any one proposal of a compatible set leaves the set compatible, and its preview as it was. So accepting them all gives that text in any order, unless the limit on length refuses one.
+- **References (rule 3).** In a draft or a preview, a clause's `text` is its words, with each reference written as the number that its target is shown with, or as `[[removed]]` if the target isn't shown. Its `references` lists the same names. No two clauses share a number, and none has "removed" for one.
+- **Anchors (rule 4).**
+  - A proposal, a revision or an edit succeeds only with the fingerprint of the current text that it applies to, which is checked on every call. It takes only tokens of that text.
+  - No two tokens share an id, and an id is never used again for another token.
+  - Whenever a proposal is previewed or accepted, every token that it takes is there.
+  - An acceptance or an edit sends back just the proposals that it overlaps, and those that build on them.
+  - Proposing or revising saves the `changes` as they were written.
+- **Who may do what (rule 6).** Accepting, rejecting and editing succeed only for the chair, and revising and withdrawing only for the author. No other code calls the functions that replace the draft, or revise or drop a proposal.
 
-- Random meetings are compared with a separate, plain model. That covers turning changes into patches, numbering clauses, writing references into the text, which proposals go into a preview, the lists of collisions and rework, and that valid requests succeed.
-- Tests of the whole server on a simulated network and disk cover sign-in, the protocol, updates to screens, simultaneous requests, crashes and disk failures.
+### Where the proofs stop
+
+- Rules 2 and 4 rest on the saved proposals agreeing with each other and with the draft. A new server's do, and every command has to prove that it keeps them so, including any that's added later. Nothing checks that of the data as it's loaded, and the store is trusted to give back what was saved.
+- They cover the calls that return. It isn't proved that a command ends, that it doesn't panic, or that it takes every valid request.
+- They begin once a member has signed in and the request has been read, and end before a reply or an update is written.
+
+### Only tested
+
+- **Turning changes into patches:** that a change takes the words and places which its author named, that `[[3.1]]` is tied to clause 3.1, and that each new clause gets an id of its own.
+- **The rest of what's shown:** that clauses are numbered 1, 1.1, 2 and so on, that the fingerprint changes with the text, and the `reason` and `because_of` for rework.
+- **Screens (rule 5), and crashes (rule 7),** along with sign-in, the protocol and the limits.
+
+Three kinds of test cover those, besides the examples:
+
+- Random meetings are compared with a separate, plain model. Their bundles have nested clauses, labels, empty wordings, and places that several changes fill or that one vacates. Valid ones have to succeed, and those whose changes overlap have to be refused.
+- The whole server runs on a simulated network and disk. There, random meetings with power failures compare each screen with the model, requests race each other, and each command is tried under crashes and disk failures.
 - test/largest.py runs the built server at its limits.
