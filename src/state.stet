@@ -12,7 +12,7 @@ import ./proposals {
   fit_after_put, plan_applies, plans_agree, rest_gives_the_same_text, rest_stays_compatible,
 }
 import ./refusal { Refusal }
-import ./tokens { Ids, Token, TokenId, size_of }
+import ./tokens { Ids, Token, TokenId, has_id, size_of }
 
 const max_draft_size = 8_000_000  // about 350,000 words
 
@@ -60,6 +60,18 @@ pub fn State.edit_draft(edit self, member: Member, seen: Str, changes: [Change])
   claim if succeeds { seen == (old self).draft().fingerprint }
   claim if succeeds and (old self).is_sound() { @follows(old self) }
   claim if succeeds { member.is_chair }
+
+  // **Rework.** It sends back just the proposals that lose a token, and those that build on them.
+  claim if succeeds and (old self).is_sound() {
+    every id: ProposalId {
+      @proposals.is_ready(id)
+        == ((old @proposals).is_ready(id)
+          and not @proposals.has_lost_base(id)
+          and every token in (old self).text() {
+            if (old @proposals).takes(id, token.id) { has_id(@text(), token.id) }
+          })
+    }
+  }
 
   check_chair(member)
   base = @draft()
