@@ -323,3 +323,28 @@ test "proposals that fit by themselves can be too long together, until the draft
   for id in [shorter, longer[1]] { state.accept_now(id) }
   expect state.draft().clauses.map(it => it.text.size) == [5, 600_000, 23, 600_000]
 }
+
+// Two proposals have left clause 1 as "It may cite [[1]].", which is plain text.
+fn meeting_with_false_reference() -> State {
+  var state = meeting()
+  state.edit_now([rewrite("1", "It may cite [1].")])
+  for id in [state.submit([reword("1", "[", "[[")]), state.submit([reword("1", "]", "]]")])] {
+    state.accept_now(id)
+  }
+
+  expect state.draft().clauses[0].text == "It may cite [[1]]."
+  expect state.draft().clauses[0].references == []
+  state
+}
+
+test "a clause can still be reworded when plain text in it looks like a reference" {
+  var state = meeting_with_false_reference()
+  state.accept_now(state.submit([reword("1", "may", "shall")]))
+  expect state.draft().clauses[0].text == "It shall cite [[1]]."
+}
+
+test "plain text that looks like a reference can be struck, and made into one" {
+  var state = meeting_with_false_reference()
+  state.edit_now([reword("1", "[[1]]", "[[1]]"), insert("0", [clause("Foreword")])])
+  expect state.draft().clauses[1].text == "It may cite [[2]]."
+}
