@@ -118,3 +118,56 @@ test "a reference can't be pieced together from plain brackets" {
   expect reworded("See [1].", [reword("1", "1", "[1]")]) fails Refusal { code: :bad_change, .. }
   expect reworded("See [1].", [reword("1", "[1]", "[[1]]")]) == "See [[1]]."
 }
+
+// ## Any wording
+
+// Separate proposals can leave any of these side by side, and so can make one word of two, or spell
+// a reference in plain text.
+type Fragment = open | close | digit | space | reference | false_reference
+type Fragments = List<Fragment> where it.size <= 6
+
+const only_clause = ClauseId(1)
+
+fn Fragment.contents(self) -> List<Content> {
+  match self {
+    :open => [:word("[")]
+    :close => [:word("]")]
+    :digit => [:word("1")]
+    :space => [:word(" ")]
+    :reference => [:reference(only_clause)]
+    :false_reference => ["[", "[", "1", "]", "]"].map(mark => Content.word(mark))
+  }
+}
+
+fn reworded_fragments(fragments: [Fragment], changes: [Change]) -> Text {
+  var ids = Ids(), contents: List<Content> = [:gap(1), :heading(only_clause, 1)]
+  contents.push(:start(only_clause))
+  contents.extend(fragments.flat_map(it => it.contents()) + [Content.gap(2), :gap(1)])
+  draft = Draft(ids.new_tokens(contents))
+  Draft(anchor(changes, draft, edit ids).apply(draft.tokens)).clauses[0].text
+}
+
+fn count_references(text: Str) -> Int { wording.split(text).count(it => it.starts_with("[[")) }
+
+test "what a rewording does depends only on the text that's shown" (fragments: Fragments) {
+  shown = wording.split(reworded_fragments(fragments, []))
+  for start in 0..shown.size {
+    for end in start + 1..=shown.size {
+      passage = shown[start..end]
+      var times = 0
+      for at in 0..shown.size {
+        if shown[at..].first_items(passage.size) == passage { times += 1 }
+      }
+
+      for added in ["", "~", "[", "]", "1", "[[1]]"] {
+        parts: List<Text> = [shown[..start].join(""), added, shown[end..].join("")]
+        changes = [reword("1", passage.join(""), added)]
+        if times == 1 and count_references(parts.join("")) == parts.sum(count_references) {
+          expect reworded_fragments(fragments, changes) == parts.join("")
+        } else {
+          expect reworded_fragments(fragments, changes) fails Refusal { code: :bad_change, .. }
+        }
+      }
+    }
+  }
+}
