@@ -24,7 +24,7 @@ SPEC.md leaves these open. Each has the answer that the server gives today.
 - The changes in one request mustn't overlap each other, except that several may put clauses in the same place, in the order given, or directly after a clause that's removed or moved. To move a subclause out and remove its parent, build one proposal on another.
 - A proposal's `clauses` leaves out those that aren't in the draft yet.
 - A refused `select` leaves the earlier selection in place. A selection ends with its connection, and passes over proposals that have been accepted.
-- New wording can't refer to a clause that doesn't exist, so it can't contain `[[removed]]`, and there's no way to write `[[name]]` as plain text. If separate proposals happen to spell that between them, it's plain text, and isn't in the clause's `references`.
+- New wording can't refer to a clause that doesn't exist, so it can't contain `[[removed]]`, and there's no way to write `[[name]]` as plain text. If separate proposals spell that between them, it's plain text, and isn't in the clause's `references`. It's quoted whole, as a reference is, so striking it and writing it again makes it one.
 - Wordings and titles can have tabs and line feeds, but no other control characters, and no marks that change the direction of text.
 - A word ends at a space, a punctuation mark or a symbol, in any script.
 - A withdrawn proposal's changes are forgotten. Those of accepted and rejected ones are kept, but earlier versions of proposals and of the draft aren't.

@@ -128,14 +128,27 @@ fn Builder.words_of(self, text: Wording) -> List<Content> {
 }
 
 // New brackets next to old ones could look like a reference, which then wouldn't follow its clause.
+// Separate proposals may have spelled one already, and that's no fault of these changes.
 fn Builder.check_for_false_references(self) {
   for clause, _ in @searchables {
-    words = @patch.apply(@wordings.of(clause))
-    plain = words.map(token => if token.content is :word(word) { word } else { " " }).join("")
-    if wording.split(plain).any(piece => wording.leading_reference(piece) is not none) {
+    words = @wordings.of(clause)
+    if not false_references(words).has_all(false_references(@patch.apply(words))) {
       fail Refusal(:bad_change, "a cross-reference has to be written whole, in one change")
     }
   }
+}
+
+// Returns the first token of each run of plain text that looks like a reference.
+fn false_references(words: [Token]) -> Set<TokenId> {
+  pieces = words.map(token => if token.content is :word(word) { word } else { " " })
+  plain = pieces.join("")
+  var found = Set<TokenId>(), at = 0
+  for i, piece in pieces {
+    if wording.leading_reference(plain[at..]) is not none { found.add(words[i].id) }
+    at += piece.size
+  }
+
+  found
 }
 
 // A label can be used before the clause that has it.

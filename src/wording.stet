@@ -11,20 +11,24 @@ pub fn is_printable(text: Str) -> Bool {
 // Each word is a piece, and so is each cross-reference, space and punctuation mark.
 pub fn split(text: Str) -> List<Text> {
   var pieces = List<Text>(), rest = text
-  while rest.chars.first() is some(first) {
-    size = if leading_reference(rest) is some(name) {
-      reference(name).size
-    } else if is_in_word(first) {
-      unicode.split_prefix_where(rest, is_in_word).0.size
-    } else {
-      first.utf8_size()
-    }
-
+  while not rest.is_empty() {
+    size = first_piece_size(rest)
     pieces.push(rest[..size])
     rest = rest[size..]
   }
 
   pieces
+}
+
+fn first_piece_size(text: Str) -> Int {
+  first = text.chars.first() else panic("a piece isn't empty")
+  if leading_reference(text) is some(name) {
+    reference(name).size
+  } else if is_in_word(first) {
+    unicode.split_prefix_where(text, is_in_word).0.size
+  } else {
+    first.utf8_size()
+  }
 }
 
 fn is_in_word(c: Char) -> Bool { not (c.is_space() or unicode.is_punctuation_or_symbol(c)) }
@@ -64,16 +68,20 @@ const boundary = "\u{0}"  // A Wording can't contain this.
 // A wording with its word boundaries written out, so that a plain search finds only whole words.
 pub type Searchable { marked: Text = "", starts: List<Int> = [] }
 
+// The boundaries are those of the text that's shown. Once what stood between them has been struck
+// out, several pieces can make one word, or look like one reference.
 pub fn Searchable.new(pieces: [Text]) -> Searchable {
-  var searchable = Searchable {}, was_in_word = false
+  shown = pieces.join("")
+  var searchable = Searchable {}, at = 0, next_boundary = 0
   for piece in pieces {
     searchable.starts.push(searchable.marked.size)
+    if at == next_boundary {
+      searchable.marked.add(boundary)
+      next_boundary += first_piece_size(shown[at..])
+    }
 
-    // Two pieces make one word if the space between them has been struck out.
-    is_word = piece.chars.all(is_in_word)
-    if not (was_in_word and is_word) { searchable.marked.add(boundary) }
     searchable.marked.add(piece)
-    was_in_word = is_word
+    at += piece.size
   }
 
   searchable.marked.add(boundary)
