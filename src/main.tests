@@ -332,3 +332,14 @@ test "through a random meeting and its power failures, screens show what the mod
 ) {
   with_server(() => room.hold_meeting(seed))
 }
+
+// It's far more than the network holds, so whoever sends it has to wait for the other side to read.
+fn long_clause(size: Int) -> Change { insert("0", [clause("x".repeat(size))]) }
+
+test "a long request is answered while a long update is waiting to be read" {
+  with_server(() => {
+    edited = send("cat", edit_draft(open_meeting(), [long_clause(300_000)]))
+    request = propose(fingerprint(edited, "draft"), long_clause(300_000))
+    expect kinds(send("ann", request)) == ["draft", "proposals", "proposed", "proposals"]
+  })
+}
