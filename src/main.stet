@@ -18,6 +18,9 @@ claim never uses State.set_draft except [State.accept, State.edit_draft]
 claim never uses Proposals.revise except [State.revise]
 claim never uses Proposals.drop except [State.withdraw, State.reject]
 
+// The server never waits to write without reading, or it and a client could wait for each other.
+claim never uses listener.Connection.send
+
 data Options is cli.Cli {
   listen: net.Address,  // where clients connect
   chair: Text,          // the member who may change the draft
