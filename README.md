@@ -89,7 +89,7 @@ Proposals **collide** if they overlap, counting the pending ones that they build
 
 ### Updates
 
-These come unasked, between replies. Each replaces the last of its kind, and a slow screen skips to the latest.
+These come unasked, between replies. Each replaces the last of its kind, and a slow screen skips to the latest. A client can send up to 1 MiB before it reads them, but is disconnected if the server has to wait 60 s for it to read anything.
 
 | `type` | When | What it has |
 |-|-|-|

@@ -19,7 +19,7 @@ claim never uses Proposals.revise except [State.revise]
 claim never uses Proposals.drop except [State.withdraw, State.reject]
 
 // The server never waits to write without reading, or it and a client could wait for each other.
-claim never uses listener.Connection.send
+claim never uses listener.Connection.send except [listener.Connection.send_while_reading]
 
 data Options is cli.Cli {
   listen: net.Address,  // where clients connect

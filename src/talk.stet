@@ -30,10 +30,10 @@ pub fn handle_connection(edit connection: listener.Connection, group: Group) {
   connection.mark_idle()  // A shutdown doesn't wait for a connection that is between requests.
   hello = connection.read_line(max_hello_size)
   name = sign_in(connection.socket, hello, group) catch refusal {
-    return connection.send(Reply.error(refusal).line())
+    return send(edit connection, Reply.error(refusal).line())
   }
 
-  connection.send(Reply.welcome(Welcome { member: name, chair: group.chair }).line())
+  send(edit connection, Reply.welcome(Welcome { member: name, chair: group.chair }).line())
   connection.idle_timeout = forever  // A screen may only listen. TCP keepalive drops a dead one.
   serve_member(edit connection, Member { name, is_chair: name == group.chair })
 }
@@ -64,13 +64,12 @@ fn serve_member(edit connection: listener.Connection, member: Member) {
       }
     }
 
-    connection.send(reply.line())
+    send(edit connection, reply.line())
   }
 }
 
 fn send_updates(edit connection: listener.Connection, edit screen: Screen) {
   if not screen.is_behind(database.state()) { return }
-  connection.flush()
 
   // Every screen wakes at once, and a long preview takes time and memory. So they take turns, and
   // work on other threads while this one goes on answering requests.
@@ -80,7 +79,12 @@ fn send_updates(edit connection: listener.Connection, edit screen: Screen) {
   }) else fail listener.EndReason.aborted
 
   screen = caught_up
-  connection.send(lines)
+  send(edit connection, lines)
+}
+
+// A client may be sending a request when an update comes, and only read once all of it has gone.
+fn send(edit connection: listener.Connection, lines: Str) {
+  connection.send_while_reading(lines, max_request_size + "\r\n".size)
 }
 
 fn respond(member: Member, edit screen: Screen, line: [u8]) -> Reply {
