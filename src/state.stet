@@ -94,6 +94,7 @@ fn State.set_draft(edit self, take draft: Frozen<Draft>) {
 
 fn amend(base: Draft, patches: [Frozen<Patch>]) -> Frozen<Draft> {
   claim if succeeds { result.tokens == patched_in_turn(base.tokens, patches) }
+  claim fails == is_too_long(patched_in_turn(base.tokens, patches))
 
   text = apply_all(base.tokens, patches)
   if size_of(text) > max_draft_size { fail Refusal(:too_large, "the draft would be too long") }
@@ -120,6 +121,11 @@ pub fn State.preview(self, selection: [ProposalId]) -> Frozen<Draft> {
 
   claim if succeeds {
     result.tokens == @proposals.applied(@proposals.plan(selection), @text())
+  }
+
+  // **Any compatible set.** Only the limit on length can stop its preview.
+  claim if @is_sound() and @proposals.are_compatible(selection) {
+    succeeds or is_too_long(@proposals.applied(@proposals.plan(selection), @text()))
   }
 
   // **Anchors hold.** When its turn comes, each proposal finds every token that it takes.
@@ -253,6 +259,14 @@ pub fn State.accept(edit self, member: Member, id: ProposalId, seen: Str) {
   claim if succeeds { identical(@draft(), (old self).preview([id])) }
   claim if succeeds { @draft().fingerprint == seen }
 
+  // The chair can accept any ready proposal that has a preview.
+  claim if member.is_chair
+      and (old @proposals).is_ready(id)
+      and (old self).preview([id]) returns shown
+      and shown.fingerprint == seen {
+    succeeds
+  }
+
   // **Rework.** It sends back just the proposals that it overlaps, and those that build on them.
   claim if succeeds and (old self).is_sound() {
     @proposals.has_accepted((old @proposals).plan([id]), old @proposals)
@@ -292,6 +306,11 @@ pub fn State.accept(edit self, member: Member, id: ProposalId, seen: Str) {
 spec fn State.text(self) -> [Token] {
   if @revision == 0 { return [Token { id: TokenId(0), content: :gap(1) }] }
   if @drafts.row(@revision) is some(draft) { draft.tokens } else { [] }
+}
+
+// A list in a proof can be longer than any that `size_of` could be given.
+spec fn is_too_long(text: [Token]) -> Bool {
+  text.size > Size.max_items() or size_of(text) > max_draft_size
 }
 
 // The proposals agree with each other and with the draft, as proofs/anchors.stet spells out.
