@@ -125,7 +125,10 @@ Inside the server, a text is a list of *tokens*: its words, references, headings
   - Whenever a proposal is previewed or accepted, every token that it takes is there.
   - An acceptance or an edit sends back just the proposals that it overlaps, and those that build on them.
   - Proposing or revising saves the `changes` as they were written.
-- **Who may do what (rule 6).** Accepting, rejecting and editing succeed only for the chair, and revising and withdrawing only for the author. No other code calls the functions that replace the draft, or revise or drop a proposal.
+- **Who may do what (rule 6).**
+  - Accepting, rejecting and editing succeed only for the chair, and revising and withdrawing only for the author. Proposing or revising saves the member who asked as the author.
+  - Proposing, revising, withdrawing and rejecting leave the draft as it was.
+  - No other code calls the functions that replace the draft, or accept, revise or drop a proposal.
 
 ### Where the proofs stop
 

@@ -13,8 +13,10 @@ import ./proposals { Proposals }
 import ./state { State, database }
 import ./talk
 
-// Only the commands that check who is asking can change the draft, or revise or drop a proposal.
+// Only the commands that check who is asking can change the draft, or what becomes of a proposal.
 claim never uses State.set_draft except [State.accept, State.edit_draft]
+claim never uses Proposals.mark_accepted except [State.accept]
+claim never uses Proposals.follow_edit except [State.edit_draft]
 claim never uses Proposals.revise except [State.revise]
 claim never uses Proposals.drop except [State.withdraw, State.reject]
 

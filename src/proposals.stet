@@ -287,6 +287,8 @@ pub fn Proposals.add(edit self, take proposal: Proposal, take patch: Patch) -> P
       and every id: ProposalId { id == result or @is_ready(id) == (old self).is_ready(id) }
   }
 
+  claim if succeeds { @author_of(result) == old proposal.author }
+
   id = @rows.size() + 1
   @put_ready(id, proposal, patch)
   id
@@ -299,6 +301,8 @@ pub fn Proposals.revise(edit self, id: ProposalId, take proposal: Proposal, take
   claim if succeeds and is_fit {
     @is_sound() and @has_put(id, old proposal, old patch, old self)
   }
+
+  claim if succeeds { @author_of(id) == old proposal.author }
 
   if proposal.builds_on is some(base) and @plan([base]).has(id) {
     fail Refusal(:bad_change, "proposal {id} would build on itself")

@@ -149,6 +149,8 @@ pub fn State.propose(edit self, member: Member, submission: Submission) -> Propo
   }
 
   claim if succeeds and (old self).is_sound() { @follows(old self) }
+  claim if succeeds { @proposals.author_of(result) == member.name }
+  claim @text() == (old self).text()
 
   (proposal, patch) = @prepare(member, submission, version: 1)
   spec made = (proposal, patch)
@@ -172,6 +174,8 @@ pub fn State.revise(edit self, member: Member, id: ProposalId, submission: Submi
 
   claim if succeeds and (old self).is_sound() { @follows(old self) }
   claim if succeeds { (old @proposals).get(id).author == member.name }
+  claim if succeeds { @proposals.author_of(id) == member.name }
+  claim @text() == (old self).text()
 
   earlier = @proposals.get_open(id)
   check_author(member, earlier)
@@ -188,6 +192,7 @@ pub fn State.revise(edit self, member: Member, id: ProposalId, submission: Submi
 pub fn State.withdraw(edit self, member: Member, id: ProposalId) {
   claim if succeeds and (old self).is_sound() { @follows(old self) }
   claim if succeeds { (old @proposals).get(id).author == member.name }
+  claim @text() == (old self).text()
 
   check_author(member, @proposals.get(id))
   @proposals.drop(id, :withdrawn)
@@ -201,6 +206,7 @@ pub fn State.withdraw(edit self, member: Member, id: ProposalId) {
 pub fn State.reject(edit self, member: Member, id: ProposalId) {
   claim if succeeds and (old self).is_sound() { @follows(old self) }
   claim if succeeds { member.is_chair }
+  claim @text() == (old self).text()
 
   check_chair(member)
   @proposals.drop(id, :rejected)
@@ -227,6 +233,8 @@ fn State.prepare(
   claim if succeeds {
     @proposals.can_bear(result.0) and result.0.builds_on == submission.builds_on
   }
+
+  claim if succeeds { result.0.author == member.name }
 
   claim if succeeds {
     result.1.takes_only_from(@proposals.applied(@proposals.plan(submission.bases()), @text()))

@@ -21,6 +21,8 @@ spec fn Proposals.are_open(self, ids: [ProposalId]) -> Bool {
   every id in ids { @is_open(id) }
 }
 
+pub spec fn Proposals.author_of(self, id: ProposalId) -> Text? { @rows.row(id)?.author }
+
 pub spec fn Proposals.base_of(self, id: ProposalId) -> ProposalId? { @rows.row(id)?.builds_on }
 
 pub spec fn Proposals.has_lost_base(self, id: ProposalId) -> Bool {
