@@ -76,7 +76,7 @@ A refused request changes nothing, and gets an `error` with a `message` and one 
 
 `"after":"3.1"` is the place of a new 3.2. Write `"3.0"` for the first place under clause 3, and `"0"` for the top of the draft. All the changes in a request use the numbers of the text that was `seen`.
 
-A cross-reference is written `[[3.1]]`, or `[[label]]` for a clause that the same request adds. It's always shown with its clause's current number, or as `[[removed]]`, and is listed the same way in the clause's `references`.
+A cross-reference is written `[[3.1]]`, or `[[label]]` for a clause that the same request adds. A draft or a preview shows it with its clause's current number, or as `[[removed]]`, and lists it the same way in the clause's `references`. The `changes` that `show` returns keep the numbers that they were written with.
 
 Two proposals **overlap** if they take the same thing:
 
@@ -102,7 +102,7 @@ The reasons for rework are `overlaps_accepted`, `overlaps_edit`, `base_needs_rew
 
 ### Limits
 
-A request can have 1 MiB and 500 changes, a title 300 bytes, and a selection 1,000 entries. Clauses nest 12 deep. A draft or a preview can have about 350,000 words. Each member can have 100 open proposals that add about 90,000 words in all, and the group 300 that add about 700,000.
+A request can have 1 MiB and 500 changes, a title 300 bytes, and a selection 1,000 entries. Clauses nest 12 deep. A draft or a preview can have about 350,000 words. Each member can have 100 open proposals that add or take out about 90,000 words in all, and the group 300 with about 700,000.
 
 On four cores, an acceptance reached 50 screens with their own previews of a 100,000-word draft in 0.5 s. With 100 screens and the longest draft, it took 3 s and under 1 GB.
 
@@ -133,17 +133,18 @@ Inside the server, a text is a list of *tokens*: its words, references, headings
 ### Where the proofs stop
 
 - Rules 2 and 4 rest on the saved proposals agreeing with each other and with the draft. A new server's do, and every command has to prove that it keeps them so, including any that's added later. Nothing checks that of the data as it's loaded, and the store is trusted to give back what was saved.
-- They cover the calls that return. It isn't proved that a command ends, that it doesn't panic, or that it takes every valid request.
+- They cover the calls that return. It isn't proved that a command ends, that it doesn't panic, or that every valid proposal or edit is taken.
 - They begin once a member has signed in and the request has been read, and end before a reply or an update is written.
 
 ### Only tested
 
-- **Turning changes into patches:** that a change takes the words and places which its author named, that `[[3.1]]` is tied to clause 3.1, and that each new clause gets an id of its own.
+- **Turning changes into patches:** that a change takes the words and places which its author named, that `[[3.1]]` is tied to clause 3.1, that each new clause gets an id of its own, and that a moved one keeps its id.
 - **The rest of what's shown:** that clauses are numbered 1, 1.1, 2 and so on, that the fingerprint changes with the text, and the `reason` and `because_of` for rework.
 - **Screens (rule 5), and crashes (rule 7),** along with sign-in, the protocol and the limits.
 
-Three kinds of test cover those, besides the examples:
+Four kinds of test cover those, besides the examples:
 
 - Random meetings are compared with a separate, plain model. Their bundles have nested clauses, labels, empty wordings, and places that several changes fill or that one vacates. Valid ones have to succeed, and those whose changes overlap have to be refused.
+- Every passage is struck from random wordings of brackets, words and references, and the result is compared with the text that was shown.
 - The whole server runs on a simulated network and disk. There, random meetings with power failures compare each screen with the model, requests race each other, and each command is tried under crashes and disk failures.
 - test/largest.py runs the built server at its limits.
