@@ -63,7 +63,7 @@ Each request gets one reply, in order, and a change is on disk before it's confi
 
 `seen` is the `fingerprint` of the text that you were looking at. For `accept`, that's the proposal's own preview. With `builds_on`, it's the preview of that proposal. Otherwise it's the draft. If the text is different now, the request is refused as `outdated`.
 
-A refused request changes nothing, and gets an `error` with a `message` and one of these as its `code`: `bad_request`, `bad_token`, `bad_change`, `not_allowed`, `outdated`, `unknown_proposal`, `closed`, `needs_rework`, `collision`, `too_large` or `try_later`. If the reply is `unconfirmed`, or none comes, the change may have been saved, so reconnect and look before you send it again.
+A refused request changes nothing, and gets an `error` with a `message` and one of these as its `code`: `bad_request`, `bad_token`, `bad_change`, `not_allowed`, `outdated`, `unknown_proposal`, `closed`, `needs_rework`, `collision`, `too_large` or `try_later`. If the reply is `unconfirmed`, or none comes, the change may have been saved, so reconnect and look before you send it again. On a slow disk it may only show up a little later, as an update, and a `propose` that's sent twice makes two proposals.
 
 ### Changes
 

@@ -2,7 +2,9 @@
 // after the member who uses it, and Cat chairs.
 import json
 import tasks
-import server/scenarios { checkpoint, power_loss, send_sigterm, set_disk_fault, start, write_bytes }
+import server/scenarios {
+  checkpoint, close, power_loss, send_sigterm, set_disk_fault, start, wait, write_bytes,
+}
 import ./changes { Change }
 import ./helpers { clause, insert, remove, reword, sample, sample_text }
 import ./protocol { Accept, EditDraft, ProposalNumber, Request, Select }
@@ -235,10 +237,30 @@ test "a proposal that races with a renumbering is refused or keeps to its clause
   })
 }
 
+// If the connection breaks before the reply, the change may still be on its way to a slow disk.
+fn send_under_faults(member: Str, request: Str) -> List<Text> {
+  replies = simulate(() => send(member, request))
+  if not kinds(replies).any(kind => kind is "ok" | "proposed" | "error") { wait(10s) }
+  replies
+}
+
+test "a change whose connection breaks as it's saved reaches a screen that signs in meanwhile" {
+  with_server(() => {
+    seen = open_meeting()
+    set_disk_fault(:slow(3s))
+    expect send("cat", edit_draft(seen, [remove("1")])) == []
+    close("cat")
+    expect text_in(send("later", hello("cat")), "draft") == sample_text
+
+    wait(10s)
+    expect text_in(receive("later"), "draft") == without_scope
+  })
+}
+
 test "whatever fails, an acceptance happens whole or not at all, and a confirmed one is kept" {
   with_server(() => {
     request = propose_rivals()[0]
-    replies = simulate(() => send("cat", request))
+    replies = send_under_faults("cat", request)
 
     lines = send("later", hello("ann"))
     if text_in(lines, "draft") == sample_text {
@@ -290,7 +312,7 @@ test "whatever fails, each other command happens whole or not at all, and is kep
     before = snapshot("earlier")
     expect before != whole
 
-    replies = kinds(simulate(() => send(member, request)))
+    replies = kinds(send_under_faults(member, request))
     if snapshot("later") == whole {
       expect not replies.has("error")
     } else {
