@@ -1,27 +1,39 @@
 # Notes
 
 ## Open questions
-SPEC.md leaves these open. Each has the answer that the server gives today.
-
-- **What if two proposals spell a reference between them?** In `[1]`, one may double the `[` and another the `]`. They don't overlap, so both can be accepted, and the `[[1]]` is plain text: it isn't in the clause's `references`, and stays `[[1]]` through renumbering. Refusing the second would keep the text from looking like a break of rule 3, but would make an exception to rule 2.
-- **Does the chair accept a text, or a version of a proposal?** A text. If the author revises it at the last moment and the preview stays the same, the acceptance goes through, though the new version may take more words and so send other proposals back. The alternative is for `accept` to name the `version`.
-- **Are members trusted not to wear the server out?** Yes. Nothing limits a member's connections or pace, labels don't count toward the quotas, and every closed proposal stays in memory. The alternative is a quota for each.
-- **Whose screen mirrors a selection?** Only that of the connection which made it. One member's selection can't be put on the others' screens.
-- **How close is an overlap?** Two proposals overlap if they take the same word, the same clause or the same place between clauses. Different words of one sentence don't overlap, so the group still has to judge whether they make sense together. That's so even if one joins two words: striking the `-` of `e-mail`, and changing its `mail` to `post`, gives `epost`.
-- **What if the chair accepts a proposal that builds on a pending one?** Its preview shows both, so both are accepted.
-- **Does a reference to a clause collide with that clause's removal?** No. Both can be accepted, in either order, and the reference is flagged.
-- **Who is a member, and who chairs?** Whoever starts the server gives each member a token, and names one chair. A server holds one draft.
+None. The owner has settled the earlier ones, and their answers are under "Settled" below.
 
 ## Rules that must always hold
 1. Accepting a proposal gives exactly the text that the chair saw in its preview.
 2. Proposals that don't overlap give the same text in either order, and it's the text of their joint preview.
 3. A cross-reference follows its clause through renumbering, or is flagged if the clause is removed. It never points at another clause.
 4. My proposal changes the words that I aimed it at, or is listed as needing rework. It never overwrites wording that I hadn't seen.
-5. Every screen ends up with the current wording, the current list of proposals and the current preview of its selection.
+5. Every screen ends up with the current wording, the current list of proposals and the current preview or redline of its selection.
 6. Only the chair changes the draft, and only I revise or withdraw my proposal.
 7. Nothing that the server has confirmed is lost in a crash, and nothing is half done.
+8. A redline hides nothing and invents nothing. A listed clause's kept and added runs are exactly its wording in the preview. Its kept and struck runs are its wording in the draft, apart from what kept references show. A clause in `renumbered` keeps its words, and one in neither list is the same in both texts.
+9. The order of a selection makes no difference to a redline's three lists.
+10. Accepting a proposal from its own redline changes the draft just as that redline showed.
 
 ## Other rules
+
+### Settled
+- The chair accepts a text, not a version. If the author revises a proposal at the last moment and the preview stays the same, the acceptance goes through, though the new version may take more words and so send other proposals back.
+- Members are trusted with load. Nothing limits a member's connections or pace, labels don't count toward the quotas, and every closed proposal stays in memory.
+- A selection shows only on the connection that made it.
+- Two proposals overlap if they take the same word, the same clause or the same place between clauses. Different words of one sentence don't overlap, so the group still has to judge whether they make sense together.
+- Proposals that don't overlap may join two words, or spell a plain `[[1]]`, which isn't a reference and doesn't follow renumbering.
+- Accepting a proposal that builds on a pending one accepts both, since its preview shows both.
+- A reference to a clause doesn't collide with that clause's removal. Both can be accepted, in either order, and the reference is flagged.
+- Whoever starts the server gives each member a token, and names one chair. A server holds one draft.
+
+### Redlines
+- Each word keeps its own `by`, even in a clause that's added or removed. If proposal 1 strikes a word, and 2 builds on it and removes the clause, that word is struck by 1 and the rest by 2.
+- A clause that one proposal adds and another moves is `added_by` the first. One that's moved and then removed is `removed_by` the second.
+- Where marks touch, each side is read as a text of its own to find its whole words. A word that proposals have joined is one word. A plain `[[1]]` is brackets and a word, and never matches a reference.
+- `accept` takes a redline's `fingerprint` and not its `against`. So an earlier redline still serves if it leads to the same text, as it does once the proposal's base has been accepted.
+
+### The rest
 - Revising a proposal sends back all that build on it, even if the revision doesn't touch their words.
 - A proposal that needs rework stays so until it's revised, even if the old wording is put back. It counts toward the quotas meanwhile.
 - A proposal whose base has been accepted carries on against the draft.

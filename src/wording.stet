@@ -31,6 +31,9 @@ fn first_piece_size(text: Str) -> Int {
   }
 }
 
+// Whether a piece would run together with a word that's put next to it.
+pub fn is_word(piece: Str) -> Bool { piece.chars.first() is some(first) and is_in_word(first) }
+
 fn is_in_word(c: Char) -> Bool { not (c.is_space() or unicode.is_punctuation_or_symbol(c)) }
 
 // ## Cross-references
