@@ -58,6 +58,8 @@ pub fn Draft.new(take text: List<Token>) -> Draft {
 
 pub fn Draft.empty() -> Draft { Draft([Token { id: TokenId(0), content: :gap(1) }]) }
 
+pub fn Draft.has(self, clause: ClauseId) -> Bool { @numbers.has(clause) }
+
 pub fn Draft.number_of(self, clause: ClauseId) -> Text? { @numbers.get(clause) }
 
 pub fn Draft.spell(self, content: Content) -> Text { spell(content, @numbers) }
@@ -159,6 +161,8 @@ pub fn Wordings.new(text: [Token]) -> Wordings {
 pub fn Wordings.of(self, clause: ClauseId) -> [Token] {
   @by_clause.get(clause) else panic("every clause has a wording")
 }
+
+pub fn Wordings.words_of(self, clause: ClauseId) -> [Token] { @of(clause)[1..] }
 
 // ## What's proved
 

@@ -5,12 +5,14 @@ part proofs/state
 import server/saved_state
 import server/store
 import ./changes { Bundle, Change, anchor, named_clauses }
+import ./credits { Credits }
 import ./draft { Draft }
 import ./patch { Patch, apply_all, patched, patched_in_turn, what_a_patch_leaves }
 import ./proposals {
   Proposal, ProposalId, Proposals, Submission, fit_after_accept, fit_after_drop, fit_after_edit,
   fit_after_put, plan_applies, plans_agree, rest_gives_the_same_text, rest_stays_compatible,
 }
+import ./redline { Redline }
 import ./refusal { Refusal }
 import ./tokens { Ids, Token, TokenId, has_id, size_of }
 
@@ -137,6 +139,14 @@ pub fn State.preview(self, selection: [ProposalId]) -> Frozen<Draft> {
   proof if @is_sound() { plan_applies(@proposals, @text(), @ids, plan) }
   if plan.is_empty() { return @draft() }
   amend(@draft().value, plan.map(id => @proposals.patch(id)))
+}
+
+// Returns the selection's preview, and how that differs from the draft.
+pub fn State.redline(self, selection: [ProposalId]) -> (Frozen<Draft>, Redline) {
+  (draft, preview) = (@draft(), @preview(selection))
+  patches = @proposals.plan(selection).map(id => (id, @proposals.patch(id)))
+  redline = Redline(draft.value, preview.value, Credits(draft.tokens, patches))
+  (preview, redline)
 }
 
 pub fn State.propose(edit self, member: Member, submission: Submission) -> ProposalId {

@@ -1,0 +1,178 @@
+import ./changes { Change, NewClause }
+import ./helpers { clause, insert, move, remove, reword, rewrite }
+import ./proposals { Submission }
+import ./runs { markup }
+import ./state { Member, State }
+
+const chair = Member { name: "cat", is_chair: true }
+
+// 1    Scope
+// 2    A peer may retry within 5 seconds.
+// 2.1  Log it.
+// 3    See [[2]] and [[2.1]].
+// 4    Annex
+fn meeting() -> State {
+  log = NewClause { text: "Log it.", label: "log" }
+  retry = NewClause { text: "A peer may retry within 5 seconds.", label: "retry", clauses: [log] }
+  var state = State()
+  state.edit_now([
+    insert("0", [clause("Scope"), retry, clause("See [[retry]] and [[log]]."), clause("Annex")]),
+  ])
+  state
+}
+
+fn State.edit_now(edit self, changes: [Change]) {
+  @edit_draft(chair, @draft().fingerprint, changes)
+}
+
+fn State.submit(edit self, changes: [Change], builds_on: ProposalId? = none) {
+  var submission = Submission { title: "A proposal", builds_on, seen: "", changes }
+  submission.seen = @preview(submission.bases()).fingerprint
+  _ = @propose(chair, submission)
+}
+
+// Writes a line for each entry of the redline's three lists.
+fn State.lines(self, selection: [ProposalId]) -> List<Text> {
+  redline = @redline(selection).1
+  redline.clauses.map(marked_line)
+    + redline.renumbered.map(it => "{it.was} becomes {it.number} [{it.references.join(" ")}]")
+    + redline.flagged.map(number => "{number} is flagged")
+}
+
+fn marked_line(it: MarkedClause) -> Text {
+  var line = "{it.was else "_"} to {it.number else "_"}"
+  if it.added_by is some(by) { line.add(", added by {by}") }
+  if it.removed_by is some(by) { line.add(", removed by {by}") }
+  if it.moved_by is some(by) { line.add(", moved by {by}") }
+  "{line}: {markup(it.runs)}"
+}
+
+test "a redline shows which proposal changes which words, in any order" {
+  var state = meeting()
+  state.submit([reword("2", "may", "shall")])
+  state.submit([reword("2", "5 seconds", "5 whole seconds")])
+  expect state.lines([1, 2])
+    == ["2 to 2: (A peer )(-1 may)(+1 shall)( retry within 5 )(+2 whole )(seconds.)"]
+  expect state.redline([2, 1]).1 == state.redline([1, 2]).1
+}
+
+test "rewording a whole clause marks only what differs" {
+  var state = meeting()
+  state.submit([rewrite("2", "A peer may retry within 50 seconds.")])
+  state.submit([rewrite("3", "See [[2]] and [[2.1]].")])
+  state.submit([remove("1")])
+  expect state.lines([1]) == ["2 to 2: (A peer may retry within )(-1 5)(+1 50)( seconds.)"]
+  expect state.lines([2]) == []
+  expect state.lines([2, 3]) == state.lines([3])
+}
+
+test "struck references have the draft's numbers, and the others have the preview's" {
+  var state = meeting()
+  state.submit([insert("0", [clause("Terms")]), reword("3", " and [[2.1]]", "")])
+  expect state.lines([1]) == [
+    "_ to 1, added by 1: (+1 Terms)",
+    "3 to 4: (See [[3]])(-1  and [[2.1]])(.)",
+    "1 becomes 2 []",
+    "2 becomes 3 []",
+    "2.1 becomes 3.1 []",
+    "4 becomes 5 []",
+  ]
+}
+
+test "a removed clause is all struck, and those that refer to it are flagged" {
+  var state = meeting()
+  state.submit([remove("2")])
+  expect state.lines([1]) == [
+    "2 to _, removed by 1: (-1 A peer may retry within 5 seconds.)",
+    "2.1 to _, removed by 1: (-1 Log it.)",
+    "3 becomes 2 [removed removed]",
+    "4 becomes 3 []",
+    "2 is flagged",
+  ]
+}
+
+test "a moved clause is listed with its subclauses" {
+  var state = meeting()
+  state.submit([move("2", "4")])
+  state.submit([reword("2", "may", "shall")])
+  expect state.lines([1, 2]) == [
+    "2 to 4, moved by 1: (A peer )(-2 may)(+2 shall)( retry within 5 seconds.)",
+    "2.1 to 4.1, moved by 1: (Log it.)",
+    "3 becomes 2 [4 4.1]",
+    "4 becomes 3 []",
+  ]
+}
+
+test "what one proposal adds and the next takes out doesn't appear" {
+  var state = meeting()
+  state.submit([reword("2", "may", "should not"), insert("4", [clause("Note")])])
+  state.submit([reword("2", "should", "shall"), remove("5")], builds_on: 1)
+  expect state.lines([2])
+    == ["2 to 2: (A peer )(-1 may)(+2 shall)(+1  not)( retry within 5 seconds.)"]
+
+  state.accept(chair, 1, state.redline([1]).0.fingerprint)
+  expect state.lines([2]) == [
+    "2 to 2: (A peer )(-2 should)(+2 shall)( not retry within 5 seconds.)",
+    "5 to _, removed by 2: (-2 Note)",
+  ]
+}
+
+test "a new reference is flagged once the draft loses its clause" {
+  var state = meeting()
+  state.submit([reword("4", "Annex", "Annex to [[1]]")])
+  expect state.lines([1]) == ["4 to 4: (Annex)(+1  to [[1]])"]
+
+  state.edit_now([remove("1")])
+  expect state.lines([1]) == ["3 to 3: (Annex)(+1  to [[removed]])", "3 is flagged"]
+}
+
+test "a flag is old news only for the same clause and the same target" {
+  var state = meeting()
+  state.submit([reword("3", "See", "Unlike [[2.1]], see")])
+  state.submit([reword("4", "Annex", "[[2.1]]"), insert("4", [clause("[[2.1]]")])])
+  state.edit_now([remove("2.1")])
+  state.submit([remove("2")])
+  expect state.redline([1]).1.flagged == []
+  expect state.redline([2]).1.flagged == ["4", "5"]
+  expect state.redline([3]).1.flagged == ["2"]
+}
+
+test "a move is marked even if the number stays, and names the last proposal to make it" {
+  var state = meeting()
+  state.submit([move("4", "0")])
+  state.submit([move("1", "4")], builds_on: 1)
+  expect state.lines([2]) == ["4 to 4, moved by 2: (Annex)"]
+}
+
+test "a proposal can build on one with a higher number" {
+  var state = meeting()
+  state.submit([remove("1")])
+  state.submit([move("4", "0")])
+  seen = state.preview([2]).fingerprint
+  state.revise(chair, 1, Submission { title: "T", builds_on: 2, seen, changes: [move("1", "4")] })
+  expect state.lines([1, 2]) == ["4 to 4, moved by 1: (Annex)"]
+}
+
+test "each word of an added or removed clause names its own proposal" {
+  var state = meeting()
+  state.submit([insert("4", [clause("A note", [clause("")])])])
+  state.submit([move("5", "4.0"), reword("5", "A", "One")], builds_on: 1)
+  expect state.lines([2])
+    == ["_ to 4.1, added by 1: (+2 One)(+1  note)", "_ to 4.1.1, added by 1: "]
+
+  state.submit([move("2.1", "1.0"), reword("2.1", "it", "that")])
+  state.submit([remove("1.1")], builds_on: 3)
+  expect state.lines([4])[0] == "2.1 to _, removed by 4: (-4 Log )(-3 it)(-4 .)"
+}
+
+test "a word that two proposals have joined is compared whole" {
+  var state = meeting()
+  state.edit_now([rewrite("1", "By e-mail")])
+  state.submit([reword("1", "-", "")])
+  state.submit([reword("1", "mail", "post")])
+  expect state.lines([1, 2]) == ["1 to 1: (By e)(-1 -)(-2 mail)(+2 post)"]
+
+  for id in [1, 2] { state.accept(chair, id, state.preview([id]).fingerprint) }
+  state.submit([rewrite("1", "By epost")])
+  expect state.lines([3]) == []
+}
