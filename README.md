@@ -1,6 +1,6 @@
 # Live draft
 
-A TCP server for a standards working group. It keeps pending proposals attached to the draft as the text changes, shows which of them collide, and mirrors a preview of any compatible set. When the chair accepts one, every screen gets the new wording, the renumbered references and the list of proposals that need rework.
+A TCP server for a standards working group. It keeps pending proposals attached to the draft as the text changes, shows which of them collide, and mirrors a preview or a redline of any compatible set. When the chair accepts one, every screen gets the new wording, the renumbered references and the list of proposals that need rework.
 
 ## Running it
 
@@ -56,12 +56,12 @@ Each request gets one reply, in order, and a change is on disk before it's confi
 | `revise` | `proposal`, and the fields of `propose` | Its author | `ok` |
 | `withdraw` | `proposal` | Its author | `ok` |
 | `show` | `proposal` | Any member | `proposal`, with its `status` and its `changes` as they were written |
-| `select` | `proposals` to preview on this connection, or `[]` to stop | Any member | `ok` |
+| `select` | `proposals` to preview on this connection, or `[]` to stop, and [`redline`] | Any member | `ok` |
 | `accept` | `proposal`, `seen` | The chair | `ok` |
 | `reject` | `proposal` | The chair | `ok` |
 | `edit_draft` | `seen`, `changes` | The chair | `ok` |
 
-`seen` is the `fingerprint` of the text that you were looking at. For `accept`, that's the proposal's own preview. With `builds_on`, it's the preview of that proposal. Otherwise it's the draft. If the text is different now, the request is refused as `outdated`.
+`seen` is the `fingerprint` of the text that you were looking at. For `accept`, that's the proposal's own preview or redline. With `builds_on`, it's the preview of that proposal. Otherwise it's the draft. If the text is different now, the request is refused as `outdated`.
 
 A refused request changes nothing, and gets an `error` with a `message` and one of these as its `code`: `bad_request`, `bad_token`, `bad_change`, `not_allowed`, `outdated`, `unknown_proposal`, `closed`, `needs_rework`, `collision`, `too_large` or `try_later`. If the reply is `unconfirmed`, or none comes, the change may have been saved, so reconnect and look before you send it again. On a slow disk it may only show up a little later, as an update, and a `propose` that's sent twice makes two proposals.
 
@@ -87,6 +87,11 @@ Two proposals **overlap** if they take the same thing:
 
 Proposals **collide** if they overlap, counting the pending ones that they build on.
 
+Proposals that don't overlap can still give a text that neither author wrote, and the server doesn't refuse it:
+
+- They may join two words. Striking the `-` of `e-mail`, and changing its `mail` to `post`, gives `epost`.
+- They may spell a plain `[[1]]`, as when one doubles the `[` of `[1]` and another the `]`. That isn't a reference, so it isn't in the clause's `references`, and doesn't follow renumbering.
+
 ### Updates
 
 These come unasked, between replies. Each replaces the last of its kind, and a slow screen skips to the latest. A client can send up to 1 MiB before it reads them, but is disconnected if the server has to wait 60 s for it to read anything.
@@ -96,9 +101,36 @@ These come unasked, between replies. Each replaces the last of its kind, and a s
 | `draft` | At sign-in, and when the draft changes | All the clauses, and their `fingerprint` |
 | `proposals` | At sign-in, and after every change | The open proposals. Those that are `ready` have `collides_with`, and the current numbers of their `clauses`. Those that `need_rework` have a `reason`, and `because_of` if another proposal is the cause. |
 | `preview` | After `select`, and when the draft or those proposals change | The text with the selection applied, its `fingerprint`, and the pending `proposals` that went into it |
-| `no_preview` | In place of `preview`, while the selection can't be shown | A `code` and a `message` |
+| `redline` | In place of `preview`, if the `select` had `"redline":true` | Just what would change, as under Redlines below |
+| `no_preview` | In place of either, while the selection can't be shown | A `code` and a `message` |
 
 The reasons for rework are `overlaps_accepted`, `overlaps_edit`, `base_needs_rework`, `base_revised` and `base_dropped`. A `revise` makes the proposal ready again.
+
+### Redlines
+
+A `redline` compares the current draft with the selection's preview. It has the preview's `proposals` and `fingerprint`, so the chair can accept from it, and the draft's fingerprint as `against`. In the meeting above, the chair could have asked for one:
+
+```
+> {"type":"select","proposals":[1],"redline":true}
+< {"type":"ok"}
+< {"type":"redline","proposals":[1],"fingerprint":"2710a0fa6b33061bda51ad056d76b96b","against":"ab043cf38fbb7ad42029be35c0fb244d","clauses":[{"id":24,"number":"1","added_by":1,"runs":[{"type":"added","text":"Scope","by":1}]},{"id":1,"was":"1","number":"2","runs":[{"type":"kept","text":"A peer "},{"type":"struck","text":"may","by":1},{"type":"added","text":"shall","by":1},{"type":"kept","text":" retry."}]}],"renumbered":[{"id":2,"was":"2","number":"3","references":["2"]}],"flagged":[]}
+```
+
+| List | What's in it | Each entry has |
+|-|-|-|
+| `clauses` | Each clause that's added, removed or moved, or has struck or added words. Those in the preview come first, in its order, and then the removed ones, in the draft's. | `id`, `was` (its number in the draft, unless it's added), `number` (in the preview, unless it's removed), `runs`, and at most one of `added_by`, `removed_by` and `moved_by` |
+| `renumbered` | Every other clause whose number or `references` would differ, in the preview's order | `id`, `was`, `number` and the preview's `references` |
+| `flagged` | The clauses that refer to one which the preview lacks, in order. A reference doesn't count if the draft already flags that clause for the same target. | Just its number in the preview |
+
+Subclauses that go with their parent are marked too. `moved_by` is for a clause in both texts, even if its number stays, and names the last proposal to move it.
+
+`runs` is the clause's whole wording. Each run has a `type` (`kept`, `struck` or `added`) and its `text`, and struck and added runs name their proposal in `by`.
+
+- The marks follow the words that each proposal took and wrote. An added clause is all added, and a removed one all struck.
+- Where marks touch, everything struck comes before everything added. Whole words, spaces, punctuation and references that both sides begin with are shown as kept, and then those that both end with. References match if they point at the same clause.
+- Kept and added runs write references with the preview's numbers, and struck runs with the draft's. Renumbering alone marks nothing.
+- No run is empty, and neighbors with the same `type` and `by` are one run.
+- Pending proposals that the selection builds on count under their own numbers. Words or clauses that one adds and another takes out again don't appear.
 
 ### Limits
 

@@ -25,6 +25,17 @@ pub fn sample() -> Change {
   insert("0", [clause("Scope"), clause("Retries", [rule]), clause("See [[rule]].")])
 }
 
+// 1    Scope
+// 2    A peer may retry within 5 seconds.
+// 2.1  Log it.
+// 3    See [[2]] and [[2.1]].
+// 4    Annex
+pub fn redline_sample() -> Change {
+  log = NewClause { text: "Log it.", label: "log" }
+  retry = NewClause { text: "A peer may retry within 5 seconds.", label: "retry", clauses: [log] }
+  insert("0", [clause("Scope"), retry, clause("See [[retry]] and [[log]]."), clause("Annex")])
+}
+
 pub fn text_of(draft: Draft) -> Text {
   draft.clauses.map(it => "{it.number} {it.text}").join(" | ")
 }

@@ -6,7 +6,7 @@ import server/scenarios {
   checkpoint, close, power_loss, send_sigterm, set_disk_fault, start, wait, write_bytes,
 }
 import ./changes { Change }
-import ./helpers { clause, insert, remove, reword, sample, sample_text }
+import ./helpers { clause, insert, redline_sample, remove, reword, sample, sample_text }
 import ./protocol { Accept, EditDraft, ProposalNumber, Request, Select }
 import ./proposals { Submission }
 import ./room
@@ -50,7 +50,14 @@ fn propose(seen: Str, change: Change) -> Text {
   json.encode_deep(Request.propose(Submission { title: "T", seen, changes: [change] }))
 }
 
-fn select(proposals: [Int]) -> Text { json.encode_deep(Request.select(Select { proposals })) }
+// This leaves `redline` out, as older clients do.
+fn select(proposals: List<Int>) -> Text {
+  json.object().put("type", "select").put("proposals", proposals).finish()
+}
+
+fn select_redline(proposals: [Int]) -> Text {
+  json.encode_deep(Request.select(Select { proposals, redline: true }))
+}
 
 fn show(proposal: Int) -> Text { json.encode_deep(Request.show(ProposalNumber { proposal })) }
 
@@ -58,10 +65,10 @@ fn accept(proposal: Int, seen: Str) -> Text {
   json.encode_deep(Request.accept(Accept { proposal, seen }))
 }
 
-// Signs everyone in and loads the sample draft. Returns its fingerprint.
-fn open_meeting() -> Text {
+// Signs everyone in and loads the draft. Returns its fingerprint.
+fn open_meeting(draft: Change = sample()) -> Text {
   empty = fingerprint(join("cat"), "draft")
-  loaded = send("cat", edit_draft(empty, [sample()]))
+  loaded = send("cat", edit_draft(empty, [draft]))
   for member in ["ann", "bob"] { _ = join(member) }
 
   fingerprint(loaded, "draft")
@@ -363,5 +370,78 @@ test "a long request is answered while a long update is waiting to be read" {
     edited = send("cat", edit_draft(open_meeting(), [long_clause(300_000)]))
     request = propose(fingerprint(edited, "draft"), long_clause(300_000))
     expect kinds(send("ann", request)) == ["draft", "proposals", "proposed", "proposals"]
+  })
+}
+
+// ## Redlines
+
+test "a redline comes in place of the preview, on just the connection that asks" {
+  with_server(() => {
+    seen = open_meeting(redline_sample())
+    _ = send("ann", propose(seen, reword("2", "may", "shall")))
+    _ = send("ann", propose(seen, reword("2", "5 seconds", "5 whole seconds")))
+    preview = fingerprint(send("bob", select([1, 2])), "preview")
+    expect send("ann", `{"type":"select","proposals":[1,2],"redline":true}`) == [
+      `{"type":"ok"}`,
+      `{"type":"redline","proposals":[1,2],"fingerprint":"`
+        + preview
+        + `","against":"`
+        + seen
+        + `","clauses":[{"id":1,"was":"2","number":"2","runs":[{"type":"kept","text":"A peer "},`
+        + `{"type":"struck","text":"may","by":1},{"type":"added","text":"shall","by":1},`
+        + `{"type":"kept","text":" retry within 5 "},{"type":"added","text":"whole ","by":2},`
+        + `{"type":"kept","text":"seconds."}]}],"renumbered":[],"flagged":[]}`,
+    ]
+    expect receive("bob") == []
+    expect kinds(send("ann", propose(seen, remove("4")))) == ["proposed", "proposals"]
+
+    revision = propose(seen, remove("1")).replace(`"propose"`, `"revise","proposal":1`)
+    expect latest(send("ann", revision), "redline").contains(`"was":"1","removed_by":1,"runs"`)
+    expect kinds(receive("bob")).last() == "preview"
+    expect kinds(send("ann", select([1, 2]))) == ["ok", "preview"]
+    expect kinds(send("ann", select_redline([]))) == ["ok"]
+  })
+}
+
+test "the chair can accept from the current redline, and not from an outdated one" {
+  with_server(() => {
+    seen = open_meeting(redline_sample())
+    _ = send("ann", propose(seen, reword("4", "Annex", "Annex to [[1]]")))
+    first = send("cat", select_redline([1]))
+    second = send("cat", edit_draft(seen, [remove("1")]))
+    expect kinds(second) == ["ok", "draft", "proposals", "redline"]
+    expect field(second[3], "against") == fingerprint(second, "draft")
+    expect second[3].ends_with(`" to [[removed]]","by":1}]}],"renumbered":[],"flagged":["3"]}`)
+    expect field(send("cat", accept(1, fingerprint(first, "redline")))[0], "code") == "outdated"
+
+    shown = fingerprint(second, "redline")
+    third = send("cat", accept(1, shown))
+    expect kinds(third) == ["ok", "draft", "proposals", "redline"]
+    expect third[3].replace(shown, "same")
+      == `{"type":"redline","proposals":[],"fingerprint":"same","against":"same",`
+        + `"clauses":[],"renumbered":[],"flagged":[]}`
+  })
+}
+
+test "a refused selection keeps the earlier form" {
+  with_server(() => {
+    seen = open_meeting(redline_sample())
+    for word in ["shall", "must"] { _ = send("ann", propose(seen, reword("2", "may", word))) }
+
+    expect kinds(send("ann", select_redline([1]))) == ["ok", "redline"]
+    expect send("ann", select([1, 2])).map(line => field(line, "code")) == ["collision"]
+    _ = send("cat", select([2]))
+    expect send("cat", select_redline([1, 2])).map(line => field(line, "code")) == ["collision"]
+
+    edited = send("cat", edit_draft(seen, [reword("4", "Annex", "Appendix")]))
+    expect latest(receive("ann"), "redline").contains(`"proposals":[1],`)
+
+    _ = send("cat", accept(2, fingerprint(edited, "preview")))
+    expect field(latest(receive("ann"), "no_preview"), "code") == "needs_rework"
+
+    plain = `{"type":"select","proposals":[2],"redline":false}`
+    expect kinds(send("ann", plain)) == ["ok", "preview"]
+    expect send("ann", plain.replace("false", `"yes"`)).map(line => field(line, "code"))
+      == ["bad_request"]
   })
 }

@@ -4,6 +4,7 @@ import json { Json }
 import ./changes { Bundle }
 import ./draft { Clause }
 import ./proposals { ProposalId, ReworkReason, Submission }
+import ./redline { Redline }
 import ./refusal { Refusal }
 
 const max_selected = 1000
@@ -28,7 +29,9 @@ pub data EditDraft { seen: Text, changes: Bundle }
 pub data Revise { proposal: ProposalId, submission: format.Flat<Submission> }
 pub data ProposalNumber { proposal: ProposalId }
 pub data Accept { proposal: ProposalId, seen: Text }
-pub data Select { proposals: List<ProposalId> } where proposals.size <= max_selected
+
+pub data Select { proposals: List<ProposalId>, redline: Bool = false }
+  where proposals.size <= max_selected
 
 pub fn parse(line: [u8]) -> Request {
   json.decode_strict<Request>(line) catch e { fail Refusal(:bad_request, "{e}") }
@@ -69,6 +72,7 @@ pub type Update =
   | draft(DraftUpdate)
   | proposals(ProposalList)
   | preview(Preview)
+  | redline(RedlineUpdate)
   | no_preview(Refusal)
 
 pub Update is Json { tag = :member("type") }
@@ -76,6 +80,13 @@ pub Update is Json { tag = :member("type") }
 pub data DraftUpdate { revision: Int, fingerprint: Text, clauses: List<Clause> }
 pub data Preview { proposals: List<ProposalId>, fingerprint: Text, clauses: List<Clause> }
 pub data ProposalList { ready: List<Ready> = [], need_rework: List<NeedsRework> = [] }
+
+pub data RedlineUpdate {
+  proposals: List<ProposalId>,
+  fingerprint: Text,  // the preview's
+  against: Text,      // the draft's
+  lists: format.Flat<Redline>,
+}
 
 pub data Ready {
   proposal: ProposalId,

@@ -1,23 +1,14 @@
-import ./changes { Change, NewClause }
-import ./helpers { clause, insert, move, remove, reword, rewrite }
+import ./changes { Change }
+import ./helpers { clause, insert, move, redline_sample, remove, reword, rewrite }
 import ./proposals { Submission }
 import ./runs { markup }
 import ./state { Member, State }
 
 const chair = Member { name: "cat", is_chair: true }
 
-// 1    Scope
-// 2    A peer may retry within 5 seconds.
-// 2.1  Log it.
-// 3    See [[2]] and [[2.1]].
-// 4    Annex
 fn meeting() -> State {
-  log = NewClause { text: "Log it.", label: "log" }
-  retry = NewClause { text: "A peer may retry within 5 seconds.", label: "retry", clauses: [log] }
   var state = State()
-  state.edit_now([
-    insert("0", [clause("Scope"), retry, clause("See [[retry]] and [[log]]."), clause("Annex")]),
-  ])
+  state.edit_now([redline_sample()])
   state
 }
 

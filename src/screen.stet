@@ -1,6 +1,7 @@
 // Tracks what one client has been sent. Updates come from comparing that with the saved state, so a
 // slow client skips ahead, and nothing queues up for it.
-import ./protocol { DraftUpdate, NeedsRework, Preview, ProposalList, Ready, Update }
+import format
+import ./protocol { DraftUpdate, NeedsRework, Preview, ProposalList, Ready, RedlineUpdate, Update }
 import ./proposals { ProposalId, Rework }
 import ./refusal { Refusal }
 import ./state { State }
@@ -10,6 +11,7 @@ type Ingredients = versions(List<(ProposalId, Int)>) | refused(Refusal)
 
 pub type Screen {
   selection: List<ProposalId> = [],
+  wants_redline: Bool = false,  // in place of the preview
   // The rest are as of the last update.
   saves: Int? = none,
   revision: Int? = none,
@@ -19,9 +21,10 @@ pub type Screen {
 pub fn Screen.new() -> Screen { Screen {} }
 
 // If the selection is refused, the earlier one stays. An empty one turns the preview off.
-pub fn Screen.select(edit self, state: State, selection: [ProposalId]) {
+pub fn Screen.select(edit self, state: State, selection: [ProposalId], wants_redline: Bool) {
   _ = state.proposals.plan(selection)
   @selection = selection
+  @wants_redline = wants_redline
   @ingredients = none
 }
 
@@ -37,7 +40,11 @@ pub fn Screen.catch_up(self, state: State) -> (Screen, Text) {
   if is_new_draft { lines.add(draft_update(state).line()) }
   if @saves != state.saves { lines.add(proposal_list(state).line()) }
   if not @selection.is_empty() and (is_new_draft or @ingredients != ingredients) {
-    lines.add(preview_update(state, @selection).line())
+    if @wants_redline {
+      lines.add(redline_update(state, @selection).line())
+    } else {
+      lines.add(preview_update(state, @selection).line())
+    }
   }
 
   (Screen { ..self, saves: state.saves, revision: state.revision, ingredients }, lines)
@@ -91,4 +98,17 @@ fn preview_update(state: State, selection: [ProposalId]) -> Update {
   }
 
   :preview(Preview { proposals: plan, fingerprint: draft.fingerprint, clauses: draft.clauses })
+}
+
+fn redline_update(state: State, selection: [ProposalId]) -> Update {
+  (plan, (preview, redline)) = (state.proposals.plan(selection), state.redline(selection)) catch e {
+    return :no_preview(e)
+  }
+
+  :redline(RedlineUpdate {
+    proposals: plan,
+    fingerprint: preview.fingerprint,
+    against: state.draft().fingerprint,
+    lists: format.Flat { value: redline },
+  })
 }
