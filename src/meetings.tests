@@ -4,8 +4,10 @@ import random
 import ./bundles { Author, write_bundle }
 import ./helpers { lines_of }
 import ./model { Blame, Meeting, Motion }
+import ./model_redline { expected_lines }
 import ./proposals { Submission }
 import ./protocol { Accept, EditDraft, ProposalNumber, Request, Revise }
+import ./redline { describe, expect_to_lead }
 import ./refusal { Refusal }
 import ./state { Member, State }
 
@@ -47,7 +49,8 @@ fn Trial.compare(self) {
     == Map.of(ready, a => (a, ready.filter(b => @model.collide(a, b))))
 }
 
-// Previews a compatible set, and then accepts it in another order on a copy of the State.
+// Previews and redlines a compatible set, and then accepts it in another order on a copy of the
+// State.
 fn Trial.compare_selection(edit self) {
   var ready = @model.with_standing(:ready), selection = List<Int>()
   @rng.shuffle(edit ready)
@@ -62,11 +65,19 @@ fn Trial.compare_selection(edit self) {
   preview = @state.preview(selection)
   expect lines_of(preview.clauses) == @model.preview(selection).lines()
 
+  lists = @state.redline(selection).1
+  expect describe(lists) == expected_lines(@model, selection)
+  expect_to_lead(lists, @state.draft().clauses, preview.clauses)
+
   var later = copy @state
   @rng.shuffle(edit selection)
+  expect @state.redline(selection).1 == lists
   for id in selection {
     if later.proposals.get(id).status is not :accepted {
-      later.accept(chair, id, later.preview([id]).fingerprint)
+      (before, (shown, own)) = (later.draft(), later.redline([id]))
+      expect shown.fingerprint == later.preview([id]).fingerprint
+      later.accept(chair, id, shown.fingerprint)
+      expect_to_lead(own, before.clauses, later.draft().clauses)
     }
   }
 

@@ -1,8 +1,9 @@
 import ./changes { Change }
 import ./helpers { clause, insert, move, redline_sample, remove, reword, rewrite }
 import ./proposals { Submission }
-import ./runs { markup }
+import ./runs { Mark, markup }
 import ./state { Member, State }
+import ./wording
 
 const chair = Member { name: "cat", is_chair: true }
 
@@ -22,9 +23,10 @@ fn State.submit(edit self, changes: [Change], builds_on: ProposalId? = none) {
   _ = @propose(chair, submission)
 }
 
-// Writes a line for each entry of the redline's three lists.
-fn State.lines(self, selection: [ProposalId]) -> List<Text> {
-  redline = @redline(selection).1
+fn State.lines(self, selection: [ProposalId]) -> List<Text> { describe(@redline(selection).1) }
+
+// Writes a line for each entry of the three lists.
+pub fn describe(redline: Redline) -> List<Text> {
   redline.clauses.map(marked_line)
     + redline.renumbered.map(it => "{it.was} becomes {it.number} [{it.references.join(" ")}]")
     + redline.flagged.map(number => "{number} is flagged")
@@ -36,6 +38,38 @@ fn marked_line(it: MarkedClause) -> Text {
   if it.removed_by is some(by) { line.add(", removed by {by}") }
   if it.moved_by is some(by) { line.add(", moved by {by}") }
   "{line}: {markup(it.runs)}"
+}
+
+// Checks a redline as a client could, from just the clauses of the two texts.
+pub fn expect_to_lead(redline: Redline, from: [Clause], to: [Clause]) {
+  for id in Set.of((from + to).map(it => it.id) + redline.clauses.map(it => it.id)) {
+    (was, now) = (from.first_where(it => it.id == id), to.first_where(it => it.id == id))
+    (before, after) = (without_numbers(was?.text else ""), now?.text else "")
+    match (
+      redline.clauses.filter(it => it.id == id),
+      redline.renumbered.filter(it => it.id == id),
+    ) {
+      ([it], []) => {
+        expect it.was == was?.number and it.number == now?.number
+        expect text_without(it.runs, :struck) == after
+        expect without_numbers(text_without(it.runs, :added)) == before
+      }
+      ([], [it]) => {
+        expect was?.number == it.was and now?.number == it.number
+        expect now?.references == it.references and without_numbers(after) == before
+      }
+      ([], []) => expect was == now
+      else => panic("a clause is listed twice")
+    }
+  }
+}
+
+fn text_without(all: [Run], mark: Mark) -> Text {
+  all.filter(run => run.mark != mark).map(run => run.text).join("")
+}
+
+fn without_numbers(text: Str) -> Text {
+  wording.split(text).map(piece => if piece.starts_with("[[") { "[[]]" } else { piece }).join("")
 }
 
 test "a redline shows which proposal changes which words, in any order" {

@@ -5,10 +5,12 @@ import server/scenarios { close, power_loss, start }
 import ./helpers { lines_of }
 import ./meetings { Trial, author_of }
 import ./model { subject }
+import ./model_redline { expected_lines }
 import ./proposals { Submission }
 import ./protocol {
   Details, DraftUpdate, ProposalList, ProposalNumber, Reply, Request, Select, Update,
 }
+import ./redline { describe }
 import ./refusal { Code }
 import ./wire { field, join, receive, send }
 
@@ -17,6 +19,7 @@ const members: List<Text> = ["ann", "bob", "cat"]
 // The latest update of each kind that a member has been sent.
 type Display {
   selection: List<Int> = [],
+  wants_redline: Bool = false,
   draft: DraftUpdate? = none,
   list: ProposalList? = none,
   preview: Update? = none,
@@ -70,7 +73,9 @@ fn Room.read(edit self, member: Str, lines: [Text]) -> List<Reply> {
   edit display = @displays[member]
   for line in lines {
     match field(line, "type") {
-      "draft" | "proposals" | "preview" | "no_preview" => match json.decode<Update>(line) {
+      "draft" | "proposals" | "preview" | "redline" | "no_preview" => match json.decode<Update>(
+        line
+      ) {
         :draft(draft) => display.draft = draft
         :proposals(list) => display.list = list
         preview => display.preview = preview
@@ -129,9 +134,13 @@ fn Room.expect_only(edit self, allowed: Str, request: Request) {
 fn Room.select(edit self, member: Str) {
   if @versions.is_empty() or @rng.below(2) == 0 { return }
   proposals = List.filled_by(@rng.below(4), _ => 1 + @rng.below(@versions.size))
-  reply = @ask(member, :select(Select { proposals }))
+  wants_redline = @rng.below(2) == 0
+  reply = @ask(member, :select(Select { proposals, redline: wants_redline }))
   expect code_of(reply) == @trial.obstacle(proposals)
-  if reply is :ok { @displays[member].selection = proposals }
+  if reply is :ok {
+    @displays[member].selection = proposals
+    @displays[member].wants_redline = wants_redline
+  }
 }
 
 // ## Comparing
@@ -160,7 +169,7 @@ fn Room.compare(edit self, member: Str) {
   expect draft.fingerprint == @trial.state.draft().fingerprint
 
   @compare_list(display.list else panic("the proposals are sent at sign-in"))
-  if not display.selection.is_empty() { @compare_preview(display.selection, display.preview) }
+  if not display.selection.is_empty() { @compare_preview(display) }
 }
 
 fn Room.compare_list(self, list: ProposalList) {
@@ -185,16 +194,24 @@ fn Room.compare_list(self, list: ProposalList) {
   }
 }
 
-fn Room.compare_preview(self, selection: [Int], shown: Update?) {
-  match shown {
-    some(:preview(preview)) => {
+fn Room.compare_preview(self, display: Display) {
+  selection = display.selection
+  match display.preview {
+    some(:preview(preview)) if not display.wants_redline => {
       expect @trial.obstacle(selection) is none
       expect lines_of(preview.clauses) == @trial.model.preview(selection).lines()
       expect Set.of(preview.proposals) == Set.of(selection.flat_map(id => @trial.model.chain(id)))
       expect preview.fingerprint == @trial.state.preview(selection).fingerprint
     }
+    some(:redline(shown)) if display.wants_redline => {
+      expect @trial.obstacle(selection) is none
+      expect describe(shown.lists.value) == expected_lines(@trial.model, selection)
+      expect Set.of(shown.proposals) == Set.of(selection.flat_map(id => @trial.model.chain(id)))
+      expect shown.fingerprint == @trial.state.preview(selection).fingerprint
+      expect shown.against == @trial.state.draft().fingerprint
+    }
     some(:no_preview(refusal)) => expect @trial.obstacle(selection) == refusal.code
-    else => panic("a selection is answered")
+    else => panic("a selection is answered in the form that was asked for")
   }
 }
 

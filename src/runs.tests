@@ -68,3 +68,53 @@ test "references match by their clauses, and not by how they look" {
   expect marked("@1", [(0, 1, "@2")]) == "(-1 [[removed]])(+1 [[removed]])"
   expect marked("[|[|removed|]|]", [(0, 5, "@1")]) == "(-1 [[removed]])(+1 [[removed]])"
 }
+
+// ## Any wording
+
+// There are so few of these that the two sides often begin or end alike.
+table Fragment | piece: Str {
+  a            | "a"
+  b            | "b"
+  ab           | "ab"
+  space        | " "
+  stop         | "."
+  reference    | "@1"
+}
+
+type Side = List<Fragment> where it.size <= 6
+
+fn as_pieces(side: [Fragment]) -> Text { side.map(it => it.piece).join("|") }
+
+fn as_shown(side: [Fragment]) -> List<Text> {
+  wording.split(side.map(it => it.piece).join("").replace("@1", "[[removed]]"))
+}
+
+test "what's kept depends only on the text that's shown" (
+  start: Side,
+  x: Side,
+  y: Side,
+  end: Side,
+) {
+  (before, after) = (start + x + end, start + y + end)
+  if before.is_empty() { return }  // A change takes at least one token.
+
+  (struck, added) = (as_shown(before), as_shown(after))
+  most = min(struck.size, added.size)
+  var front = 0, back = 0
+  for n in 0..=most {
+    if struck[..n] == added[..n] { front = n }
+  }
+
+  for n in 0..=most - front {
+    if struck.last_items(n) == added.last_items(n) { back = n }
+  }
+
+  (first, last) = (added[..front].join(""), added.last_items(back).join(""))
+  (out, new) =
+    (struck[front..struck.size - back].join(""), added[front..added.size - back].join(""))
+  expect marked(as_pieces(before), [(0, before.size, as_pieces(after).replace("a|b", "ab"))])
+    == "({first})(-1 {out})(+1 {new})({last})"
+      .replace("()", "")
+      .replace("(-1 )", "")
+      .replace("(+1 )", "")
+}
