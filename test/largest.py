@@ -72,6 +72,10 @@ class Client:
         self.ask("select", proposals=proposals)
         return self.wait_for("preview")
 
+    def redline(self, proposals):
+        self.ask("select", proposals=proposals, redline=True)
+        return self.wait_for("redline")
+
 
 def insert(after, *clauses):
     return {"type": "insert", "after": after, "clauses": clauses}
@@ -116,6 +120,23 @@ def fill_agenda():
         assert author.change("propose", "error", bundles[0], title="T")["code"] == "too_large"
 
 
+def compare_with_preview(client):
+    """The selection rewords over a thousand clauses, and renumbers all the others."""
+    selection = [1, *range(3, PROPOSALS + 1)]
+    with timed("show the largest selection as a preview"):
+        preview = client.preview(selection)
+    with timed("show it as a redline"):
+        redline = client.redline(selection)
+
+    assert redline["fingerprint"] == preview["fingerprint"]
+    assert len(redline["clauses"]) == 1 + 500 + 2 * (PROPOSALS - 3)
+    assert len(redline["clauses"]) + len(redline["renumbered"]) == len(preview["clauses"])
+    texts = {it["id"]: it["text"] for it in preview["clauses"]}
+    for it in redline["clauses"]:
+        shown = [run["text"] for run in it["runs"] if run["type"] != "struck"]
+        assert "".join(shown) == texts[it["id"]]
+
+
 with server(), ThreadPoolExecutor(SCREENS) as pool:
     with timed("load the largest draft"):
         load_draft(Client("cat"))
@@ -126,6 +147,7 @@ with server(), ThreadPoolExecutor(SCREENS) as pool:
 
     chair = Client("cat")
     assert len(chair.ask("show", "proposal", proposal=3)["changes"]) == 500
+    compare_with_preview(chair)
     selections = [list(range(3, PROPOSALS + 1 - i)) for i in range(SCREENS)]
     with timed(f"open {SCREENS} screens, each with its own preview"):
         screens = list(pool.map(Client, ["bob"] * SCREENS))
