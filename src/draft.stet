@@ -62,7 +62,11 @@ pub fn Draft.has(self, clause: ClauseId) -> Bool { @numbers.has(clause) }
 
 pub fn Draft.number_of(self, clause: ClauseId) -> Text? { @numbers.get(clause) }
 
-pub fn Draft.spell(self, content: Content) -> Text { spell(content, @numbers) }
+pub fn Draft.spell(self, content: Content) -> Text {
+  claim result == spelling(content, @numbers)
+
+  spell(content, @numbers)
+}
 
 // Returns each clause's number, in reading order.
 fn number_clauses(text: [Token]) -> Map<ClauseId, Text> {
@@ -227,6 +231,21 @@ spec fn is_spelled(clause: Clause, words: [Token], numbers: Map<ClauseId, Text>)
   })
     and clause.references.size == targets(words).size
     and every i, to in targets(words) { clause.references[i] == (numbers.get(to) else "removed") }
+}
+
+pub spec fn Draft.numbering(self) -> Map<ClauseId, Text> { @numbers }
+
+// How the words would read in a text whose clauses had these numbers.
+pub spec fn spelled(words: [Token], numbers: Map<ClauseId, Text>) -> [u8] {
+  words.flat_map(token => spelling(token.content, numbers))
+}
+
+pub spec fn spelling(content: Content, numbers: Map<ClauseId, Text>) -> [u8] {
+  match content {
+    :word(word) => word.bytes
+    :reference(to) => "[[".bytes + (numbers.get(to) else "removed") + "]]"
+    else => []
+  }
 }
 
 spec fn are_unambiguous(numbers: Map<ClauseId, Text>) -> Bool {
