@@ -27,6 +27,7 @@ pub Draft is StandIn {
 
 pub fn Draft.new(take text: List<Token>) -> Draft {
   claim result.tokens == old text
+  claim result.shows_its_tokens()
 
   // **References.** A reference shows the number that its clause is shown with, or else is flagged.
   claim every clause in result.clauses { name_of(clause.id, result.numbers) == clause.number }
@@ -52,6 +53,10 @@ pub fn Draft.new(take text: List<Token>) -> Draft {
   numbers = number_clauses(text)
   clauses = write_clauses(text, numbers)
   prove every id: ClauseId { name_of(id, numbers) == shown_name(id, clauses) }
+  prove every clause in clauses { clause.text == spelled(words_in(text, clause.id), numbers) } by {
+    start_is_silent(clause, text, numbers)
+  }
+
   fingerprint = codec.hex(sha256.sha256(json.encode(clauses))[..16])
   Draft { tokens: text, clauses, fingerprint, numbers }
 }
@@ -170,6 +175,18 @@ pub fn Wordings.words_of(self, clause: ClauseId) -> [Token] { @of(clause)[1..] }
 
 // ## What's proved
 
+// Every Draft does, as only `Draft.new` makes one. A claim on the type would change the saved
+// layout.
+pub spec fn Draft.shows_its_tokens(self) -> Bool {
+  (every clause in @clauses {
+    @numbers.get(clause.id) == clause.number
+      and clause.text == spelled(words_in(@tokens, clause.id), @numbers)
+  })
+    and every id, _ in @numbers {
+      any clause in @clauses { clause.id == id }
+    }
+}
+
 // Whether a clause shows these words, with each reference named as its target is among `shown`.
 spec fn is_written(clause: Clause, words: [Token], shown: [Clause]) -> Bool {
   clause.text == words.flat_map(token => match token.content {
@@ -203,8 +220,19 @@ spec fn wording_in(text: [Token], clause: ClauseId) -> [Token] {
   text[start..end_of_words(text, start + 1)]
 }
 
+spec fn words_in(text: [Token], clause: ClauseId) -> [Token] {
+  all = wording_in(text, clause)
+  if all.size == 0 { [] } else { all[1..] }
+}
+
+// A clause that the text lacks has no words.
+pub spec fn Draft.words_of(self, clause: ClauseId) -> [Token] {
+  if @numbers.has(clause) { words_in(@tokens, clause) } else { [] }
+}
+
 spec fn last_start(text: [Token], clause: ClauseId, before: Int) -> Int? {
   claim if result is some(at) { 0 <= at < before and at < text.size }
+  claim if result is some(at) { text[at].content == :start(clause) }
 
   token = text.get(before - 1) else return none
   if token.content == :start(clause) { before - 1 } else { last_start(text, clause, before - 1) }
@@ -224,11 +252,7 @@ pub spec fn Wordings.are_of(self, text: [Token]) -> Bool {
 
 // The same as `is_written`, but by the table that the code looks names up in.
 spec fn is_spelled(clause: Clause, words: [Token], numbers: Map<ClauseId, Text>) -> Bool {
-  clause.text == words.flat_map(token => match token.content {
-    :word(word) => word.bytes
-    :reference(to) => "[[".bytes + (numbers.get(to) else "removed") + "]]"
-    else => []
-  })
+  clause.text == spelled(words, numbers)
     and clause.references.size == targets(words).size
     and every i, to in targets(words) { clause.references[i] == (numbers.get(to) else "removed") }
 }
@@ -245,6 +269,18 @@ pub spec fn spelling(content: Content, numbers: Map<ClauseId, Text>) -> [u8] {
     :word(word) => word.bytes
     :reference(to) => "[[".bytes + (numbers.get(to) else "removed") + "]]"
     else => []
+  }
+}
+
+proof fn start_is_silent(clause: Clause, text: [Token], numbers: Map<ClauseId, Text>) {
+  require is_spelled(clause, wording_in(text, clause.id), numbers)
+  claim clause.text == spelled(words_in(text, clause.id), numbers)
+
+  all = wording_in(text, clause.id)
+  if all.size > 0 {
+    prove all[0].content == :start(clause.id)
+    flat_map_join([all[0]], all[1..], token => spelling(token.content, numbers))
+    prove [all[0]] + all[1..] == all
   }
 }
 

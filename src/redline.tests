@@ -51,8 +51,8 @@ pub fn expect_to_lead(redline: Redline, from: [Clause], to: [Clause]) {
     ) {
       ([it], []) => {
         expect it.was == was?.number and it.number == now?.number
-        expect text_without(it.runs, :struck) == after
-        expect without_numbers(text_without(it.runs, :added)) == before
+        expect join_all_but(it.runs, :struck) == after
+        expect without_numbers(join_all_but(it.runs, :added)) == before
       }
       ([], [it]) => {
         expect was?.number == it.was and now?.number == it.number
@@ -64,7 +64,7 @@ pub fn expect_to_lead(redline: Redline, from: [Clause], to: [Clause]) {
   }
 }
 
-fn text_without(all: [Run], mark: Mark) -> Text {
+fn join_all_but(all: [Run], mark: Mark) -> Text {
   all.filter(run => run.mark != mark).map(run => run.text).join("")
 }
 

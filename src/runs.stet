@@ -143,10 +143,23 @@ fn joined(piece: [Token]) -> Content {
   :word(whole)
 }
 
+pub fn are_all_kept(passages: [Passage]) -> Bool {
+  claim if result {
+    words_without(passages, :added) == words_without(passages, :struck)
+  }
+
+  passages.all(it => it.mark is :kept or it.words.is_empty())
+}
+
 // Struck references have the draft's numbers, and the others have the preview's.
 pub fn write(passages: [Passage], draft: Draft, preview: Draft, credits: Credits) -> List<Run> {
   claim every left_out: Mark {
     text_without(result, left_out) == shown_without(passages, left_out, draft, preview)
+  }
+
+  claim text_without(result, :struck)
+      == spelled(words_without(passages, :struck), preview.numbering()) by {
+    only_struck_words_are_old(passages, draft, preview)
   }
 
   var runs = List<Run>()
@@ -177,6 +190,22 @@ fn append(edit runs: List<Run>, take run: Run) {
 }
 
 // ## What's proved
+
+// The kept and added runs spell `after`. The kept and struck ones spell `before`, except that kept
+// references have the preview's numbers.
+pub spec fn mark_up(
+  runs: [Run],
+  before: [Token],
+  after: [Token],
+  draft: Draft,
+  preview: Draft,
+) -> Bool {
+  text_without(runs, :struck) == spelled(after, preview.numbering())
+    and any passages: List<Passage> {
+      line_up(passages, before, after)
+        and text_without(runs, :added) == shown_without(passages, :added, draft, preview)
+    }
+}
 
 // Whether they're the same words and references, so that no numbering could tell them apart.
 pub spec fn read_alike(a: [Token], b: [Token]) -> Bool {
@@ -232,4 +261,13 @@ proof fn passages_add_up(
   require 0 <= i <= i + m <= before.size, 0 <= j <= j + n <= after.size
   require line_up(front, before[..i], after[..j]), line_up(back, before[i..i + m], after[j..j + n])
   claim line_up(front + back, before[..i + m], after[..j + n])
+}
+
+proof fn only_struck_words_are_old(passages: [Passage], draft: Draft, preview: Draft) {
+  claim shown_without(passages, :struck, draft, preview)
+    == spelled(words_without(passages, :struck), preview.numbering())
+
+  if passages.size > 0 {
+    only_struck_words_are_old(passages[..passages.size - 1], draft, preview)
+  }
 }

@@ -143,6 +143,12 @@ pub fn State.preview(self, selection: [ProposalId]) -> Frozen<Draft> {
 
 // Returns the selection's preview, and how that differs from the draft.
 pub fn State.redline(self, selection: [ProposalId]) -> (Frozen<Draft>, Redline) {
+  claim succeeds == (@preview(selection) succeeds)
+  claim if succeeds { identical(result.0, @preview(selection)) }
+  claim if succeeds and @draft().shows_its_tokens() {
+    result.1.is_faithful(@draft().value, result.0.value)
+  }
+
   (draft, preview) = (@draft(), @preview(selection))
   patches = @proposals.plan(selection).map(id => (id, @proposals.patch(id)))
   redline = Redline(draft.value, preview.value, Credits(draft.tokens, patches))
