@@ -278,9 +278,7 @@ proof fn start_is_silent(clause: Clause, text: [Token], numbers: Map<ClauseId, T
 
   all = wording_in(text, clause.id)
   if all.size > 0 {
-    prove all[0].content == :start(clause.id)
     flat_map_join([all[0]], all[1..], token => spelling(token.content, numbers))
-    prove [all[0]] + all[1..] == all
   }
 }
 

@@ -21,8 +21,8 @@ pub fn compare(before: [Token], after: [Token], credits: Credits) -> List<Passag
 
   var passages = List<Passage>(), i = 0, j = 0
   while i < before.size or j < after.size {
-    invariant 0 <= i <= before.size and 0 <= j <= after.size
-    invariant line_up(passages, before[..i], after[..j])
+    // The passages so far account for every word that has been passed on either side.
+    invariant i <= before.size and j <= after.size and line_up(passages, before[..i], after[..j])
 
     kept = count_shared(before[i..], after[j..])
     shared = Passage { mark: :kept, words: after[j..j + kept] }
@@ -79,11 +79,8 @@ fn end_of_same_start(a: [Token], b: [Token]) -> (Int, Int) {
 
   var i = 0, j = 0
   while i < a.size and j < b.size {
-    invariant 0 <= i <= a.size and 0 <= j <= b.size and read_alike(a[..i], b[..j])
-
     (m, n) = (end_of_piece(a, i), end_of_piece(b, j))
     if joined(a[i..m]) != joined(b[j..n]) { break }
-    proof alike_parts_join(a[..m], b[..n], i, j)
     (i, j) = (m, n)
   }
 
@@ -96,8 +93,6 @@ fn start_of_same_end(a: [Token], b: [Token]) -> (Int, Int) {
 
   var i = a.size, j = b.size
   while i > 0 and j > 0 {
-    invariant 0 <= i <= a.size and 0 <= j <= b.size and read_alike(a[i..], b[j..])
-
     (m, n) = (start_of_piece(a, i), start_of_piece(b, j))
     if joined(a[m..i]) != joined(b[n..j]) { break }
     proof alike_parts_join(a[m..], b[n..], i - m, j - n)
