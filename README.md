@@ -136,7 +136,7 @@ Subclauses that go with their parent are marked too. `moved_by` is for a clause 
 
 A request can have 1 MiB and 500 changes, a title 300 bytes, and a selection 1,000 entries. Clauses nest 12 deep. A draft or a preview can have about 350,000 words. Each member can have 100 open proposals that add or take out about 90,000 words in all, and the group 300 with about 700,000.
 
-On four cores, an acceptance reached 50 screens with their own previews of a 100,000-word draft in 0.5 s. With 100 screens and the longest draft, it took 3 s and under 1 GB.
+On four cores, an acceptance reached 50 screens with their own previews of a 100,000-word draft in 0.5 s. With 100 screens and the longest draft, it took 3 s and under 1 GB. On that draft, a preview of 299 proposals took 0.10 s, and their redline 0.11 s.
 
 ## What's proved, and what's tested
 
@@ -161,10 +161,16 @@ Inside the server, a text is a list of *tokens*: its words, references, headings
   - Accepting, rejecting and editing succeed only for the chair, and revising and withdrawing only for the author. Proposing or revising saves the member who asked as the author.
   - Proposing, revising, withdrawing and rejecting leave the draft as it was.
   - No other code calls the functions that replace the draft, or accept, revise or drop a proposal.
+- **Redlines (rules 8 and 10).**
+  - A redline compares the current draft with exactly the selection's preview, and is refused just if that is. So by rule 1, accepting a proposal gives the text that its current redline leads to.
+  - A clause in `clauses` has its true numbers as `was` and `number`. Its kept and added runs are exactly its `text` in the preview. Its kept and struck runs are its wording in the draft, except that kept references have the preview's numbers.
+  - A clause in `renumbered` has its true numbers and the preview's `references`, and its wording would read the same in both texts if they were numbered alike. One in neither list is the same in both.
+  - `flagged` has just the clauses that refer to one which the preview lacks, where the draft doesn't flag them for that target.
 
 ### Where the proofs stop
 
 - Rules 2 and 4 rest on the saved proposals agreeing with each other and with the draft. A new server's do, and every command has to prove that it keeps them so, including any that's added later. Nothing checks that of the data as it's loaded, and the store is trusted to give back what was saved.
+- Rule 8 rests on the saved draft's clauses being those that its tokens spell. That's proved of the one function which makes or loads a draft.
 - They cover the calls that return. It isn't proved that a command ends, that it doesn't panic, or that every valid proposal or edit is taken.
 - They begin once a member has signed in and the request has been read, and end before a reply or an update is written.
 
@@ -172,11 +178,13 @@ Inside the server, a text is a list of *tokens*: its words, references, headings
 
 - **Turning changes into patches:** that a change takes the words and places which its author named, that `[[3.1]]` is tied to clause 3.1, that each new clause gets an id of its own, and that a moved one keeps its id.
 - **The rest of what's shown:** that clauses are numbered 1, 1.1, 2 and so on, that the fingerprint changes with the text, and the `reason` and `because_of` for rework.
+- **The rest of a redline:** which proposal each mark names, that a moved clause is listed as moved, that no more is marked or listed than need be, how runs are ordered and joined, the order of the lists, and that a selection's order doesn't affect them (rule 9).
 - **Screens (rule 5), and crashes (rule 7),** along with sign-in, the protocol and the limits.
 
-Four kinds of test cover those, besides the examples:
+Five kinds of test cover those, besides the examples:
 
 - Random meetings are compared with a separate, plain model. Their bundles have nested clauses, labels, empty wordings, and places that several changes fill or that one vacates. Valid ones have to succeed, and those whose changes overlap have to be refused.
 - Every passage is struck from random wordings of brackets, words and references, and the result is compared with the text that was shown.
+- Redlines are compared with a model of their own in those meetings, and with the draft from before and after an acceptance. What they keep is also checked on random wordings that have joined words.
 - The whole server runs on a simulated network and disk. There, random meetings with power failures compare each screen with the model, requests race each other, and each command is tried under crashes and disk failures.
 - test/largest.py runs the built server at its limits.
