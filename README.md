@@ -136,7 +136,7 @@ Subclauses that go with their parent are marked too. `moved_by` is for a clause 
 
 A request can have 1 MiB and 500 changes, a title 300 bytes, and a selection 1,000 entries. Clauses nest 12 deep. A draft or a preview can have about 350,000 words. Each member can have 100 open proposals that add or take out about 90,000 words in all, and the group 300 with about 700,000.
 
-On four cores, an acceptance reached 50 screens with their own previews of a 100,000-word draft in 0.5 s. With 100 screens and the longest draft, it took 3 s and under 1 GB. On that draft, a preview of 299 proposals took 0.10 s, and their redline 0.11 s.
+On four cores, an acceptance reached 50 screens with their own previews of a 100,000-word draft in 0.5 s. With 100 screens and the longest draft, it took 3 s and under 1 GB. On that draft, a preview of 299 proposals took 0.09 s, and their redline 0.13 s.
 
 ## What's proved, and what's tested
 
