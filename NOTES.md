@@ -1,7 +1,9 @@
 # Notes
 
 ## Open questions
-None. The owner has settled the earlier ones, and their answers are under "Settled" below.
+**May the chair accept changes that a part doesn't show?** The ticket for `within` says that the chair can accept from the preview of a part. But a proposal may also change clauses outside the part, and then accepting it would give text that the chair never saw, against rule 1 and SPEC.md. Building on it could overwrite unseen wording, against rule 4. The rules win for now, as "Parts" below says: such a preview's fingerprint is refused, and the whole preview or a redline is needed. If that's too strict, should renumbering alone be let through, or everything?
+
+The owner has settled the earlier questions, and their answers are under "Settled" below.
 
 ## Rules that must always hold
 1. Accepting a proposal gives exactly the text that the chair saw in its preview.
@@ -14,6 +16,8 @@ None. The owner has settled the earlier ones, and their answers are under "Settl
 8. A redline hides nothing and invents nothing. A listed clause's kept and added runs are exactly its wording in the preview. Its kept and struck runs are its wording in the draft, apart from what kept references show. A clause in `renumbered` keeps its words, and one in neither list is the same in both texts.
 9. The order of a selection makes no difference to a redline's three lists.
 10. Accepting a proposal from its own redline changes the draft just as that redline showed.
+11. Each clause that I'm shown in a part has the same `id`, `number`, `text` and `references` as in the whole preview, and they come in the same order.
+12. The part that I chose never slips to another clause when the draft changes.
 
 ## Other rules
 
@@ -32,6 +36,12 @@ None. The owner has settled the earlier ones, and their answers are under "Settl
 - A clause that one proposal adds and another moves is `added_by` the first. One that's moved and then removed is `removed_by` the second.
 - Where marks touch, each side is read as a text of its own to find its whole words. A word that proposals have joined is one word. A plain `[[1]]` is brackets and a word, and never matches a reference.
 - `accept` takes a redline's `fingerprint` and not its `against`. So an earlier redline still serves if it leads to the same text, as it does once the proposal's base has been accepted.
+
+### Parts
+- A part has the whole preview's `fingerprint` only if the rest of that preview reads just as the draft does. A clause outside the part that's added, removed, reworded or renumbered, or whose references read differently, gives it a fingerprint that every request refuses as `outdated`. A clause that moves into the part is shown there, so it doesn't count.
+- `within` is looked up in the draft as it is when the `select` arrives, even if that draft has yet to reach the screen. It can't name a clause that only a proposal adds.
+- Once the chosen clause has left the draft, its part stays `"removed"` until the next `select`, even if the same wording is put back.
+- `"within":null` is a `bad_request`. So is `within` with `"redline":true`, even if the selection is `[]`.
 
 ### The rest
 - Revising a proposal sends back all that build on it, even if the revision doesn't touch their words.
