@@ -36,6 +36,18 @@ pub fn redline_sample() -> Change {
   insert("0", [clause("Scope"), retry, clause("See [[retry]] and [[log]]."), clause("Annex")])
 }
 
+// 1    Scope
+// 2    A peer may retry.
+// 2.1  Log it, as [[1]] says.
+// 3    See [[2]].
+// 4    Annex
+pub fn excerpt_sample() -> Change {
+  scope = NewClause { text: "Scope", label: "scope" }
+  log = clause("Log it, as [[scope]] says.")
+  retry = NewClause { text: "A peer may retry.", label: "retry", clauses: [log] }
+  insert("0", [scope, retry, clause("See [[retry]]."), clause("Annex")])
+}
+
 pub fn text_of(draft: Draft) -> Text {
   draft.clauses.map(it => "{it.number} {it.text}").join(" | ")
 }
