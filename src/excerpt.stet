@@ -3,16 +3,32 @@ import ./draft { Clause, Draft }
 import ./tokens { ClauseId }
 import ./wording
 
+// No text's fingerprint begins with this, since those are hexadecimal.
+pub const partial_mark = "partial-"
+
 pub data Excerpt {
+  fingerprint: Text,
   within: Text,  // the clause's number in the preview, or "removed"
   clauses: List<Clause>,
 }
 
-pub fn Excerpt.new(preview: Draft, clause: ClauseId) -> Excerpt {
-  number = preview.number_of(clause)
+// Sending a fingerprint back says "I've seen this text". A screen has the draft and this part, so
+// it's only given the preview's fingerprint if those two show all of the preview between them.
+pub fn Excerpt.new(draft: Draft, preview: Draft, clause: ClauseId) -> Excerpt {
+  (was, number) = (draft.number_of(clause), preview.number_of(clause))
+  clauses = preview.clauses.filter(it => is_within(it, number))
+  shown = Set.of(clauses.map(it => it.id))
+  is_rest_unchanged = preview.clauses.filter(it => not is_within(it, number))
+    == draft.clauses.filter(it => not is_within(it, was) and not shown.has(it.id))
+
   Excerpt {
+    fingerprint: if is_rest_unchanged {
+      preview.fingerprint
+    } else {
+      partial_mark + preview.fingerprint
+    },
     within: number else wording.removed,
-    clauses: preview.clauses.filter(it => is_within(it, number)),
+    clauses,
   }
 }
 

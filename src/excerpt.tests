@@ -1,6 +1,7 @@
 import ./changes { Change }
-import ./helpers { clause, excerpt_sample, insert, move, remove, reword }
+import ./helpers { clause, excerpt_sample, insert, move, remove, reword, rewrite }
 import ./proposals { Submission }
+import ./refusal { Refusal }
 import ./state { Member, State }
 
 const chair = Member { name: "cat", is_chair: true }
@@ -15,7 +16,7 @@ fn meeting(changes: [Change]) -> State {
 
 fn excerpt_of(state: State, number: Str) -> Excerpt {
   chosen = state.draft().clauses.first_where(it => it.number == number) else panic("no such clause")
-  Excerpt(state.preview([1]).value, chosen.id)
+  Excerpt(state.draft().value, state.preview([1]).value, chosen.id)
 }
 
 fn shown(changes: [Change], number: Str) -> Text {
@@ -50,4 +51,58 @@ test "a part gains and loses the subclauses that move" {
 test "a removed clause's part is empty, though another clause has its number" {
   expect shown([remove("2")], each("2", "2.1")) == "removed: "
   expect shown([remove("4"), insert("4", [clause("Annex")])], "4") == "removed: "
+}
+
+// ## Fingerprints
+
+fn can_accept_from(number: Str, changes: [Change]) -> Bool {
+  var state = meeting(changes)
+  state.accept(chair, 1, excerpt_of(state, number).fingerprint) catch refusal {
+    expect refusal.code == :outdated and refusal.message.contains("outside the part")
+    return false
+  }
+
+  true
+}
+
+test "the chair can accept from a part that shows all that changes" {
+  expect can_accept_from("2", [reword("2", "may", "shall"), insert("2.0", [clause("First")])])
+  expect can_accept_from("2", [remove("2.1")])
+  expect can_accept_from("4", [remove("4")])
+  expect can_accept_from("4", [move("4", "3.0")])
+  expect can_accept_from("2", [move("4", "2.1")])
+  expect can_accept_from("2", [reword("2", "may", "shall"), rewrite("4", "Annex")])
+}
+
+test "the chair can't accept from a part if anything outside it would read differently" {
+  elsewhere = each(
+    reword("4", "Annex", "Appendix"),
+    reword("3", "[[2]]", "[[1]]"),
+    insert("4", [clause("Index")]),
+    remove("4"),
+    move("4", "3.0"),
+    move("2.1", "4"),
+  )
+  expect not can_accept_from("2", [reword("2", "may", "shall"), elsewhere])
+}
+
+test "nor if the part's own changes renumber or flag the rest" {
+  expect not can_accept_from("3", [remove("3")])
+  expect not can_accept_from("3", [move("3", "4")])
+
+  var state = meeting([remove("4")])
+  state.edit_draft(chair, state.draft().fingerprint, [reword("3", "[[2]]", "[[4]]")])
+  expect excerpt_of(state, "4").fingerprint != state.preview([1]).fingerprint
+}
+
+test "nobody can build on wording that their part left out" {
+  var state = meeting([reword("2", "may", "shall"), reword("4", "Annex", "Appendix")])
+  submission = Submission {
+    title: "T",
+    builds_on: 1,
+    seen: excerpt_of(state, "2").fingerprint,
+    changes: [rewrite("4", "Index")],
+  }
+
+  expect state.propose(chair, submission) fails Refusal { code: :outdated, .. }
 }

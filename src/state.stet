@@ -7,6 +7,7 @@ import server/store
 import ./changes { Bundle, Change, anchor, named_clauses }
 import ./credits { Credits }
 import ./draft { Draft }
+import ./excerpt { partial_mark }
 import ./patch { Patch, apply_all, patched, patched_in_turn, what_a_patch_leaves }
 import ./proposals {
   Proposal, ProposalId, Proposals, Submission, fit_after_accept, fit_after_drop, fit_after_edit,
@@ -108,9 +109,15 @@ fn check_chair(member: Member) {
 }
 
 fn check_seen(draft: Draft, seen: Str) {
-  if draft.fingerprint != seen {
-    fail Refusal(:outdated, "the text isn't the one that you saw")
+  if draft.fingerprint == seen { return }
+  if seen.starts_with(partial_mark) {
+    fail Refusal(
+      :outdated,
+      "there are changes outside the part that you saw, so select the whole text",
+    )
   }
+
+  fail Refusal(:outdated, "the text isn't the one that you saw")
 }
 
 // ## Proposals
