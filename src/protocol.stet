@@ -30,8 +30,11 @@ pub data Revise { proposal: ProposalId, submission: format.Flat<Submission> }
 pub data ProposalNumber { proposal: ProposalId }
 pub data Accept { proposal: ProposalId, seen: Text }
 
-pub data Select { proposals: List<ProposalId>, redline: Bool = false }
-  where proposals.size <= max_selected
+pub data Select { proposals: List<ProposalId>, redline: Bool = false, within: Text? = none }
+  where proposals.size <= max_selected,
+    not redline or within is none, "a redline can't be within a clause"
+
+pub Select is Json { null_is_none = false }
 
 pub fn parse(line: [u8]) -> Request {
   json.decode_strict<Request>(line) catch e { fail Refusal(:bad_request, "{e}") }
@@ -78,8 +81,14 @@ pub type Update =
 pub Update is Json { tag = :member("type") }
 
 pub data DraftUpdate { revision: Int, fingerprint: Text, clauses: List<Clause> }
-pub data Preview { proposals: List<ProposalId>, fingerprint: Text, clauses: List<Clause> }
 pub data ProposalList { ready: List<Ready> = [], need_rework: List<NeedsRework> = [] }
+
+pub data Preview {
+  proposals: List<ProposalId>,
+  fingerprint: Text,
+  within: Text? = none,  // none if it's the whole text
+  clauses: List<Clause>,
+}
 
 pub data RedlineUpdate {
   proposals: List<ProposalId>,

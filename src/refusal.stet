@@ -7,6 +7,7 @@ pub type Code =
   | not_allowed
   | outdated  // The text isn't the one whose fingerprint was sent.
   | unknown_proposal
+  | unknown_clause
   | closed  // The proposal has been accepted, rejected or withdrawn.
   | needs_rework
   | collision

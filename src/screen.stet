@@ -1,17 +1,24 @@
 // Tracks what one client has been sent. Updates come from comparing that with the saved state, so a
 // slow client skips ahead, and nothing queues up for it.
 import format
-import ./protocol { DraftUpdate, NeedsRework, Preview, ProposalList, Ready, RedlineUpdate, Update }
+import ./excerpt { Excerpt }
+import ./protocol {
+  DraftUpdate, NeedsRework, Preview, ProposalList, Ready, RedlineUpdate, Select, Update,
+}
 import ./proposals { ProposalId, Rework }
 import ./refusal { Refusal }
 import ./state { State }
+import ./tokens { ClauseId }
 
 // All that a preview depends on, besides the draft. It's only made again when one of them changes.
 type Ingredients = versions(List<(ProposalId, Int)>) | refused(Refusal)
 
+// How a selection is shown. A part is kept by its clause's id, since numbers change.
+type Form = whole | within(ClauseId) | redline
+
 pub type Screen {
   selection: List<ProposalId> = [],
-  wants_redline: Bool = false,  // in place of the preview
+  form: Form = :whole,
   // The rest are as of the last update.
   saves: Int? = none,
   revision: Int? = none,
@@ -21,11 +28,22 @@ pub type Screen {
 pub fn Screen.new() -> Screen { Screen {} }
 
 // If the selection is refused, the earlier one stays. An empty one turns the preview off.
-pub fn Screen.select(edit self, state: State, selection: [ProposalId], wants_redline: Bool) {
-  _ = state.proposals.plan(selection)
-  @selection = selection
-  @wants_redline = wants_redline
+pub fn Screen.select(edit self, state: State, request: Select) {
+  _ = state.proposals.plan(request.proposals)
+  @form = form_of(state, request)
+  @selection = request.proposals
   @ingredients = none
+}
+
+fn form_of(state: State, request: Select) -> Form {
+  if request.proposals.is_empty() { return :whole }  // Nothing is shown, so any number will do.
+  if request.redline { return :redline }
+  number = request.within else return :whole
+  draft = state.draft()
+  clause = draft.clauses.first_where(it => it.number == number)
+    else fail Refusal(:unknown_clause, "there's no clause {number}")
+
+  :within(clause.id)
 }
 
 pub fn Screen.is_behind(self, state: State) -> Bool {
@@ -40,11 +58,13 @@ pub fn Screen.catch_up(self, state: State) -> (Screen, Text) {
   if is_new_draft { lines.add(draft_update(state).line()) }
   if @saves != state.saves { lines.add(proposal_list(state).line()) }
   if not @selection.is_empty() and (is_new_draft or @ingredients != ingredients) {
-    if @wants_redline {
-      lines.add(redline_update(state, @selection).line())
-    } else {
-      lines.add(preview_update(state, @selection).line())
+    update = match @form {
+      :whole => preview_update(state, @selection)
+      :within(clause) => excerpt_update(state, @selection, clause)
+      :redline => redline_update(state, @selection)
     }
+
+    lines.add(update.line())
   }
 
   (Screen { ..self, saves: state.saves, revision: state.revision, ingredients }, lines)
@@ -98,6 +118,15 @@ fn preview_update(state: State, selection: [ProposalId]) -> Update {
   }
 
   :preview(Preview { proposals: plan, fingerprint: draft.fingerprint, clauses: draft.clauses })
+}
+
+fn excerpt_update(state: State, selection: [ProposalId], clause: ClauseId) -> Update {
+  (plan, preview) = (state.proposals.plan(selection), state.preview(selection)) catch refusal {
+    return :no_preview(refusal)
+  }
+
+  Excerpt { fingerprint, within, clauses } = Excerpt(state.draft().value, preview.value, clause)
+  :preview(Preview { proposals: plan, fingerprint, within, clauses })
 }
 
 fn redline_update(state: State, selection: [ProposalId]) -> Update {

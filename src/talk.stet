@@ -91,7 +91,7 @@ fn respond(member: Member, edit screen: Screen, line: [u8]) -> Reply {
   match protocol.parse(line) {
     :hello(_) => fail Refusal(:bad_request, "you're signed in already")
     :show(it) => return :proposal(details_of(database.state(), it.proposal))
-    :select(it) => screen.select(database.state(), it.proposals, it.redline)
+    :select(it) => screen.select(database.state(), it)
     :revise(it) => save(state => state.revise(member, it.proposal, it.submission.value))
     :withdraw(it) => save(state => state.withdraw(member, it.proposal))
     :reject(it) => save(state => state.reject(member, it.proposal))
