@@ -2,8 +2,9 @@
 import format
 import random
 import ./bundles { Author, write_bundle }
+import ./excerpt { Excerpt }
 import ./helpers { lines_of }
-import ./model { Blame, Meeting, Motion }
+import ./model { Blame, Meeting, Motion, Name }
 import ./model_redline { expected_lines }
 import ./proposals { Submission }
 import ./protocol { Accept, EditDraft, ProposalNumber, Request, Revise }
@@ -49,8 +50,8 @@ fn Trial.compare(self) {
     == Map.of(ready, a => (a, ready.filter(b => @model.collide(a, b))))
 }
 
-// Previews and redlines a compatible set, and then accepts it in another order on a copy of the
-// State.
+// Previews a compatible set, whole and in part, and redlines it. Then accepts it in another order
+// on a copy of the State.
 fn Trial.compare_selection(edit self) {
   var ready = @model.with_standing(:ready), selection = List<Int>()
   @rng.shuffle(edit ready)
@@ -64,6 +65,9 @@ fn Trial.compare_selection(edit self) {
 
   preview = @state.preview(selection)
   expect lines_of(preview.clauses) == @model.preview(selection).lines()
+
+  @compare_some_part(selection)
+  @compare_some_part(selection.first_items(1))  // This one often shows all that changes.
 
   lists = @state.redline(selection).1
   expect describe(lists) == expected_lines(@model, selection)
@@ -82,6 +86,23 @@ fn Trial.compare_selection(edit self) {
   }
 
   expect later.draft().clauses == preview.clauses
+}
+
+fn Trial.compare_some_part(edit self, selection: [Int]) {
+  draft = @state.draft()
+  if draft.clauses.is_empty() { return }
+  at = @rng.below(draft.clauses.size)
+  excerpt = Excerpt(draft.value, @state.preview(selection).value, draft.clauses[at].id)
+  @compare_part(excerpt, selection, @model.document.sections[at].name)
+}
+
+pub fn Trial.compare_part(self, shown: Excerpt, selection: [Int], chosen: Name) {
+  (whole, expected) = (@state.preview(selection), @model.preview(selection))
+  expect shown.within == expected.number(chosen)
+  expect lines_of(shown.clauses) == expected.lines_within(chosen)
+  expect shown.clauses.all(it => whole.clauses.has(it))
+  expect (shown.fingerprint == whole.fingerprint)
+    == expected.changes_only_within(chosen, @model.document)
 }
 
 // ## Steps

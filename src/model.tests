@@ -55,14 +55,30 @@ pub fn spell(words: [Word], name_of: fn(Name) -> Text) -> Text {
 // A clause's number, its text and its references.
 pub type Line = (Text, Text, List<Text>)
 
-pub fn Document.lines(self) -> List<Line> {
-  @sections.map(
-    it => (
-      @number(it.name),
-      spell(it.words, to => @number(to)),
-      it.words.filter_map(word => if word is :reference(_, to) { @number(to) } else { none }),
-    )
+pub fn Document.lines(self) -> List<Line> { @sections.map(it => @line(it)) }
+
+fn Document.line(self, section: Section) -> Line {
+  (
+    @number(section.name),
+    spell(section.words, to => @number(to)),
+    section.words.filter_map(word => if word is :reference(_, to) { @number(to) } else { none }),
   )
+}
+
+fn Document.has(self, name: Name) -> Bool { @sections.any(it => it.name == name) }
+
+fn Document.within(self, name: Name) -> List<Section> {
+  if @has(name) { @family(name) } else { [] }
+}
+
+pub fn Document.lines_within(self, name: Name) -> List<Line> { @within(name).map(it => @line(it)) }
+
+// Whether someone who has the draft, and this preview within one clause, has seen all that changes.
+pub fn Document.changes_only_within(self, name: Name, draft: Document) -> Bool {
+  (shown, replaced) = (@within(name), draft.within(name))
+  draft.sections.all(it => @has(it.name) or replaced.has(it)) and @sections.all(it => {
+    shown.has(it) or (draft.sections.has(it) and draft.line(it) == @line(it))
+  })
 }
 
 pub fn Document.parts_taken(self, actions: [Action]) -> List<Part> {

@@ -2,9 +2,10 @@
 import json
 import random
 import server/scenarios { close, power_loss, start }
+import ./excerpt { Excerpt }
 import ./helpers { lines_of }
 import ./meetings { Trial, author_of }
-import ./model { subject }
+import ./model { Name, subject }
 import ./model_redline { expected_lines }
 import ./proposals { Submission }
 import ./protocol {
@@ -20,6 +21,7 @@ const members: List<Text> = ["ann", "bob", "cat"]
 type Display {
   selection: List<Int> = [],
   wants_redline: Bool = false,
+  within: Name? = none,
   draft: DraftUpdate? = none,
   list: ProposalList? = none,
   preview: Update? = none,
@@ -134,13 +136,27 @@ fn Room.expect_only(edit self, allowed: Str, request: Request) {
 fn Room.select(edit self, member: Str) {
   if @versions.is_empty() or @rng.below(2) == 0 { return }
   proposals = List.filled_by(@rng.below(4), _ => 1 + @rng.below(@versions.size))
-  wants_redline = @rng.below(2) == 0
-  reply = @ask(member, :select(Select { proposals, redline: wants_redline }))
-  expect code_of(reply) == @trial.obstacle(proposals)
+  form = @rng.below(3)
+  wants_redline = form == 0
+  within: Text? = if form == 1 { @pick_number() } else { none }
+  reply = @ask(member, :select(Select { proposals, redline: wants_redline, within }))
+
+  draft = @trial.model.document
+  chosen = draft.sections.first_where(it => draft.number(it.name) == within)?.name
+  is_unknown = within is not none and chosen is none and not proposals.is_empty()
+  unknown: Code? = if is_unknown { :unknown_clause } else { none }
+  expect code_of(reply) == (@trial.obstacle(proposals) else unknown)
   if reply is :ok {
     @displays[member].selection = proposals
     @displays[member].wants_redline = wants_redline
+    @displays[member].within = chosen
   }
+}
+
+// The draft usually has a clause with this number.
+fn Room.pick_number(edit self) -> Text {
+  number = @rng.choice(@trial.model.document.lines().map(line => line.0)) else "1"
+  if @rng.below(4) == 0 { "{number}.{@rng.below(3)}" } else { number }
 }
 
 // ## Comparing
@@ -199,9 +215,16 @@ fn Room.compare_preview(self, display: Display) {
   match display.preview {
     some(:preview(preview)) if not display.wants_redline => {
       expect @trial.obstacle(selection) is none
-      expect lines_of(preview.clauses) == @trial.model.preview(selection).lines()
       expect Set.of(preview.proposals) == Set.of(selection.flat_map(id => @trial.model.chain(id)))
-      expect preview.fingerprint == @trial.state.preview(selection).fingerprint
+      if display.within is some(chosen) {
+        within = preview.within else panic("a part says which clause it's within")
+        shown = Excerpt { fingerprint: preview.fingerprint, within, clauses: preview.clauses }
+        @trial.compare_part(shown, selection, chosen)
+      } else {
+        expect preview.within is none
+        expect lines_of(preview.clauses) == @trial.model.preview(selection).lines()
+        expect preview.fingerprint == @trial.state.preview(selection).fingerprint
+      }
     }
     some(:redline(shown)) if display.wants_redline => {
       expect @trial.obstacle(selection) is none

@@ -68,8 +68,8 @@ class Client:
         seen = self.latest["draft"]["fingerprint"]
         return self.ask(kind, reply, seen=seen, changes=changes, **fields)
 
-    def preview(self, proposals):
-        self.ask("select", proposals=proposals)
+    def preview(self, proposals, **fields):
+        self.ask("select", proposals=proposals, **fields)
         return self.wait_for("preview")
 
     def redline(self, proposals):
@@ -137,6 +137,24 @@ def compare_with_preview(client):
         assert "".join(shown) == texts[it["id"]]
 
 
+def compare_parts(client):
+    """Proposal 1 renumbers the whole draft, and 3 only rewords subclauses of clause 3."""
+    selection = [1, *range(3, PROPOSALS + 1)]
+    whole = client.preview(selection)
+    with timed("show a third of the largest selection"):
+        part = client.preview(selection, within="3")
+    with timed("show one clause of it"):
+        last = client.preview(selection, within=f"3.{CLAUSES_PER_PART}")
+
+    assert (part["within"], part["clauses"]) == ("4", whole["clauses"][-1 - CLAUSES_PER_PART :])
+    assert last["clauses"] == whole["clauses"][-1:]
+    assert part["fingerprint"] != whole["fingerprint"]
+    assert client.preview([3], within="3")["fingerprint"] == client.preview([3])["fingerprint"]
+
+    refusal = client.ask("select", "error", proposals=[3], within="3." * 500_000)
+    assert refusal["code"] == "unknown_clause"
+
+
 with server(), ThreadPoolExecutor(SCREENS) as pool:
     with timed("load the largest draft"):
         load_draft(Client("cat"))
@@ -148,6 +166,7 @@ with server(), ThreadPoolExecutor(SCREENS) as pool:
     chair = Client("cat")
     assert len(chair.ask("show", "proposal", proposal=3)["changes"]) == 500
     compare_with_preview(chair)
+    compare_parts(chair)
     selections = [list(range(3, PROPOSALS + 1 - i)) for i in range(SCREENS)]
     with timed(f"open {SCREENS} screens, each with its own preview"):
         screens = list(pool.map(Client, ["bob"] * SCREENS))
