@@ -15,6 +15,29 @@ pub data Excerpt {
 // Sending a fingerprint back says "I've seen this text". A screen has the draft and this part, so
 // it's only given the preview's fingerprint if those two show all of the preview between them.
 pub fn Excerpt.new(draft: Draft, preview: Draft, clause: ClauseId) -> Excerpt {
+  // **The same clauses.** They're the preview's own, in its order.
+  claim result.clauses == preview.clauses.filter(it => is_part_of(it, clause, preview))
+
+  // **The chosen clause.** It's shown, and `within` is its number, unless the preview lacks it.
+  claim if preview.shows_its_tokens() {
+    every it in preview.clauses {
+      if it.id == clause { result.clauses.has(it) and result.within == it.number }
+    }
+  }
+
+  claim if preview.shows_its_tokens() and not preview.clauses.any(it => it.id == clause) {
+    result.within == "removed" and result.clauses.is_empty()
+  }
+
+  // **Nothing unseen.** With the preview's fingerprint, each clause of the preview is on the screen
+  // just as it reads there, and the draft loses no clause from outside the part.
+  claim if result.fingerprint == preview.fingerprint {
+    (every it in preview.clauses { result.clauses.has(it) or draft.clauses.has(it) })
+      and every it in draft.clauses {
+        is_part_of(it, clause, draft) or any kept in preview.clauses { kept.id == it.id }
+      }
+  }
+
   (was, number) = (draft.number_of(clause), preview.number_of(clause))
   clauses = preview.clauses.filter(it => is_within(it, number))
   shown = Set.of(clauses.map(it => it.id))
@@ -36,4 +59,12 @@ pub fn Excerpt.new(draft: Draft, preview: Draft, clause: ClauseId) -> Excerpt {
 fn is_within(clause: Clause, top: Text?) -> Bool {
   number = top else return false
   clause.number.strip_prefix(number) is some(rest) and (rest == "" or rest.starts_with("."))
+}
+
+// ## For claims
+
+// Whether `it` is numbered as that clause of the text is, or as one of its subclauses.
+spec fn is_part_of(it: Clause, clause: ClauseId, text: Draft) -> Bool {
+  text.numbering().get(clause) is some(number)
+    and (it.number == number or it.number.bytes.starts_with(number.bytes + "."))
 }

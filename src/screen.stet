@@ -29,6 +29,13 @@ pub fn Screen.new() -> Screen { Screen {} }
 
 // If the selection is refused, the earlier one stays. An empty one turns the preview off.
 pub fn Screen.select(edit self, state: State, request: Select) {
+  claim if fails { identical(self, old self) }
+
+  // **The chosen clause.** It's the one that has that number in the draft.
+  claim if succeeds and not request.proposals.is_empty() and request.within is some(number) {
+    @form is :within(id) and any it in state.draft().clauses { it.id == id and it.number == number }
+  }
+
   _ = state.proposals.plan(request.proposals)
   @form = form_of(state, request)
   @selection = request.proposals
@@ -52,6 +59,8 @@ pub fn Screen.is_behind(self, state: State) -> Bool {
 
 // Returns the lines that bring the client up to date, after the Screen that it will then have.
 pub fn Screen.catch_up(self, state: State) -> (Screen, Text) {
+  claim result.0.form == @form and result.0.selection == @selection
+
   ingredients = ingredients_of(state, @selection)
   is_new_draft = @revision != state.revision
   var lines = ""
@@ -121,6 +130,14 @@ fn preview_update(state: State, selection: [ProposalId]) -> Update {
 }
 
 fn excerpt_update(state: State, selection: [ProposalId], clause: ClauseId) -> Update {
+  claim if state.preview(selection) returns whole
+      and Excerpt(state.draft().value, whole.value, clause) returns it {
+    result is :preview(sent)
+      and sent.fingerprint == it.fingerprint
+      and sent.within == it.within
+      and sent.clauses == it.clauses
+  }
+
   (plan, preview) = (state.proposals.plan(selection), state.preview(selection)) catch refusal {
     return :no_preview(refusal)
   }
