@@ -56,14 +56,14 @@ Each request gets one reply, in order, and a change is on disk before it's confi
 | `revise` | `proposal`, and the fields of `propose` | Its author | `ok` |
 | `withdraw` | `proposal` | Its author | `ok` |
 | `show` | `proposal` | Any member | `proposal`, with its `status` and its `changes` as they were written |
-| `select` | `proposals` to preview on this connection, or `[]` to stop, and [`redline`] | Any member | `ok` |
+| `select` | `proposals` to preview on this connection, or `[]` to stop, and [`redline`] or [`within`] | Any member | `ok` |
 | `accept` | `proposal`, `seen` | The chair | `ok` |
 | `reject` | `proposal` | The chair | `ok` |
 | `edit_draft` | `seen`, `changes` | The chair | `ok` |
 
-`seen` is the `fingerprint` of the text that you were looking at. For `accept`, that's the proposal's own preview or redline. With `builds_on`, it's the preview of that proposal. Otherwise it's the draft. If the text is different now, the request is refused as `outdated`.
+`seen` is the `fingerprint` of the text that you were looking at. For `accept`, that's the proposal's own preview or redline. With `builds_on`, it's the preview of that proposal. Otherwise it's the draft. If the text is different now, or you saw only a part that leaves changes out, the request is refused as `outdated`.
 
-A refused request changes nothing, and gets an `error` with a `message` and one of these as its `code`: `bad_request`, `bad_token`, `bad_change`, `not_allowed`, `outdated`, `unknown_proposal`, `closed`, `needs_rework`, `collision`, `too_large` or `try_later`. If the reply is `unconfirmed`, or none comes, the change may have been saved, so reconnect and look before you send it again. On a slow disk it may only show up a little later, as an update, and a `propose` that's sent twice makes two proposals.
+A refused request changes nothing, and gets an `error` with a `message` and one of these as its `code`: `bad_request`, `bad_token`, `bad_change`, `not_allowed`, `outdated`, `unknown_proposal`, `unknown_clause`, `closed`, `needs_rework`, `collision`, `too_large` or `try_later`. If the reply is `unconfirmed`, or none comes, the change may have been saved, so reconnect and look before you send it again. On a slow disk it may only show up a little later, as an update, and a `propose` that's sent twice makes two proposals.
 
 ### Changes
 
@@ -100,11 +100,28 @@ These come unasked, between replies. Each replaces the last of its kind, and a s
 |-|-|-|
 | `draft` | At sign-in, and when the draft changes | All the clauses, and their `fingerprint` |
 | `proposals` | At sign-in, and after every change | The open proposals. Those that are `ready` have `collides_with`, and the current numbers of their `clauses`. Those that `need_rework` have a `reason`, and `because_of` if another proposal is the cause. |
-| `preview` | After `select`, and when the draft or those proposals change | The text with the selection applied, its `fingerprint`, and the pending `proposals` that went into it |
+| `preview` | After `select`, and when the draft or those proposals change | The text with the selection applied, its `fingerprint`, and the pending `proposals` that went into it. With `within`, it has just one part, as under Parts below. |
 | `redline` | In place of `preview`, if the `select` had `"redline":true` | Just what would change, as under Redlines below |
 | `no_preview` | In place of either, while the selection can't be shown | A `code` and a `message` |
 
 The reasons for rework are `overlaps_accepted`, `overlaps_edit`, `base_needs_rework`, `base_revised` and `base_dropped`. A `revise` makes the proposal ready again.
+
+### Parts
+
+To preview just the section in hand, give `select` the number of a clause in the current draft as `within`. In the meeting above, the chair could have asked for clause 1:
+
+```
+> {"type":"select","proposals":[1],"within":"1"}
+< {"type":"ok"}
+< {"type":"preview","proposals":[1],"fingerprint":"partial-2710a0fa6b33061bda51ad056d76b96b","within":"2","clauses":[{"id":1,"number":"2","text":"A peer shall retry.","references":[]}]}
+```
+
+- Each `preview` on that connection then has that clause and its subclauses, just as the whole preview has them.
+- Its `within` is the clause's number in the preview, since the part follows its clause when that's renumbered or moved. If the preview lacks the clause, `within` is `"removed"` and `clauses` is empty.
+- If the rest of the preview reads just as the draft does, the `fingerprint` is the whole preview's, so the chair can accept from the part, and a member can build on it.
+- Otherwise there are changes that the part doesn't show, even if they're only new numbers. The `fingerprint` then begins with `partial-`, and is refused as `outdated`. To accept or build on that text, select it whole or as a redline. Above, proposal 1 also adds a clause and renumbers another.
+- A number that no clause of the draft has is refused as `unknown_clause`, unless the selection is refused anyway, or is `[]`. A refused `select` keeps the earlier part, and one without `within` goes back to the whole text.
+- A `within` that isn't a string, or that comes with `"redline":true`, is a `bad_request`.
 
 ### Redlines
 
@@ -136,7 +153,7 @@ Subclauses that go with their parent are marked too. `moved_by` is for a clause 
 
 A request can have 1 MiB and 500 changes, a title 300 bytes, and a selection 1,000 entries. Clauses nest 12 deep. A draft or a preview can have about 350,000 words. Each member can have 100 open proposals that add or take out about 90,000 words in all, and the group 300 with about 700,000.
 
-On four cores, an acceptance reached 50 screens with their own previews of a 100,000-word draft in 0.5 s. With 100 screens and the longest draft, it took 3 s and under 1 GB. On that draft, a preview of 299 proposals took 0.09 s, and their redline 0.13 s.
+On four cores, an acceptance reached 50 screens with their own previews of a 100,000-word draft in 0.5 s. With 100 screens and the longest draft, it took 3 s and under 1 GB. On that draft, a preview of 299 proposals took 0.09 s, and their redline 0.13 s. A part is cut from the whole preview, so it takes the server about as long, though less is sent.
 
 ## What's proved, and what's tested
 
@@ -166,11 +183,15 @@ Inside the server, a text is a list of *tokens*: its words, references, headings
   - A clause in `clauses` has its true numbers as `was` and `number`. Its kept and added runs are exactly its `text` in the preview. Its kept and struck runs are its wording in the draft, except that kept references have the preview's numbers.
   - A clause in `renumbered` has its true numbers and the preview's `references`, and its wording would read the same in both texts if they were numbered alike. One in neither list is the same in both.
   - `flagged` has just the clauses that refer to one which the preview lacks, where the draft doesn't flag them for that target.
+- **Parts (rules 1, 11 and 12).**
+  - A part's `clauses` are those of the whole preview that have the chosen clause's number, or that number and a dot at the start of theirs. They're unchanged, and in the same order.
+  - The chosen clause is the one that had that number in the draft at the `select`. Neither an update nor a refused `select` changes which it is. It's in the part, with its number as `within`, unless the preview lacks it, and then the part is empty and `"removed"`.
+  - If a part has the whole preview's fingerprint, each clause of that preview is in the part or is just as in the draft, and no clause outside the part is removed.
 
 ### Where the proofs stop
 
 - Rules 2 and 4 rest on the saved proposals agreeing with each other and with the draft. A new server's do, and every command has to prove that it keeps them so, including any that's added later. Nothing checks that of the data as it's loaded, and the store is trusted to give back what was saved.
-- Rule 8 rests on the saved draft's clauses being those that its tokens spell. That's proved of the one function which makes or loads a draft.
+- Rules 8 and 12 rest on the saved draft's clauses being those that its tokens spell. That's proved of the one function which makes or loads a draft.
 - They cover the calls that return. It isn't proved that a command ends, that it doesn't panic, or that every valid proposal or edit is taken.
 - They begin once a member has signed in and the request has been read, and end before a reply or an update is written.
 
@@ -179,12 +200,14 @@ Inside the server, a text is a list of *tokens*: its words, references, headings
 - **Turning changes into patches:** that a change takes the words and places which its author named, that `[[3.1]]` is tied to clause 3.1, that each new clause gets an id of its own, and that a moved one keeps its id.
 - **The rest of what's shown:** that clauses are numbered 1, 1.1, 2 and so on, that the fingerprint changes with the text, and the `reason` and `because_of` for rework.
 - **The rest of a redline:** which proposal each mark names, that a moved clause is listed as moved, that no more is marked or listed than need be, how runs are ordered and joined, the order of the lists, and that a selection's order doesn't affect them (rule 9).
+- **The rest of a part:** that it does get the whole preview's fingerprint when nothing else changes, that a `partial-` one is refused, which `select` is refused, and that a screen is sent the part that it chose.
 - **Screens (rule 5), and crashes (rule 7),** along with sign-in, the protocol and the limits.
 
-Five kinds of test cover those, besides the examples:
+Six kinds of test cover those, besides the examples:
 
 - Random meetings are compared with a separate, plain model. Their bundles have nested clauses, labels, empty wordings, and places that several changes fill or that one vacates. Valid ones have to succeed, and those whose changes overlap have to be refused.
 - Every passage is struck from random wordings of brackets, words and references, and the result is compared with the text that was shown.
 - Redlines are compared with a model of their own in those meetings, and with the draft from before and after an acceptance. What they keep is also checked on random wordings that have joined words.
+- Parts are compared with the model in those meetings too, along with whether they show all that changes.
 - The whole server runs on a simulated network and disk. There, random meetings with power failures compare each screen with the model, requests race each other, and each command is tried under crashes and disk failures.
 - test/largest.py runs the built server at its limits.
