@@ -157,53 +157,56 @@ On four cores, an acceptance reached 50 screens with their own previews of a 100
 
 ## What's proved, and what's tested
 
-Inside the server, a text is a list of *tokens*: its words, references, headings and the places between clauses. A proposal is a *patch*, which replaces certain tokens. The rules are numbered as in NOTES.md.
+Inside the server, a text is a list of *tokens*: its words, references, headings and the places between clauses. A proposal is a *patch*, which *takes* certain tokens and puts others in their place. Every token and every clause has an id. The rules are numbered as in NOTES.md.
 
 ### Proved
 
-- **What the chair saw (rule 1).** If an acceptance succeeds, the draft is exactly that proposal's preview from just before. That it has the fingerprint which the chair sent is checked on every call.
+- **What the chair saw (rule 1).** If an acceptance succeeds, the draft is exactly that proposal's preview from just before. Every call checks that this preview has the fingerprint which the chair sent. That a different text has a different fingerprint is only tested.
 - **Either order (rule 2).**
-  - Two proposals are listed as colliding just if they, or pending ones that they build on, take the same token. None collides with itself.
-  - A selection is refused just if two of its proposals collide, or one is neither ready nor accepted. Apart from that, only the limit on length can stop its preview.
+  - Two proposals are listed as colliding if they, or pending ones that they build on, take the same token, and never otherwise. None collides with itself.
+  - A selection has no preview if two of its proposals collide, or if one is neither ready nor accepted. Otherwise it has one, unless the text would be too long.
   - A preview is the draft with the selected proposals and those that they build on, and no others. The order of the selection makes no difference.
   - Accepting any one proposal of a compatible set leaves the set compatible, and its preview as it was. So accepting them all gives that text in any order, unless the limit on length refuses one.
 - **References (rule 3).** In a draft or a preview, a clause's `text` is its words, with each reference written as the number that its target is shown with, or as `[[removed]]` if the target isn't shown. Its `references` lists the same names. No two clauses share a number, and none has "removed" for one.
 - **Anchors (rule 4).**
-  - A proposal, a revision or an edit succeeds only with the fingerprint of the current text that it applies to, which is checked on every call. It takes only tokens of that text.
+  - Every proposal, revision and edit is checked for the current fingerprint of the text that it applies to. It takes only tokens of that text.
   - No two tokens share an id, and an id is never used again for another token.
   - Whenever a proposal is previewed or accepted, every token that it takes is there.
-  - An acceptance or an edit sends back just the proposals that it overlaps, and those that build on them.
+  - An acceptance or an edit sends back for rework the proposals that it overlaps, those that build on them, and no others.
   - Proposing or revising saves the `changes` as they were written.
 - **Who may do what (rule 6).**
   - Accepting, rejecting and editing succeed only for the chair, and revising and withdrawing only for the author. Proposing or revising saves the member who asked as the author.
   - Proposing, revising, withdrawing and rejecting leave the draft as it was.
   - No other code calls the functions that replace the draft, or accept, revise or drop a proposal.
 - **Redlines (rules 8 and 10).**
-  - A redline compares the current draft with exactly the selection's preview, and is refused just if that is. So by rule 1, accepting a proposal gives the text that its current redline leads to.
+  - A selection has a redline whenever it has a preview, and the redline compares the current draft with exactly that preview.
+  - So by rule 1, accepting a proposal gives the text that its current redline leads to. Rule 10 is proved only that far. The chair can also accept from an earlier redline that leads to the same text, and if the draft has changed since, that can make changes which it didn't mark.
   - A clause in `clauses` has its true numbers as `was` and `number`. Its kept and added runs are exactly its `text` in the preview. Its kept and struck runs are its wording in the draft, except that kept references have the preview's numbers.
   - A clause in `renumbered` has its true numbers and the preview's `references`, and its wording would read the same in both texts if they were numbered alike. One in neither list is the same in both.
-  - `flagged` has just the clauses that refer to one which the preview lacks, where the draft doesn't flag them for that target.
+  - `flagged` has each clause with a reference that the selection would newly flag as removed, and no others.
 - **Parts (rules 1, 11 and 12).**
-  - A part's `clauses` are those of the whole preview that have the chosen clause's number, or that number and a dot at the start of theirs. They're unchanged, and in the same order.
-  - The chosen clause is the one that had that number in the draft at the `select`. Neither an update nor a refused `select` changes which it is. It's in the part, with its number as `within`, unless the preview lacks it, and then the part is empty and `"removed"`.
+  - A part has the chosen clause and those numbered under it, such as 2, 2.1 and 2.1.1, and no others. They're just as in the whole preview, and in the same order.
+  - The chosen clause is the one that had the given number in the draft when the `select` arrived. Neither an update nor a refused `select` changes which it is.
+  - `within` is that clause's number in the preview. If the preview lacks it, the part is empty and `"removed"`.
   - If a part has the whole preview's fingerprint, each clause of that preview is in the part or is just as in the draft, and no clause outside the part is removed.
 
 ### Where the proofs stop
 
+- The proofs know a clause only by its id. That a moved clause keeps its id, and that a new one gets an id of its own, is only tested. So that much of rules 3, 8 and 12 isn't proved.
 - Rules 2 and 4 rest on the saved proposals agreeing with each other and with the draft. A new server's do, and every command has to prove that it keeps them so, including any that's added later. Nothing checks that of the data as it's loaded, and the store is trusted to give back what was saved.
-- Rules 8 and 12 rest on the saved draft's clauses being those that its tokens spell. That's proved of the one function which makes or loads a draft.
-- They cover the calls that return. It isn't proved that a command ends, that it doesn't panic, or that every valid proposal or edit is taken.
-- They begin once a member has signed in and the request has been read, and end before a reply or an update is written.
+- Rules 3, 8 and 12 rest on the saved draft's clauses matching its tokens. That's proved of the one function which makes or loads a draft.
+- The proofs cover the calls that return. It isn't proved that a command ends, that it doesn't panic, or that every valid proposal or edit is taken.
+- The code between a connection and the proved functions is only tested. It finds who is asking and whether they're the chair, passes each request to its command, and puts the answers into replies and updates.
 
 ### Only tested
 
-- **Turning changes into patches:** that a change takes the words and places which its author named, that `[[3.1]]` is tied to clause 3.1, that each new clause gets an id of its own, and that a moved one keeps its id.
-- **The rest of what's shown:** that clauses are numbered 1, 1.1, 2 and so on, that the fingerprint changes with the text, and the `reason` and `because_of` for rework.
+- **Turning changes into patches:** that a change takes the words and places which its author named, that it puts in the wording and clauses which they wrote, and that `[[3.1]]` is tied to clause 3.1.
+- **The rest of what's shown:** that clauses are numbered 1, 1.1, 2 and so on, which `clauses` a proposal is listed with, and the `reason` and `because_of` for rework.
 - **The rest of a redline:** which proposal each mark names, that a moved clause is listed as moved, that no more is marked or listed than need be, how runs are ordered and joined, the order of the lists, and that a selection's order doesn't affect them (rule 9).
 - **The rest of a part:** that it does get the whole preview's fingerprint when nothing else changes, that a `partial-` one is refused, which `select` is refused, and that a screen is sent the part that it chose.
 - **Screens (rule 5), and crashes (rule 7),** along with sign-in, the protocol and the limits.
 
-Six kinds of test cover those, besides the examples:
+Six kinds of test cover what isn't proved, besides the examples:
 
 - Random meetings are compared with a separate, plain model. Their bundles have nested clauses, labels, empty wordings, and places that several changes fill or that one vacates. Valid ones have to succeed, and those whose changes overlap have to be refused.
 - Every passage is struck from random wordings of brackets, words and references, and the result is compared with the text that was shown.
