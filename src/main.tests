@@ -1,5 +1,6 @@
 // These tests run the real main on a simulated network, disk and clock. Each connection is named
 // after the member who uses it, and Cat chairs.
+import format
 import json
 import tasks
 import server/scenarios {
@@ -9,7 +10,7 @@ import ./changes { Change }
 import ./helpers {
   clause, excerpt_sample, insert, redline_sample, remove, reword, sample, sample_text,
 }
-import ./protocol { Accept, EditDraft, ProposalNumber, Request, Select }
+import ./protocol { Accept, EditDraft, ProposalNumber, Request, Revise, Select }
 import ./proposals { Submission }
 import ./room
 import ./wire { field, hello, join, receive, send, token }
@@ -590,5 +591,47 @@ test "an empty selection stops previews, whatever number it's within" {
     expect kinds(send("bob", select_within([], each("2", "9")))) == ["ok"]
     _ = send("cat", edit_draft(seen, [remove("4")]))
     expect kinds(receive("bob")) == ["draft", "proposals"]
+  })
+}
+
+// ## Late revisions
+
+fn revise(proposal: Int, seen: Str, changes: [Change], builds_on: Int? = none) -> Text {
+  submission = Submission { title: "T", builds_on, seen, changes }
+  json.encode_deep(Request.revise(Revise {
+    proposal,
+    submission: format.Flat { value: submission },
+  }))
+}
+
+// Selects a proposal in each of the three forms. Returns the kind of its updates, and the request.
+fn select_each_way(proposal: Int, within: Str) -> (Text, Text) {
+  each(
+    ("preview", select([proposal])),
+    ("preview", select_within([proposal], within)),
+    ("redline", select_redline([proposal])),
+  )
+}
+
+fn status_of(proposal: Int) -> Text {
+  field(latest(send("bob", show(proposal)), "proposal"), "status")
+}
+
+test "a late revision can't have the chair accept a proposal that wasn't listed" {
+  (kind, selection) = select_each_way(2, within: "4")
+  with_server(() => {
+    appendix = reword("4", "Annex", "Appendix")
+    _ = send("bob", propose(propose_shall(), appendix))
+    earlier = fingerprint(send("cat", selection), kind)
+
+    base = fingerprint(send("bob", select([1])), "preview")
+    _ = send("bob", revise(2, base, [appendix, reword("2", "shall", "may")], builds_on: 1))
+    next = receive("cat")
+    expect send("cat", accept(2, earlier))[0].contains(`"code":"outdated"`)
+    expect [1, 2].map(status_of) == ["ready", "ready"]
+
+    expect latest(next, kind).contains(`"proposals":[1,2],`)
+    expect kinds(send("cat", accept(2, fingerprint(next, kind))))[0] == "ok"
+    expect [1, 2].map(status_of) == ["accepted", "accepted"]
   })
 }
