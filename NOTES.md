@@ -6,7 +6,7 @@
 The owner has settled the earlier questions, and their answers are under "Settled" below.
 
 ## Rules that must always hold
-1. Accepting a proposal gives exactly the text that the chair saw in its preview.
+1. Accepting a proposal accepts just the proposals that the chair was shown, and gives exactly the text that the chair saw in its preview.
 2. Proposals that don't overlap give the same text in either order, and it's the text of their joint preview.
 3. A cross-reference follows its clause through renumbering, or is flagged if the clause is removed. It never points at another clause.
 4. My proposal changes the words that I aimed it at, or is listed as needing rework. It never overwrites wording that I hadn't seen.
@@ -22,7 +22,7 @@ The owner has settled the earlier questions, and their answers are under "Settle
 ## Other rules
 
 ### Settled
-- The chair accepts a text, not a version. If the author revises a proposal at the last moment and the preview stays the same, the acceptance goes through, though the new version may take more words and so send other proposals back.
+- The chair accepts a text, not a version. If the author revises a proposal at the last moment and the preview keeps its text and its `proposals`, the acceptance goes through, though the new version may take more words and so send other proposals back.
 - Members are trusted with load. Nothing limits a member's connections or pace, labels don't count toward the quotas, and every closed proposal stays in memory.
 - A selection shows only on the connection that made it.
 - Two proposals overlap if they take the same word, the same clause or the same place between clauses. Different words of one sentence don't overlap, so the group still has to judge whether they make sense together.
@@ -35,7 +35,7 @@ The owner has settled the earlier questions, and their answers are under "Settle
 - Each word keeps its own `by`, even in a clause that's added or removed. If proposal 1 strikes a word, and 2 builds on it and removes the clause, that word is struck by 1 and the rest by 2.
 - A clause that one proposal adds and another moves is `added_by` the first. One that's moved and then removed is `removed_by` the second.
 - Where marks touch, each side is read as a text of its own to find its whole words. A word that proposals have joined is one word. A plain `[[1]]` is brackets and a word, and never matches a reference.
-- `accept` takes a redline's `fingerprint` and not its `against`. So an earlier redline still serves if it leads to the same text, as it does once the proposal's base has been accepted.
+- `accept` takes a redline's `fingerprint` and not its `against`. So an earlier redline still serves if it lists the same proposals and leads to the same text.
 
 ### Parts
 - A part has the whole preview's `fingerprint` only if the rest of that preview reads just as the draft does. A clause outside the part that's added, removed, reworded or renumbered, or whose references read differently, gives it a fingerprint that every request refuses as `outdated`. A clause that moves into the part is shown there, so it doesn't count.

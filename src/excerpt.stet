@@ -1,5 +1,7 @@
 // One part of a preview: a clause and its subclauses.
 import ./draft { Clause, Draft }
+import ./fingerprints
+import ./proposals { ProposalId }
 import ./tokens { ClauseId }
 import ./wording
 
@@ -14,7 +16,12 @@ pub data Excerpt {
 
 // Sending a fingerprint back says "I've seen this text". A screen has the draft and this part, so
 // it's only given the preview's fingerprint if those two show all of the preview between them.
-pub fn Excerpt.new(draft: Draft, preview: Draft, clause: ClauseId) -> Excerpt {
+pub fn Excerpt.new(
+  draft: Draft,
+  preview: Draft,
+  proposals: [ProposalId],
+  clause: ClauseId,
+) -> Excerpt {
   // **The same clauses.** They're the preview's own, in its order.
   claim result.clauses == preview.clauses.filter(it => is_part_of(it, clause, preview))
 
@@ -31,7 +38,7 @@ pub fn Excerpt.new(draft: Draft, preview: Draft, clause: ClauseId) -> Excerpt {
 
   // **Nothing unseen.** With the preview's fingerprint, each clause of the preview is on the screen
   // just as it reads there, and the draft loses no clause from outside the part.
-  claim if result.fingerprint == preview.fingerprint {
+  claim if result.fingerprint == fingerprints.of_update(preview, proposals) {
     (every it in preview.clauses { result.clauses.has(it) or draft.clauses.has(it) })
       and every it in draft.clauses {
         is_part_of(it, clause, draft) or any kept in preview.clauses { kept.id == it.id }
@@ -44,12 +51,9 @@ pub fn Excerpt.new(draft: Draft, preview: Draft, clause: ClauseId) -> Excerpt {
   is_rest_unchanged = preview.clauses.filter(it => not is_within(it, number))
     == draft.clauses.filter(it => not is_within(it, was) and not shown.has(it.id))
 
+  whole = fingerprints.of_update(preview, proposals)
   Excerpt {
-    fingerprint: if is_rest_unchanged {
-      preview.fingerprint
-    } else {
-      partial_mark + preview.fingerprint
-    },
+    fingerprint: if is_rest_unchanged { whole } else { partial_mark + whole },
     within: number else wording.removed,
     clauses,
   }

@@ -1,5 +1,5 @@
 import ./changes { Change }
-import ./helpers { clause, excerpt_sample, insert, move, remove, reword, rewrite }
+import ./helpers { clause, excerpt_sample, fingerprint_of, insert, move, remove, reword, rewrite }
 import ./proposals { Submission }
 import ./refusal { Refusal }
 import ./state { Member, State }
@@ -16,7 +16,7 @@ fn meeting(changes: [Change]) -> State {
 
 fn excerpt_of(state: State, number: Str) -> Excerpt {
   chosen = state.draft().clauses.first_where(it => it.number == number) else panic("no such clause")
-  Excerpt(state.draft().value, state.preview([1]).value, chosen.id)
+  Excerpt(state.draft().value, state.preview([1]).value, [1], chosen.id)
 }
 
 fn shown(changes: [Change], number: Str) -> Text {
@@ -92,7 +92,7 @@ test "nor if the part's own changes renumber or flag the rest" {
 
   var state = meeting([remove("4")])
   state.edit_draft(chair, state.draft().fingerprint, [reword("3", "[[2]]", "[[4]]")])
-  expect excerpt_of(state, "4").fingerprint != state.preview([1]).fingerprint
+  expect excerpt_of(state, "4").fingerprint != fingerprint_of(state, [1])
 }
 
 test "nobody can build on wording that their part left out" {

@@ -1,7 +1,10 @@
 // Short ways for tests to write changes and read drafts.
 import ./changes { Change, Insert, Move, NewClause, Remove, Reword }
 import ./draft { Clause, Draft }
+import ./fingerprints
 import ./model { Line }
+import ./proposals { ProposalId }
+import ./state { State }
 
 pub fn clause(text: Str, clauses: [NewClause] = []) -> NewClause { NewClause { text, clauses } }
 
@@ -46,6 +49,11 @@ pub fn excerpt_sample() -> Change {
   log = clause("Log it, as [[scope]] says.")
   retry = NewClause { text: "A peer may retry.", label: "retry", clauses: [log] }
   insert("0", [scope, retry, clause("See [[retry]]."), clause("Annex")])
+}
+
+// Returns the fingerprint that a screen gets with the selection's preview.
+pub fn fingerprint_of(state: State, selection: [ProposalId]) -> Text {
+  fingerprints.of_update(state.preview(selection).value, state.proposals.plan(selection))
 }
 
 pub fn text_of(draft: Draft) -> Text {

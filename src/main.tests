@@ -7,6 +7,7 @@ import server/scenarios {
   checkpoint, close, power_loss, send_sigterm, set_disk_fault, start, wait, write_bytes,
 }
 import ./changes { Change }
+import ./fingerprints
 import ./helpers {
   clause, excerpt_sample, insert, redline_sample, remove, reword, sample, sample_text,
 }
@@ -426,7 +427,8 @@ test "the chair can accept from the current redline, and not from an outdated on
     shown = fingerprint(second, "redline")
     third = send("cat", accept(1, shown))
     expect kinds(third) == ["ok", "draft", "proposals", "redline"]
-    expect third[3].replace(shown, "same")
+    expect fingerprint(third, "draft") == fingerprints.text_in(shown)
+    expect third[3].replace(fingerprint(third, "draft"), "same")
       == `{"type":"redline","proposals":[],"fingerprint":"same","against":"same",`
         + `"clauses":[],"renumbered":[],"flagged":[]}`
   })

@@ -3,7 +3,7 @@ import format
 import random
 import ./bundles { Author, write_bundle }
 import ./excerpt { Excerpt }
-import ./helpers { lines_of }
+import ./helpers { fingerprint_of, lines_of }
 import ./model { Blame, Meeting, Motion, Name }
 import ./model_redline { expected_lines }
 import ./proposals { Submission }
@@ -80,7 +80,7 @@ fn Trial.compare_selection(edit self) {
     if later.proposals.get(id).status is not :accepted {
       (before, (shown, own)) = (later.draft(), later.redline([id]))
       expect shown.fingerprint == later.preview([id]).fingerprint
-      later.accept(chair, id, shown.fingerprint)
+      later.accept(chair, id, fingerprint_of(later, [id]))
       expect_to_lead(own, before.clauses, later.draft().clauses)
     }
   }
@@ -92,7 +92,8 @@ fn Trial.compare_some_part(edit self, selection: [Int]) {
   draft = @state.draft()
   if draft.clauses.is_empty() { return }
   at = @rng.below(draft.clauses.size)
-  excerpt = Excerpt(draft.value, @state.preview(selection).value, draft.clauses[at].id)
+  plan = @state.proposals.plan(selection)
+  excerpt = Excerpt(draft.value, @state.preview(selection).value, plan, draft.clauses[at].id)
   @compare_part(excerpt, selection, @model.document.sections[at].name)
 }
 
@@ -101,7 +102,7 @@ pub fn Trial.compare_part(self, shown: Excerpt, selection: [Int], chosen: Name) 
   expect shown.within == expected.number(chosen)
   expect lines_of(shown.clauses) == expected.lines_within(chosen)
   expect shown.clauses.all(it => whole.clauses.has(it))
-  expect (shown.fingerprint == whole.fingerprint)
+  expect (shown.fingerprint == fingerprint_of(@state, selection))
     == expected.changes_only_within(chosen, @model.document)
 }
 
@@ -135,7 +136,7 @@ pub fn Trial.edit_draft(edit self, only_inserts: Bool) -> Request {
 }
 
 fn Trial.accept(edit self, id: Int) -> Request {
-  seen = @state.preview([id]).fingerprint
+  seen = fingerprint_of(@state, [id])
   @state.accept(chair, id, seen)
   @model.accept(id)
   :accept(Accept { proposal: id, seen })
@@ -172,7 +173,7 @@ fn Trial.propose(edit self, base: Int?) -> Request {
 // won't allow in it is left out, once the State has refused it too.
 fn Trial.make_up(edit self, base: Int?, only_inserts: Bool = false) -> (Motion, Submission) {
   chain = @model.chain(base)
-  (document, seen) = (@model.preview(chain), @state.preview(chain).fingerprint)
+  (document, seen) = (@model.preview(chain), fingerprint_of(@state, chain))
   (actions, misfits) = @author.make_up_bundle(document, only_inserts)
   submission = Submission {
     title: "Title {@rng.below(1000)}",

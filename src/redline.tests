@@ -1,5 +1,5 @@
 import ./changes { Change }
-import ./helpers { clause, insert, move, redline_sample, remove, reword, rewrite }
+import ./helpers { clause, fingerprint_of, insert, move, redline_sample, remove, reword, rewrite }
 import ./proposals { Submission }
 import ./runs { Mark, markup }
 import ./state { Member, State }
@@ -135,7 +135,7 @@ test "what one proposal adds and the next takes out doesn't appear" {
   expect state.lines([2])
     == ["2 to 2: (A peer )(-1 may)(+2 shall)(+1  not)( retry within 5 seconds.)"]
 
-  state.accept(chair, 1, state.redline([1]).0.fingerprint)
+  state.accept(chair, 1, fingerprint_of(state, [1]))
   expect state.lines([2]) == [
     "2 to 2: (A peer )(-2 should)(+2 shall)( not retry within 5 seconds.)",
     "5 to _, removed by 2: (-2 Note)",
@@ -197,7 +197,7 @@ test "a word that two proposals have joined is compared whole" {
   state.submit([reword("1", "mail", "post")])
   expect state.lines([1, 2]) == ["1 to 1: (By e)(-1 -)(-2 mail)(+2 post)"]
 
-  for id in [1, 2] { state.accept(chair, id, state.preview([id]).fingerprint) }
+  for id in [1, 2] { state.accept(chair, id, fingerprint_of(state, [id])) }
   state.submit([rewrite("1", "By epost")])
   expect state.lines([3]) == []
 }

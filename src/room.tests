@@ -3,7 +3,7 @@ import json
 import random
 import server/scenarios { close, power_loss, start }
 import ./excerpt { Excerpt }
-import ./helpers { lines_of }
+import ./helpers { fingerprint_of, lines_of }
 import ./meetings { Trial, author_of }
 import ./model { Name, subject }
 import ./model_redline { expected_lines }
@@ -223,14 +223,14 @@ fn Room.compare_preview(self, display: Display) {
       } else {
         expect preview.within is none
         expect lines_of(preview.clauses) == @trial.model.preview(selection).lines()
-        expect preview.fingerprint == @trial.state.preview(selection).fingerprint
+        expect preview.fingerprint == fingerprint_of(@trial.state, selection)
       }
     }
     some(:redline(shown)) if display.wants_redline => {
       expect @trial.obstacle(selection) is none
       expect describe(shown.lists.value) == expected_lines(@trial.model, selection)
       expect Set.of(shown.proposals) == Set.of(selection.flat_map(id => @trial.model.chain(id)))
-      expect shown.fingerprint == @trial.state.preview(selection).fingerprint
+      expect shown.fingerprint == fingerprint_of(@trial.state, selection)
       expect shown.against == @trial.state.draft().fingerprint
     }
     some(:no_preview(refusal)) => expect @trial.obstacle(selection) == refusal.code

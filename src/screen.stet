@@ -2,6 +2,7 @@
 // slow client skips ahead, and nothing queues up for it.
 import format
 import ./excerpt { Excerpt }
+import ./fingerprints
 import ./protocol {
   DraftUpdate, NeedsRework, Preview, ProposalList, Ready, RedlineUpdate, Select, Update,
 }
@@ -126,12 +127,18 @@ fn preview_update(state: State, selection: [ProposalId]) -> Update {
     return :no_preview(refusal)
   }
 
-  :preview(Preview { proposals: plan, fingerprint: draft.fingerprint, clauses: draft.clauses })
+  fingerprint = fingerprints.of_update(draft.value, plan)
+  :preview(Preview { proposals: plan, fingerprint, clauses: draft.clauses })
 }
 
 fn excerpt_update(state: State, selection: [ProposalId], clause: ClauseId) -> Update {
   claim if state.preview(selection) returns whole
-      and Excerpt(state.draft().value, whole.value, clause) returns it {
+      and Excerpt(
+        state.draft().value,
+        whole.value,
+        state.proposals.plan(selection),
+        clause,
+      ) returns it {
     result is :preview(sent)
       and sent.fingerprint == it.fingerprint
       and sent.within == it.within
@@ -142,7 +149,8 @@ fn excerpt_update(state: State, selection: [ProposalId], clause: ClauseId) -> Up
     return :no_preview(refusal)
   }
 
-  Excerpt { fingerprint, within, clauses } = Excerpt(state.draft().value, preview.value, clause)
+  Excerpt { fingerprint, within, clauses } =
+    Excerpt(state.draft().value, preview.value, plan, clause)
   :preview(Preview { proposals: plan, fingerprint, within, clauses })
 }
 
@@ -153,7 +161,7 @@ fn redline_update(state: State, selection: [ProposalId]) -> Update {
 
   :redline(RedlineUpdate {
     proposals: plan,
-    fingerprint: preview.fingerprint,
+    fingerprint: fingerprints.of_update(preview.value, plan),
     against: state.draft().fingerprint,
     lists: format.Flat { value: redline },
   })

@@ -8,6 +8,7 @@ import ./changes { Bundle, Change, anchor, named_clauses }
 import ./credits { Credits }
 import ./draft { Draft }
 import ./excerpt { partial_mark }
+import ./fingerprints
 import ./patch { Patch, apply_all, patched, patched_in_turn, what_a_patch_leaves }
 import ./proposals {
   Proposal, ProposalId, Proposals, Submission, fit_after_accept, fit_after_drop, fit_after_edit,
@@ -60,7 +61,7 @@ pub fn State.draft(self) -> Frozen<Draft> {
 
 // Changes the draft without a proposal. `seen` is the fingerprint of the text that the chair saw.
 pub fn State.edit_draft(edit self, member: Member, seen: Str, changes: [Change]) {
-  claim if succeeds { seen == (old self).draft().fingerprint }
+  claim if succeeds { fingerprints.text_in(seen) == (old self).draft().fingerprint }
   claim if succeeds and (old self).is_sound() { @follows(old self) }
   claim if succeeds { member.is_chair }
 
@@ -109,7 +110,7 @@ fn check_chair(member: Member) {
 }
 
 fn check_seen(draft: Draft, seen: Str) {
-  if draft.fingerprint == seen { return }
+  if draft.fingerprint == fingerprints.text_in(seen) { return }
   if seen.starts_with(partial_mark) {
     fail Refusal(
       :outdated,
@@ -168,7 +169,7 @@ pub fn State.propose(edit self, member: Member, submission: Submission) -> Propo
   }
 
   claim if succeeds {
-    submission.seen == (old self).preview(submission.bases()).fingerprint
+    fingerprints.text_in(submission.seen) == (old self).preview(submission.bases()).fingerprint
   }
 
   claim if succeeds and (old self).is_sound() { @follows(old self) }
@@ -192,7 +193,7 @@ pub fn State.revise(edit self, member: Member, id: ProposalId, submission: Submi
   }
 
   claim if succeeds {
-    submission.seen == (old self).preview(submission.bases()).fingerprint
+    fingerprints.text_in(submission.seen) == (old self).preview(submission.bases()).fingerprint
   }
 
   claim if succeeds and (old self).is_sound() { @follows(old self) }
@@ -250,7 +251,7 @@ fn State.prepare(
 ) -> (Proposal, Patch) {
   claim identical(self, State { ..old self, ids: @ids }) and @ids.follows(old @ids)
   claim if succeeds {
-    submission.seen == (old self).preview(submission.bases()).fingerprint
+    fingerprints.text_in(submission.seen) == (old self).preview(submission.bases()).fingerprint
   }
 
   claim if succeeds {
@@ -288,13 +289,16 @@ pub fn State.accept(edit self, member: Member, id: ProposalId, seen: Str) {
 
   // **What you saw.** The draft becomes the proposal's current preview, which is the one seen.
   claim if succeeds { identical(@draft(), (old self).preview([id])) }
-  claim if succeeds { @draft().fingerprint == seen }
+  claim if succeeds { @draft().fingerprint == fingerprints.text_in(seen) }
+  claim if succeeds {
+    seen == fingerprints.of_update(@draft().value, (old @proposals).plan([id]))
+  }
 
   // The chair can accept any ready proposal that has a preview.
   claim if member.is_chair
       and (old @proposals).is_ready(id)
       and (old self).preview([id]) returns shown
-      and shown.fingerprint == seen {
+      and fingerprints.of_update(shown.value, (old @proposals).plan([id])) == seen {
     succeeds
   }
 
@@ -323,6 +327,10 @@ pub fn State.accept(edit self, member: Member, id: ProposalId, seen: Str) {
   @proposals.check_ready(id)
   preview = @preview([id])
   check_seen(preview.value, seen)
+  if seen != fingerprints.of_update(preview.value, @proposals.plan([id])) {
+    fail Refusal(:outdated, "the proposals aren't the ones that you saw")
+  }
+
   @set_draft(preview)
   @proposals.mark_accepted(id)
   proof if (old self).is_sound() {

@@ -1,4 +1,6 @@
-import ./helpers { clause, insert, move, remove, reword, rewrite, sample, sample_text, text_of }
+import ./helpers {
+  clause, fingerprint_of, insert, move, remove, reword, rewrite, sample, sample_text, text_of,
+}
 import ./proposals { Rework, Status }
 
 const ann = Member { name: "ann", is_chair: false }
@@ -30,7 +32,7 @@ fn State.build_on(edit self, base: ProposalId, changes: [Change]) -> ProposalId 
 
 fn State.open_statuses(self) -> List<Status> { @proposals.open().map(row => row.1.status) }
 
-fn State.accept_now(edit self, id: ProposalId) { @accept(chair, id, @preview([id]).fingerprint) }
+fn State.accept_now(edit self, id: ProposalId) { @accept(chair, id, fingerprint_of(self, [id])) }
 
 fn collide(first: Change, second: Change) -> Bool {
   var state = meeting()
@@ -108,13 +110,13 @@ test "only the chair accepts, only once, and only the preview that's current" {
   var state = meeting()
   id = state.submit([reword("2.1", "may", "shall")])
   other = state.submit([rewrite("3", "X")])
-  earlier = state.preview([id]).fingerprint
+  earlier = fingerprint_of(state, [id])
   state.edit_now([remove("1")])
-  for seen in [earlier, state.draft().fingerprint, state.preview([id, other]).fingerprint] {
+  for seen in [earlier, state.draft().fingerprint, fingerprint_of(state, [id, other])] {
     expect state.accept(chair, id, seen) fails Refusal { code: :outdated, .. }
   }
 
-  current = state.preview([id]).fingerprint
+  current = fingerprint_of(state, [id])
   expect state.accept(ann, id, current) fails Refusal { code: :not_allowed, .. }
   state.accept(chair, id, current)
   expect text_of(state.draft()) == "1 Retries | 1.1 A peer shall retry twice. | 2 See [[1.1]]."
@@ -185,7 +187,7 @@ fn State.revision_on(self, base: ProposalId, change: Change) -> Submission {
 
 test "a revision replaces a proposal, and sends back those that build on it" {
   var state = meeting_with_chain()
-  seen = state.preview([2]).fingerprint
+  seen = fingerprint_of(state, [2])
   revised = state.revision_on(1, reword("2", "terms", "words"))
   expect state.revise(chair, 2, revised) fails Refusal { code: :not_allowed, .. }
 
