@@ -9,7 +9,7 @@ import server/scenarios {
 import ./changes { Change }
 import ./fingerprints
 import ./helpers {
-  clause, excerpt_sample, insert, redline_sample, remove, reword, sample, sample_text,
+  clause, excerpt_sample, insert, redline_sample, remove, reword, rewrite, sample, sample_text,
 }
 import ./protocol { Accept, EditDraft, ProposalNumber, Request, Revise, Select }
 import ./proposals { Submission }
@@ -635,5 +635,39 @@ test "a late revision can't have the chair accept a proposal that wasn't listed"
     expect latest(next, kind).contains(`"proposals":[1,2],`)
     expect kinds(send("cat", accept(2, fingerprint(next, kind))))[0] == "ok"
     expect [1, 2].map(status_of) == ["accepted", "accepted"]
+  })
+}
+
+test "an earlier update can't undo the chair's own edit" {
+  (kind, selection) = select_each_way(1, within: "2")
+  with_server(() => {
+    var seen = propose_shall()
+    earlier = fingerprint(send("cat", selection), kind)
+    normative = edit_draft(seen, [rewrite("4", "Annex (normative)")])
+    seen = fingerprint(send("cat", normative), "draft")
+    _ = send("ann", revise(1, seen, [reword("2", "may", "shall"), rewrite("4", "Annex")]))
+    _ = receive("cat")
+    expect send("cat", accept(1, earlier))[0].contains(`"code":"outdated"`)
+    expect text_in(send("later", hello("ann")), "draft").ends_with("4 Annex (normative)")
+
+    fresh = send("cat", select_redline([1]))
+    marked = json.parse(latest(fresh, "redline"))
+    expect marked.at("clauses").items().map(it => it.at("number").text()) == ["2", "4"]
+    expect kinds(send("cat", accept(1, fingerprint(fresh, "redline"))))[0] == "ok"
+  })
+}
+
+test "a late revision that keeps the text and the proposals is still accepted" {
+  with_server(() => {
+    seen = propose_shall()
+    chairs = fingerprint(send("cat", select([1])), "preview")
+    bobs = fingerprint(send("bob", select([1])), "preview")
+    _ = send("ann", revise(1, seen, [reword("2", "may retry", "shall retry")]))
+    expect kinds(send("cat", accept(1, chairs))).has("ok")
+
+    request = propose(bobs, rewrite("4", "Appendix"))
+    for line in [request.replace(`"propose"`, `"propose","builds_on":1`), request] {
+      expect kinds(send("bob", line)).has("proposed")
+    }
   })
 }
