@@ -14,7 +14,12 @@ const chair = Member { name: "cat", is_chair: true }
 const proposal_count = 3
 
 // What an update told its reader, with the fingerprint that came with it.
-data Sight { fingerprint: Text, proposals: List<ProposalId>, text: List<Clause> }
+data Sight {
+  fingerprint: Text,
+  proposals: List<ProposalId>,
+  draft: List<Clause>,
+  text: List<Clause>,
+}
 
 test "an update's fingerprint vouches for just what the update showed" (seed: u64) {
   var rng = random.new(seed), state = State(), sights = Set<Sight>()
@@ -34,7 +39,9 @@ fn check_acceptance(state: State, id: ProposalId, sight: Sight) {
   var after = copy state
   after.accept(chair, id, look(state, Select { proposals: [id] })[0].fingerprint)
   accepted = with_status(after, "accepted").filter(it => with_status(state, "ready").has(it))
-  is_as_shown = accepted == sight.proposals and after.draft().clauses == sight.text
+  is_as_shown = accepted == sight.proposals
+    and state.draft().clauses == sight.draft
+    and after.draft().clauses == sight.text
 
   var trial = copy state
   if is_as_shown {
@@ -73,7 +80,12 @@ fn with_status(state: State, status: Str) -> List<ProposalId> {
 fn look_around(state: State) -> List<Sight> {
   draft = state.draft()
   var sights: List<Sight> = [
-    Sight { fingerprint: draft.fingerprint, proposals: [], text: draft.clauses },
+    Sight {
+      fingerprint: draft.fingerprint,
+      proposals: [],
+      draft: draft.clauses,
+      text: draft.clauses,
+    },
   ]
   selections: List<List<ProposalId>> = [[1], [2], [3], [1, 2], [3, 1], [3, 2], [2, 3, 1]]
   for proposals in selections {
@@ -98,7 +110,7 @@ fn look(state: State, request: Select) -> List<Sight> {
 
   if fingerprint.starts_with("partial-") { return [] }
   text = state.preview(request.proposals).clauses
-  [Sight { fingerprint, proposals: proposals.sorted(), text }]
+  [Sight { fingerprint, proposals: proposals.sorted(), draft: state.draft().clauses, text }]
 }
 
 // ## Steps
