@@ -6,7 +6,7 @@
 The owner has settled the earlier questions, and their answers are under "Settled" below.
 
 ## Rules that must always hold
-1. Accepting a proposal accepts just the proposals that the chair was shown, and gives exactly the text that the chair saw in its preview.
+1. Accepting a proposal accepts just the proposals that the chair was shown, and changes the draft just as was shown, to exactly the text of its preview.
 2. Proposals that don't overlap give the same text in either order, and it's the text of their joint preview.
 3. A cross-reference follows its clause through renumbering, or is flagged if the clause is removed. It never points at another clause.
 4. My proposal changes the words that I aimed it at, or is listed as needing rework. It never overwrites wording that I hadn't seen.
@@ -35,7 +35,6 @@ The owner has settled the earlier questions, and their answers are under "Settle
 - Each word keeps its own `by`, even in a clause that's added or removed. If proposal 1 strikes a word, and 2 builds on it and removes the clause, that word is struck by 1 and the rest by 2.
 - A clause that one proposal adds and another moves is `added_by` the first. One that's moved and then removed is `removed_by` the second.
 - Where marks touch, each side is read as a text of its own to find its whole words. A word that proposals have joined is one word. A plain `[[1]]` is brackets and a word, and never matches a reference.
-- `accept` takes a redline's `fingerprint` and not its `against`. So an earlier redline still serves if it lists the same proposals and leads to the same text.
 
 ### Parts
 - A part has the whole preview's `fingerprint` only if the rest of that preview reads just as the draft does. A clause outside the part that's added, removed, reworded or renumbered, or whose references read differently, gives it a fingerprint that every request refuses as `outdated`. A clause that moves into the part is shown there, so it doesn't count.
@@ -44,6 +43,8 @@ The owner has settled the earlier questions, and their answers are under "Settle
 - `"within":null` is a `bad_request`. So is `within` with `"redline":true`, even if the selection is `[]`.
 
 ### The rest
+- An earlier update serves for `accept` again if the draft is edited and then put back as it read. It no longer serves once one of its `proposals` has been accepted, though the text is the same.
+- The order of an update's `proposals` makes no difference to its fingerprint.
 - Revising a proposal sends back all that build on it, even if the revision doesn't touch their words.
 - A proposal that needs rework stays so until it's revised, even if the old wording is put back. It counts toward the quotas meanwhile.
 - A proposal whose base has been accepted carries on against the draft.

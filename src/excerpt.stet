@@ -38,7 +38,7 @@ pub fn Excerpt.new(
 
   // **Nothing unseen.** With the preview's fingerprint, each clause of the preview is on the screen
   // just as it reads there, and the draft loses no clause from outside the part.
-  claim if result.fingerprint == fingerprints.of_update(preview, proposals) {
+  claim if result.fingerprint == fingerprints.of_update(draft, preview, proposals) {
     (every it in preview.clauses { result.clauses.has(it) or draft.clauses.has(it) })
       and every it in draft.clauses {
         is_part_of(it, clause, draft) or any kept in preview.clauses { kept.id == it.id }
@@ -51,7 +51,7 @@ pub fn Excerpt.new(
   is_rest_unchanged = preview.clauses.filter(it => not is_within(it, number))
     == draft.clauses.filter(it => not is_within(it, was) and not shown.has(it.id))
 
-  whole = fingerprints.of_update(preview, proposals)
+  whole = fingerprints.of_update(draft, preview, proposals)
   Excerpt {
     fingerprint: if is_rest_unchanged { whole } else { partial_mark + whole },
     within: number else wording.removed,

@@ -53,7 +53,11 @@ pub fn excerpt_sample() -> Change {
 
 // Returns the fingerprint that a screen gets with the selection's preview.
 pub fn fingerprint_of(state: State, selection: [ProposalId]) -> Text {
-  fingerprints.of_update(state.preview(selection).value, state.proposals.plan(selection))
+  fingerprints.of_update(
+    state.draft().value,
+    state.preview(selection).value,
+    state.proposals.plan(selection),
+  )
 }
 
 pub fn text_of(draft: Draft) -> Text {

@@ -123,12 +123,12 @@ fn ingredients_of(state: State, selection: [ProposalId]) -> Ingredients {
 }
 
 fn preview_update(state: State, selection: [ProposalId]) -> Update {
-  (plan, draft) = (state.proposals.plan(selection), state.preview(selection)) catch refusal {
+  (plan, preview) = (state.proposals.plan(selection), state.preview(selection)) catch refusal {
     return :no_preview(refusal)
   }
 
-  fingerprint = fingerprints.of_update(draft.value, plan)
-  :preview(Preview { proposals: plan, fingerprint, clauses: draft.clauses })
+  fingerprint = fingerprints.of_update(state.draft().value, preview.value, plan)
+  :preview(Preview { proposals: plan, fingerprint, clauses: preview.clauses })
 }
 
 fn excerpt_update(state: State, selection: [ProposalId], clause: ClauseId) -> Update {
@@ -161,7 +161,7 @@ fn redline_update(state: State, selection: [ProposalId]) -> Update {
 
   :redline(RedlineUpdate {
     proposals: plan,
-    fingerprint: fingerprints.of_update(preview.value, plan),
+    fingerprint: fingerprints.of_update(state.draft().value, preview.value, plan),
     against: state.draft().fingerprint,
     lists: format.Flat { value: redline },
   })

@@ -291,14 +291,17 @@ pub fn State.accept(edit self, member: Member, id: ProposalId, seen: Str) {
   claim if succeeds { identical(@draft(), (old self).preview([id])) }
   claim if succeeds { @draft().fingerprint == fingerprints.text_in(seen) }
   claim if succeeds {
-    seen == fingerprints.of_update(@draft().value, (old @proposals).plan([id]))
+    seen == fingerprints.of_update((old self).draft().value, @draft().value, (old @proposals).plan([
+      id,
+    ]))
   }
 
   // The chair can accept any ready proposal that has a preview.
   claim if member.is_chair
       and (old @proposals).is_ready(id)
       and (old self).preview([id]) returns shown
-      and fingerprints.of_update(shown.value, (old @proposals).plan([id])) == seen {
+      and fingerprints.of_update((old self).draft().value, shown.value, (old @proposals).plan([id]))
+        == seen {
     succeeds
   }
 
@@ -327,8 +330,8 @@ pub fn State.accept(edit self, member: Member, id: ProposalId, seen: Str) {
   @proposals.check_ready(id)
   preview = @preview([id])
   check_seen(preview.value, seen)
-  if seen != fingerprints.of_update(preview.value, @proposals.plan([id])) {
-    fail Refusal(:outdated, "the proposals aren't the ones that you saw")
+  if seen != fingerprints.of_update(@draft().value, preview.value, @proposals.plan([id])) {
+    fail Refusal(:outdated, "the draft or the proposals aren't the ones that you saw")
   }
 
   @set_draft(preview)
