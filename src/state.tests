@@ -2,6 +2,7 @@ import ./helpers {
   clause, fingerprint_of, insert, move, remove, reword, rewrite, sample, sample_text, text_of,
 }
 import ./proposals { Rework, Status }
+import ./runs { markup }
 
 const ann = Member { name: "ann", is_chair: false }
 const chair = Member { name: "cat", is_chair: true }
@@ -56,6 +57,23 @@ test "proposals that are merely close don't collide" {
   expect not collide(rewrite("2", "Tries"), remove("2.1"))
   expect not collide(remove("1"), remove("2"))
   expect not collide(rewrite("1", "See [[3]]."), remove("3"))
+}
+
+test "a number or a contraction is one word" {
+  var state = meeting()
+  state.edit_now([rewrite("1", "Wait 1.5 s, or 5 s. It can't fail, but it can stop.")])
+  var trial = copy state
+  expect trial.submit([reword("1", "1", "2")]) fails Refusal { code: :bad_change, .. }
+
+  for (strike, text) in [("1.5", "1.75"), ("5", "6"), ("can", "may"), ("1.5", "2.5")] {
+    _ = state.submit([reword("1", strike, text)])
+  }
+
+  expect state.proposals.collisions().values() == [[4], [], [], [1]]
+  expect state.preview([1, 2, 3]).clauses[0].text
+    == "Wait 1.75 s, or 6 s. It can't fail, but it may stop."
+  expect state.redline([1]).1.clauses.map(it => markup(it.runs))
+    == ["(Wait )(-1 1.5)(+1 1.75)( s, or 5 s. It can't fail, but it can stop.)"]
 }
 
 test "one member can't use up the group's quota" {
