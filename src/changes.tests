@@ -1,4 +1,5 @@
 import ./helpers { clause, insert, move, remove, reword, rewrite, text_of }
+import ./model_words { Symbols, is_edge }
 
 // Applies the changes to a draft that has these clauses.
 fn change_draft(clauses: [NewClause], changes: [Change]) -> Draft {
@@ -140,9 +141,13 @@ fn Fragment.contents(self) -> List<Content> {
 }
 
 fn reworded_fragments(fragments: [Fragment], changes: [Change]) -> Text {
+  reworded_tokens(fragments.flat_map(it => it.contents()), changes)
+}
+
+fn reworded_tokens(words: [Content], changes: [Change]) -> Text {
   var ids = Ids(), contents: List<Content> = [:gap(1), :heading(only_clause, 1)]
   contents.push(:start(only_clause))
-  contents.extend(fragments.flat_map(it => it.contents()) + [Content.gap(2), :gap(1)])
+  contents.extend(words + [Content.gap(2), :gap(1)])
   draft = Draft(ids.new_tokens(contents))
   Draft(anchor(changes, draft, edit ids).apply(draft.tokens)).clauses[0].text
 }
@@ -167,6 +172,31 @@ test "what a rewording does depends only on the text that's shown" (fragments: F
         } else {
           expect reworded_fragments(fragments, changes) fails Refusal { code: :bad_change, .. }
         }
+      }
+    }
+  }
+}
+
+// A saved draft, or one whose words have been joined, may have several tokens to a word.
+test "a quotation takes whole words, however they're saved" (symbols: Symbols) {
+  pieces = each(symbols.map(it => "{it.text}"), wording.split(model_words.text_of(symbols)))
+  words = pieces.map(piece => Content.word(piece))
+  for start in 0..symbols.size {
+    for end in start + 1..=symbols.size {
+      passage = symbols[start..end]
+      places = List.filled_by(symbols.size, at => at).filter(at => {
+        symbols[at..].first_items(passage.size) == passage
+          and is_edge(symbols, at)
+          and is_edge(symbols, at + passage.size)
+      })
+
+      changes = [reword("1", model_words.text_of(passage), "~")]
+      if places is [at] {
+        (front, back) = (symbols[..at], symbols[at + passage.size..])
+        expect reworded_tokens(words, changes)
+          == "{model_words.text_of(front)}~{model_words.text_of(back)}"
+      } else {
+        expect reworded_tokens(words, changes) fails Refusal { code: :bad_change, .. }
       }
     }
   }

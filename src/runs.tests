@@ -1,3 +1,4 @@
+import ./model_words { Symbol, Symbols }
 import ./patch { Patch, apply_all }
 import ./tokens { ClauseId, Ids }
 
@@ -98,7 +99,25 @@ test "what's kept depends only on the text that's shown" (
   (before, after) = (start + x + end, start + y + end)
   if before.is_empty() { return }  // A change takes at least one token.
 
-  (struck, added) = (as_shown(before), as_shown(after))
+  expect marked(as_pieces(before), [(0, before.size, as_pieces(after).replace("a|b", "ab"))])
+    == expected_marks(as_shown(before), as_shown(after))
+}
+
+// The struck side has a token for each character, as a saved draft may have several to a word.
+test "a mark never begins or ends inside a word" (
+  start: Symbols,
+  x: Symbol,
+  y: Symbol,
+  end: Symbols,
+) {
+  (before, after) = (start + [x] + end, start + [y] + end)
+  (struck, added) = (model_words.pieces_of(before), model_words.pieces_of(after))
+  written = each(added.join("|"), after.map(it => it.text).join("|"))
+  expect marked(before.map(it => it.text).join("|"), [(0, before.size, written)])
+    == expected_marks(struck, added)
+}
+
+fn expected_marks(struck: [Text], added: [Text]) -> Text {
   most = min(struck.size, added.size)
   var front = 0, back = 0
   for n in 0..=most {
@@ -112,9 +131,8 @@ test "what's kept depends only on the text that's shown" (
   (first, last) = (added[..front].join(""), added.last_items(back).join(""))
   (out, new) =
     (struck[front..struck.size - back].join(""), added[front..added.size - back].join(""))
-  expect marked(as_pieces(before), [(0, before.size, as_pieces(after).replace("a|b", "ab"))])
-    == "({first})(-1 {out})(+1 {new})({last})"
-      .replace("()", "")
-      .replace("(-1 )", "")
-      .replace("(+1 )", "")
+  "({first})(-1 {out})(+1 {new})({last})"
+    .replace("()", "")
+    .replace("(-1 )", "")
+    .replace("(+1 )", "")
 }

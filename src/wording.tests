@@ -1,3 +1,5 @@
+import ./model_words { Symbols }
+
 expect split("Naïve peers wait 30 s.")
   == ["Naïve", " ", "peers", " ", "wait", " ", "30", " ", "s", "."]
 
@@ -9,6 +11,10 @@ expect is_printable("one\n\ttwo")
 expect not is_printable("\u{0}") and not is_printable("\u{1b}[2J") and not is_printable("\u{202e}")
 
 test "splitting loses nothing" (text: Text) { expect split(text).join("") == text }
+
+test "words end where the model says" (symbols: Symbols) {
+  expect split(model_words.text_of(symbols)) == model_words.pieces_of(symbols)
+}
 
 test "a quotation matches whole words, and only once" {
   sentence = Searchable(split("a band, a ban, a a a"))
