@@ -53,7 +53,8 @@ The owner has settled the earlier questions, and their answers are under "Settle
 - A refused `select` leaves the earlier selection in place. A selection ends with its connection, and passes over proposals that have been accepted.
 - New wording can't refer to a clause that doesn't exist, so it can't contain `[[removed]]`, and there's no way to write `[[name]]` as plain text. If separate proposals have spelled that between them, it's quoted whole, as a reference is, so striking it and writing it again makes it one.
 - Wordings and titles can have tabs and line feeds, but no other control characters, and no marks that change the direction of text.
-- A word ends at a space, a punctuation mark or a symbol, in any script. Nothing else ends one, so a run of Chinese or Thai letters is a single word, and a word directly after an emoji such as ⚠️ may have to be quoted with it.
+- A word ends at a space, a punctuation mark or a symbol, in any script, except for the marks that README.md puts inside one. Nothing else ends one, so a word directly after an emoji such as ⚠️ may have to be quoted with it.
+- A proposal that an older server saved may have taken just part of a number or a contraction. It keeps that part, so its redline marks only that, and it doesn't collide with a saved proposal that took another part.
 - A withdrawn proposal's changes are forgotten. Those of accepted and rejected ones are kept, but earlier versions of proposals and of the draft aren't.
 - The limit on the draft's length applies at each acceptance. So near it, a proposal that shortens the draft may have to be accepted first.
 - The connection is closed after a failed sign-in or a line that's too long. After any other error it stays open.

@@ -76,6 +76,8 @@ A refused request changes nothing, and gets an `error` with a `message` and one 
 
 `"after":"3.1"` is the place of a new 3.2. Write `"3.0"` for the first place under clause 3, and `"0"` for the top of the draft. All the changes in a request use the numbers of the text that was `seen`.
 
+A word ends at a space, a punctuation mark or a symbol. But a `.` or `,` directly between two digits (0 to 9) is part of the word, and so is a `'` or `’` directly between two words. So `1.5` and `can't` are each one word. So is a run of Chinese or Thai letters, which can only be struck whole.
+
 A cross-reference is written `[[3.1]]`, or `[[label]]` for a clause that the same request adds. A draft or a preview shows it with its clause's current number, or as `[[removed]]`, and lists it the same way in the clause's `references`. The `changes` that `show` returns keep the numbers that they were written with.
 
 Two proposals **overlap** if they take the same thing:

@@ -71,8 +71,8 @@ fn narrow(struck: [Token], added: [Token]) -> [Passage; 4] {
   ]
 }
 
-// This and the next return a position on each side, since a word that proposals have joined is
-// several tokens.
+// This and the next return a position on each side, since a word can be several tokens. Proposals
+// may have joined it, or an older server may have saved it that way.
 fn end_of_same_start(a: [Token], b: [Token]) -> (Int, Int) {
   claim 0 <= result.0 <= a.size and 0 <= result.1 <= b.size
   claim read_alike(a[..result.0], b[..result.1])
@@ -108,7 +108,7 @@ fn end_of_piece(words: [Token], start: Int) -> Int {
   claim start < result <= words.size and is_piece(words[start..result])
 
   var end = start + 1
-  while end < words.size and is_word(words[end - 1]) and is_word(words[end]) { end += 1 }
+  while end < words.size and is_in_word(words, end - 1) and is_in_word(words, end) { end += 1 }
 
   end
 }
@@ -118,12 +118,21 @@ fn start_of_piece(words: [Token], end: Int) -> Int {
   claim 0 <= result < end and is_piece(words[result..end])
 
   var start = end - 1
-  while start > 0 and is_word(words[start]) and is_word(words[start - 1]) { start -= 1 }
+  while start > 0 and is_in_word(words, start) and is_in_word(words, start - 1) { start -= 1 }
 
   start
 }
 
-fn is_word(token: Token) -> Bool { token.content is :word(word) and wording.is_word(word) }
+fn is_in_word(words: [Token], at: Int) -> Bool {
+  words[at].content is :word(word)
+    and (wording.is_word(word)
+      or wording.joins(word_at(words, at - 1), word, word_at(words, at + 1)))
+}
+
+// Nothing is joined to a reference, or across either end.
+fn word_at(words: [Token], at: Int) -> Str {
+  if words.get(at) is some(token) and token.content is :word(word) { word } else { "" }
+}
 
 fn joined(piece: [Token]) -> Content {
   proved require is_piece(piece)

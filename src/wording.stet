@@ -25,9 +25,29 @@ fn first_piece_size(text: Str) -> Int {
   if leading_reference(text) is some(name) {
     reference(name).size
   } else if is_in_word(first) {
-    unicode.split_prefix_where(text, is_in_word).0.size
+    first_word_size(text)
   } else {
     first.utf8_size()
+  }
+}
+
+fn first_word_size(text: Str) -> Int {
+  var size = 0
+  loop {
+    size += unicode.split_prefix_where(text[size..], is_in_word).0.size
+    mark = text[size..].chars.first() else return size
+    end = size + mark.utf8_size()
+    if not joins(text[..size], text[size..end], text[end..]) { return size }
+    size = end
+  }
+}
+
+// Whether a mark makes one word of the piece before it and what follows, as in "1.5" and "can't".
+pub fn joins(before: Str, mark: Str, after: Str) -> Bool {
+  match mark {
+    "." | "," => before.bytes.last() is some('0'..='9') and after.bytes.first() is some('0'..='9')
+    "'" | "’" => is_word(before) and is_word(after)
+    else => false
   }
 }
 

@@ -5,7 +5,9 @@ expect split("Naïve peers wait 30 s.")
 
 expect split("5\u{a0}ms") == ["5", "\u{a0}", "ms"]
 expect split("([[[2.1]]])") == ["(", "[", "[[2.1]]", "]", ")"]
-expect split("[[1,2]]") == ["[", "[", "1", ",", "2", "]", "]"]
+expect split("[[1,2]]") == ["[", "[", "1,2", "]", "]"]
+expect split("v1.2.3, 1. 2 a.b") == ["v1.2.3", ",", " ", "1", ".", " ", "2", " ", "a", ".", "b"]
+expect split("'rock'n’roll' [[1]]'s") == ["'", "rock'n’roll", "'", " ", "[[1]]", "'", "s"]
 expect is_label("retry-2") and not ["", "2", "a b", "removed"].any(is_label)
 expect is_printable("one\n\ttwo")
 expect not is_printable("\u{0}") and not is_printable("\u{1b}[2J") and not is_printable("\u{202e}")
