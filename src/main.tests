@@ -671,3 +671,46 @@ test "a late revision that keeps the text and the proposals is still accepted" {
     }
   })
 }
+
+// ## Numbers
+
+fn numbers_of(proposal: Int, connection: Str = "bob") -> Text {
+  details = json.parse(latest(send(connection, show(proposal)), "proposal"))
+  if details.at("numbers").has_value() { details.at("numbers").json() } else { "none" }
+}
+
+test "an author who has to rework a proposal is told what its numbers have become" {
+  with_server(() => {
+    seen = open_meeting(excerpt_sample())
+    changes = [remove("3"), insert("2.0", [clause("See [[4]].")])]
+    _ = send("ann", propose_all(seen, changes))
+    edits = [insert("0", [clause("Terms")]), reword("3", "See", "Read"), remove("4")]
+    _ = send("cat", edit_draft(seen, edits))
+
+    expected = `[{"was":"2","number":"3"},{"was":"3","number":"4"},{"was":"4"}]`
+    expect status_of(1) == "needs_rework" and numbers_of(1) == expected
+    expect send("bob", show(1))[0].contains(json.encode_deep(changes))
+
+    power_loss()
+    start([])
+    _ = send("later", hello("cat"))
+    expect numbers_of(1, "later") == expected
+    _ = send("later", `{"type":"reject","proposal":1}`)
+    expect numbers_of(1, "later") == "none"
+  })
+}
+
+test "a proposal's numbers were those of its base's preview" {
+  with_server(() => {
+    _ = send("ann", propose(open_meeting(excerpt_sample()), insert("0", [clause("Terms")])))
+    expect numbers_of(1) == "[]"
+
+    base = fingerprint(send("ann", select([1])), "preview")
+    request = propose_all(base, [reword("3", "may", "shall"), reword("1", "Terms", "Definitions")])
+    _ = send("ann", request.replace(`"propose"`, `"propose","builds_on":1`))
+    expect numbers_of(2) == `[{"was":"1"},{"was":"3","number":"2"}]`
+
+    _ = send("cat", accept(1, base))
+    expect numbers_of(2) == `[{"was":"1","number":"1"},{"was":"3","number":"3"}]`
+  })
+}
