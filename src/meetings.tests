@@ -190,5 +190,13 @@ fn Trial.make_up(edit self, base: Int?, only_inserts: Bool = false) -> (Motion, 
     }) fails Refusal { code: :bad_change, message: "the changes overlap each other" }
   }
 
-  (Motion { base, actions, parts: document.parts_taken(actions) }, submission)
+  (
+    Motion {
+      base,
+      actions,
+      parts: document.parts_taken(actions),
+      named: document.named_by(actions),
+    },
+    submission,
+  )
 }

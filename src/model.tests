@@ -107,6 +107,26 @@ pub fn subject(action: Action) -> Name? {
   }
 }
 
+// Returns the clauses that a bundle names, each with its number here. It names its own by labels.
+pub fn Document.named_by(self, actions: [Action]) -> List<(Text, Name)> {
+  @sections
+    .filter(it => actions.any(action => mentions(action, it.name)))
+    .map(it => (@number(it.name), it.name))
+}
+
+fn mentions(action: Action, name: Name) -> Bool {
+  words = match action {
+    :strike(_, struck, added) => struck + added
+    :rewrite(_, added) => added
+    :insert(_, sections) => sections.flat_map(it => it.words)
+    :remove(_) | :move(_, _) => []
+  }
+
+  subject(action) == name
+    or (destination(action) is some(:after(next_to) | :first_under(next_to)) and next_to == name)
+    or words.any(word => word is :reference(_, to) and to == name)
+}
+
 fn destination(action: Action) -> Place? {
   match action {
     :insert(place, _) | :move(_, place) => place
@@ -203,6 +223,7 @@ pub data Motion {
   base: Int?,
   actions: List<Action>,
   parts: List<Part>,
+  named: List<(Text, Name)>,
   standing: Standing = :ready,
   blame: Blame? = none,
 }

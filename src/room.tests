@@ -9,7 +9,7 @@ import ./model { Name, subject }
 import ./model_redline { expected_lines }
 import ./proposals { Submission }
 import ./protocol {
-  Details, DraftUpdate, ProposalList, ProposalNumber, Reply, Request, Select, Update,
+  Details, DraftUpdate, ProposalList, ProposalNumber, Renumbering, Reply, Request, Select, Update,
 }
 import ./redline { describe }
 import ./refusal { Code }
@@ -46,11 +46,14 @@ pub fn hold_meeting(seed: u64) {
 
     // The others fall behind, so they have several updates to read when their turn comes.
     room.compare(room.pick_member())
+    if room.rng.choice(room.versions.keys()) is some(id) {
+      room.compare_details(room.pick_member(), id)
+    }
   }
 
   for member in members { room.compare(member) }
   room.restart()
-  for id in room.versions.keys() { room.compare_details(id) }
+  for id in room.versions.keys() { room.compare_details("bob", id) }
 }
 
 fn Room.pick_member(edit self) -> Text { members[@rng.below(members.size)] }
@@ -238,8 +241,13 @@ fn Room.compare_preview(self, display: Display) {
   }
 }
 
-fn Room.compare_details(edit self, id: Int) {
+fn Room.compare_details(edit self, member: Str, id: Int) {
   (latest, standing) = (@latest(id), @trial.model.motions[id].standing)
+  numbers = @trial.model.motions[id].named.map(((was, name)) => {
+    number = @trial.model.document.number(name)
+    Renumbering { was, number: if number == "removed" { none } else { number } }
+  })
+
   expected = Details {
     proposal: id,
     author: author_of(id).name,
@@ -248,9 +256,10 @@ fn Room.compare_details(edit self, id: Int) {
     builds_on: latest.builds_on,
     status: standing.name,
     changes: if standing is :withdrawn { none } else { latest.changes },
+    numbers: if standing is :ready | :needs_rework { numbers } else { none },
   }
 
-  expect @ask("bob", :show(ProposalNumber { proposal: id })) == :proposal(expected)
+  expect @ask(member, :show(ProposalNumber { proposal: id })) == :proposal(expected)
 }
 
 fn Room.latest(self, id: Int) -> Submission {
