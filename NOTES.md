@@ -18,6 +18,7 @@ The owner has settled the earlier questions, and their answers are under "Settle
 10. Accepting a proposal from its own redline changes the draft just as that redline showed.
 11. Each clause that I'm shown in a part has the same `id`, `number`, `text` and `references` as in the whole preview, and they come in the same order.
 12. The part that I chose never slips to another clause when the draft changes.
+13. A proposal's `numbers` never points me at another clause than the one that I named.
 
 ## Other rules
 
@@ -50,6 +51,8 @@ The owner has settled the earlier questions, and their answers are under "Settle
 - A proposal whose base has been accepted carries on against the draft.
 - The changes in one request mustn't overlap each other, except that several may put clauses in the same place, in the order given, or directly after a clause that's removed or moved. To move a subclause out and remove its parent, build one proposal on another.
 - A proposal's `clauses` leaves out those that aren't in the draft yet.
+- `numbers` counts a reference that a `strike` quotes, but not plain text that looks like one. It leaves out labels, and references that only go because their whole wording does.
+- Revising a proposal gives the clauses that it adds new identities. So a proposal that was built on the earlier version gets no `number` for them, even once they're in the draft.
 - A refused `select` leaves the earlier selection in place. A selection ends with its connection, and passes over proposals that have been accepted.
 - New wording can't refer to a clause that doesn't exist, so it can't contain `[[removed]]`, and there's no way to write `[[name]]` as plain text. If separate proposals have spelled that between them, it's quoted whole, as a reference is, so striking it and writing it again makes it one.
 - Wordings and titles can have tabs and line feeds, but no other control characters, and no marks that change the direction of text.

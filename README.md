@@ -55,7 +55,7 @@ Each request gets one reply, in order, and a change is on disk before it's confi
 | `propose` | `title`, [`builds_on`], `seen`, `changes` | Any member | `proposed` |
 | `revise` | `proposal`, and the fields of `propose` | Its author | `ok` |
 | `withdraw` | `proposal` | Its author | `ok` |
-| `show` | `proposal` | Any member | `proposal`, with its `status` and its `changes` as they were written |
+| `show` | `proposal` | Any member | `proposal`, with its `status`, its `changes` as they were written, and its `numbers` if it's open |
 | `select` | `proposals` to preview on this connection, or `[]` to stop, and [`redline`] or [`within`] | Any member | `ok` |
 | `accept` | `proposal`, `seen` | The chair | `ok` |
 | `reject` | `proposal` | The chair | `ok` |
@@ -78,7 +78,9 @@ A refused request changes nothing, and gets an `error` with a `message` and one 
 
 A word ends at a space, a punctuation mark or a symbol. But a `.` or `,` directly between two digits (0 to 9) is part of the word, and so is a `'` or `’` directly between two words. So `1.5` and `can't` are each one word. So is a run of Chinese or Thai letters, which can only be struck whole.
 
-A cross-reference is written `[[3.1]]`, or `[[label]]` for a clause that the same request adds. A draft or a preview shows it with its clause's current number, or as `[[removed]]`, and lists it the same way in the clause's `references`. The `changes` that `show` returns keep the numbers that they were written with.
+A cross-reference is written `[[3.1]]`, or `[[label]]` for a clause that the same request adds. A draft or a preview shows it with its clause's current number, or as `[[removed]]`, and lists it the same way in the clause's `references`.
+
+The `changes` that `show` returns keep the numbers that they were written with. To rework them, use its `numbers`, as in `[{"was":"3","number":"4"},{"was":"4"}]`. That has an entry for each clause that the changes name by number, in `clause`, `after` or a reference, in the order of the text that they were written against. `"2.0"` names clause 2, and `"0"` names none. `was` is the number as written, and `number` is the clause's in the current draft, left out if the draft lacks it. A closed proposal has no `numbers`, and nor does one that an older server saved, until it's revised.
 
 Two proposals **overlap** if they take the same thing:
 

@@ -23,6 +23,9 @@ pub data NewClause { text: Wording, label: Label? = none, clauses: List<NewClaus
 pub data Remove { clause: Text }
 pub data Move { clause: Text, after: Text }
 
+// A clause that a bundle names by number, in a `clause`, an `after` or a reference.
+pub data Mention { number: Text, clause: ClauseId }
+
 // Returns the clauses that the changes reword, remove, move or insert something after or under.
 pub fn named_clauses(changes: [Change], draft: Draft) -> List<ClauseId> {
   numbers = Set.of(changes.map(change => change.number()))
@@ -32,11 +35,14 @@ pub fn named_clauses(changes: [Change], draft: Draft) -> List<ClauseId> {
 fn Change.number(self) -> Text {
   match self {
     :reword(reword) => reword.clause
-    :insert(insert) => insert.after.trim_suffix(".0")
+    :insert(insert) => number_in_place(insert.after)
     :remove(remove) => remove.clause
     :move(move) => move.clause
   }
 }
+
+// The place after "2.0" is the first under clause 2.
+fn number_in_place(after: Str) -> Str { after.trim_suffix(".0") }
 
 type Builder {
   base: read Draft,
@@ -44,6 +50,7 @@ type Builder {
   wordings: read Wordings,
   searchables: Map<ClauseId, Searchable> = Map(),  // made once for each clause that's quoted
   labels: Map<Text, ClauseId> = Map(),
+  numbers: Set<Text> = Set(),  // those that the changes have used
   ids: Ids,
   patch: Patch = Patch {},
   // Gaps are filled last, since several changes may put clauses in the same one.
@@ -60,11 +67,12 @@ type Builder {
     identical(@base.tokens, old @base.tokens) and @first_ids == old @first_ids
   }
 
-pub fn anchor(changes: [Change], draft: Draft, edit ids: Ids) -> Patch {
+// Returns the patch, and the clauses that the changes name by number, in the text's order.
+pub fn anchor(changes: [Change], draft: Draft, edit ids: Ids) -> (Patch, List<Mention>) {
   // **Anchors.** It takes only tokens of this text, and each token that it adds has a new id.
-  claim if succeeds { result.takes_only_from(draft.tokens) }
+  claim if succeeds { result.0.takes_only_from(draft.tokens) }
   claim if succeeds {
-    result.adds_only_new(old ids, ids) and result.adds_no_id_twice()
+    result.0.adds_only_new(old ids, ids) and result.0.adds_no_id_twice()
   }
 
   claim ids.follows(old ids)
@@ -76,6 +84,7 @@ pub fn anchor(changes: [Change], draft: Draft, edit ids: Ids) -> Patch {
   }
 
   for change in changes {
+    builder.numbers.add(change.number())
     match change {
       :reword(reword) => builder.reword(reword)
       :insert(insert) => builder.insert(insert)
@@ -87,7 +96,8 @@ pub fn anchor(changes: [Change], draft: Draft, edit ids: Ids) -> Patch {
   builder.check_for_false_references()
   builder.fill_gaps()
   ids = builder.ids
-  builder.patch
+  mentioned = draft.clauses.filter(it => builder.numbers.has(it.number))
+  (builder.patch, mentioned.map(it => Mention { number: it.number, clause: it.id }))
 }
 
 fn Builder.reword(edit self, reword: Reword) {
@@ -112,19 +122,32 @@ fn Builder.find_quoted(edit self, number: Str, quotation: Wording) -> List<Token
     @searchables[clause] = Searchable(words.map(token => @base.spell(token.content)))
   }
 
-  match @searchables[clause].find(quotation) {
-    :once(start, end) => words[start..end].map(token => token.id)
+  quoted = match @searchables[clause].find(quotation) {
+    :once(start, end) => words[start..end]
     :nowhere => fail Refusal(:bad_change, "clause {number} doesn't have the words to strike")
     :more_than_once =>
       fail Refusal(:bad_change, "clause {number} has the words to strike more than once")
   }
+
+  // Only the tokens can tell a quoted reference from plain text that looks like one.
+  for token in quoted {
+    if token.content is :reference(to) and @base.number_of(to) is some(used) { @numbers.add(used) }
+  }
+
+  quoted.map(token => token.id)
 }
 
-fn Builder.words_of(self, text: Wording) -> List<Content> {
+fn Builder.words_of(edit self, text: Wording) -> List<Content> {
   wording.split(text).map(piece => match wording.leading_reference(piece) {
-    some(name) => Content.reference(@labels.get(name) else @outline.clause(name))
+    some(name) => Content.reference(@target_of(name))
     none => Content.word(piece)
   })
+}
+
+fn Builder.target_of(edit self, name: Str) -> ClauseId {
+  if @labels.get(name) is some(clause) { return clause }
+  @numbers.add(name)
+  @outline.clause(name)
 }
 
 // New brackets next to old ones could look like a reference, which then wouldn't follow its clause.
@@ -200,6 +223,7 @@ fn Builder.remove(edit self, number: Str) {
 // The clauses keep their ids, and their wordings stay where they are.
 fn Builder.move(edit self, move: Move) {
   (from, to) = (@outline.gap_after(move.clause), @outline.gap_after(move.after))
+  @numbers.add(number_in_place(move.after))
   shift = to.depth - from.depth
   for mark in @outline.branch(move.clause) {
     @replace(mark.id, [])

@@ -4,7 +4,7 @@ part proofs/state
 
 import server/saved_state
 import server/store
-import ./changes { Bundle, Change, anchor, named_clauses }
+import ./changes { Bundle, Change, Mention, anchor, named_clauses }
 import ./credits { Credits }
 import ./draft { Draft }
 import ./excerpt { partial_mark }
@@ -23,7 +23,10 @@ const max_draft_size = 8_000_000  // about 350,000 words
 pub data Member { name: Text, is_chair: Bool }
 
 // A proposal's changes as they were written, which its author needs in order to rework it.
-pub data Original { changes: Bundle }
+pub data Original {
+  changes: Bundle,
+  mentions: List<Mention>? = none,  // none if an older server saved it
+}
 
 pub type State {
   pub readonly revision: Size = 0,  // how many times the draft has changed
@@ -80,7 +83,7 @@ pub fn State.edit_draft(edit self, member: Member, seen: Str, changes: [Change])
   check_chair(member)
   base = @draft()
   check_seen(base.value, seen)
-  patch = Frozen.of(anchor(changes, base.value, edit @ids))
+  patch = Frozen.of(anchor(changes, base.value, edit @ids).0)
   @set_draft(amend(base.value, [patch]))
   @proposals.follow_edit(patch.value)
   proof if (old self).is_sound() {
@@ -176,14 +179,14 @@ pub fn State.propose(edit self, member: Member, submission: Submission) -> Propo
   claim if succeeds { @proposals.author_of(result) == member.name }
   claim @text() == (old self).text()
 
-  (proposal, patch) = @prepare(member, submission, version: 1)
+  (proposal, patch, original) = @prepare(member, submission, version: 1)
   spec made = (proposal, patch)
   id = @proposals.add(proposal, patch)
   proof if (old self).is_sound() {
     put_follows(self, old self, id, made.0, made.1, (old @proposals).plan(submission.bases()))
   }
 
-  @originals.put(id, Original { changes: submission.changes })
+  @originals.put(id, original)
   id
 }
 
@@ -203,14 +206,14 @@ pub fn State.revise(edit self, member: Member, id: ProposalId, submission: Submi
 
   earlier = @proposals.get_open(id)
   check_author(member, earlier)
-  (proposal, patch) = @prepare(member, submission, earlier.version + 1)
+  (proposal, patch, original) = @prepare(member, submission, earlier.version + 1)
   spec made = (proposal, patch)
   @proposals.revise(id, proposal, patch)
   proof if (old self).is_sound() {
     put_follows(self, old self, id, made.0, made.1, (old @proposals).plan(submission.bases()))
   }
 
-  @originals.put(id, Original { changes: submission.changes })
+  @originals.put(id, original)
 }
 
 pub fn State.withdraw(edit self, member: Member, id: ProposalId) {
@@ -248,7 +251,7 @@ fn State.prepare(
   member: Member,
   submission: Submission,
   version: Int,
-) -> (Proposal, Patch) {
+) -> (Proposal, Patch, Original) {
   claim identical(self, State { ..old self, ids: @ids }) and @ids.follows(old @ids)
   claim if succeeds {
     fingerprints.text_in(submission.seen) == (old self).preview(submission.bases()).fingerprint
@@ -259,6 +262,7 @@ fn State.prepare(
   }
 
   claim if succeeds { result.0.author == member.name }
+  claim if succeeds { identical(result.2.changes, submission.changes) }
 
   claim if succeeds {
     result.1.takes_only_from(@proposals.applied(@proposals.plan(submission.bases()), @text()))
@@ -268,7 +272,7 @@ fn State.prepare(
 
   base = @preview(submission.bases())
   check_seen(base.value, submission.seen)
-  patch = anchor(submission.changes, base.value, edit @ids)
+  (patch, mentions) = anchor(submission.changes, base.value, edit @ids)
   proposal = Proposal {
     author: member.name,
     title: submission.title,
@@ -278,7 +282,7 @@ fn State.prepare(
     size: patch.size(),
   }
 
-  (proposal, patch)
+  (proposal, patch, Original { changes: submission.changes, mentions })
 }
 
 // `seen` is the fingerprint of the preview that the chair saw. That includes the proposals which

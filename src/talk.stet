@@ -7,7 +7,9 @@ import server/config
 import server/listener
 import server/rules
 import server/slots
-import ./protocol { Details, ProposalNumber, Reply, Welcome }
+import ./changes { Mention }
+import ./draft { Draft }
+import ./protocol { Details, ProposalNumber, Renumbering, Reply, Welcome }
 import ./proposals { ProposalId }
 import ./refusal { Refusal }
 import ./screen { Screen }
@@ -105,7 +107,7 @@ fn respond(member: Member, edit screen: Screen, line: [u8]) -> Reply {
 }
 
 fn details_of(state: State, id: ProposalId) -> Details {
-  proposal = state.proposals.get(id)
+  (proposal, original) = (state.proposals.get(id), state.originals.get(id))
   Details {
     proposal: id,
     author: proposal.author,
@@ -113,8 +115,17 @@ fn details_of(state: State, id: ProposalId) -> Details {
     version: proposal.version,
     builds_on: proposal.builds_on,
     status: proposal.status.word(),
-    changes: state.originals.get(id)?.changes,
+    changes: original?.changes,
+    numbers: if proposal.is_open() and original?.mentions is some(mentions) {
+      renumber(mentions, state.draft().value)
+    } else {
+      none
+    },
   }
+}
+
+fn renumber(mentions: [Mention], draft: Draft) -> List<Renumbering> {
+  mentions.map(it => Renumbering { was: it.number, number: draft.number_of(it.clause) })
 }
 
 // Runs a command, and returns once its changes are on disk.
