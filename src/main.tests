@@ -9,9 +9,11 @@ import server/scenarios {
 import ./changes { Change }
 import ./fingerprints
 import ./helpers {
-  clause, excerpt_sample, insert, redline_sample, remove, reword, rewrite, sample, sample_text,
+  clause, excerpt_sample, insert, lines_of, redline_sample, remove, reword, rewrite, sample,
+  sample_text,
 }
-import ./protocol { Accept, EditDraft, ProposalNumber, Request, Revise, Select }
+import ./model { Line }
+import ./protocol { Accept, EditDraft, ProposalNumber, Request, Revise, Select, Update }
 import ./proposals { Submission }
 import ./room
 import ./wire { field, hello, join, receive, send, token }
@@ -712,5 +714,56 @@ test "a proposal's numbers were those of its base's preview" {
 
     _ = send("cat", accept(1, base))
     expect numbers_of(2) == `[{"was":"1","number":"1"},{"was":"3","number":"3"}]`
+  })
+}
+
+// ## Plain wording
+
+// The changes are written out in JSON.
+fn propose_json(seen: Str, changes: [Str]) -> Text {
+  `{"type":"propose","title":"T","seen":"` + seen + `","changes":[` + changes.join(",") + "]}"
+}
+
+test "an example that's written as plain isn't renumbered" {
+  with_server(() => {
+    seen = open_meeting(excerpt_sample())
+    example = `{"type":"reword","clause":"4","text":"Send {\"matrix\":[[1]]}.","plain":true}`
+    attribute = `{"type":"insert","after":"4","clauses":[{"text":"Mark it [[nodiscard]].",`
+      + `"plain":true,"clauses":[{"text":"See [[2]]."}]}]}`
+    expect kinds(send("ann", propose_json(seen, [example, attribute])))[0] == "proposed"
+    expect numbers_of(1) == `[{"was":"2","number":"2"},{"was":"4","number":"4"}]`
+    expect send("bob", show(1))[0].contains(example)
+
+    accepted = send("cat", accept(1, fingerprint(send("cat", select([1])), "preview")))
+    terms = edit_draft(fingerprint(accepted, "draft"), [insert("0", [clause("Terms")])])
+    :draft(draft) = json.decode<Update>(latest(send("cat", terms), "draft")) else {
+      panic("it's a draft")
+    }
+
+    expected: List<Line> = [
+      ("5", `Send {"matrix":[[1]]}.`, []),
+      ("6", "Mark it [[nodiscard]].", []),
+      ("6.1", "See [[3]].", ["3"]),
+    ]
+    expect lines_of(draft.clauses[5..]) == expected
+  })
+}
+
+test "wording is plain only if it says so, with true" {
+  with_server(() => {
+    seen = open_meeting(excerpt_sample())
+    for change in [
+      `{"type":"reword","clause":"4","text":"Mark it [[nodiscard]]."PLAIN}`,
+      `{"type":"insert","after":"4","clauses":[{"text":"Mark it [[nodiscard]]."PLAIN}]}`,
+    ] {
+      request = propose_json(seen, [change])
+      for plain in ["", `,"plain":false`] {
+        expect codes(send("ann", request.replace("PLAIN", plain))) == ["bad_change"]
+      }
+
+      for value in [`"yes"`, `"true"`, "1", "null", "[]"] {
+        expect codes(send("ann", request.replace("PLAIN", `,"plain":` + value))) == ["bad_request"]
+      }
+    }
   })
 }
