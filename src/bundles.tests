@@ -1,7 +1,7 @@
 // Makes up bundles of changes for the random meetings, and writes them as a client would.
 import random
-import ./changes { Change, NewClause }
-import ./helpers { insert, move, remove, reword, rewrite }
+import ./changes { Change, NewClause, PlainFlag, Reword }
+import ./helpers { insert, move, remove }
 import ./model { Action, Document, Name, Place, Section, Word, spell }
 
 pub type Author {
@@ -97,9 +97,12 @@ fn Author.make_up_insertion(edit self, place: Place) -> Action {
 
 fn Author.make_up_words(edit self, targets: [Name]) -> List<Word> {
   var words = List<Word>()
+  has_examples = @rng.below(5) == 0  // One text can't have both those and references.
   for _ in 0..@rng.below(5) {
     name = @new_name()
-    if @rng.below(3) == 0 and @rng.choice(targets) is some(target) {
+    if has_examples and @rng.below(2) == 0 {
+      words.push(:example(name, ["1", "2.1", "nodiscard", "removed"][@rng.below(4)]))
+    } else if not has_examples and @rng.below(3) == 0 and @rng.choice(targets) is some(target) {
       words.push(:reference(name, target))
     } else {
       words.push(:plain(name))
@@ -118,12 +121,11 @@ fn Author.new_name(edit self) -> Name {
 
 pub fn write_bundle(document: Document, actions: [Action]) -> List<Change> {
   actions.map(action => match action {
-    :strike(name, struck, added) => reword(
-      document.number(name),
-      spell(struck, to => document.number(to)),
-      write_words(document, added),
-    )
-    :rewrite(name, added) => rewrite(document.number(name), write_words(document, added))
+    :strike(name, struck, added) => :reword(Reword {
+      ..write_rewording(document, name, added),
+      strike: spell(struck, to => document.number(to)),
+    })
+    :rewrite(name, added) => :reword(write_rewording(document, name, added))
     :insert(place, sections) => insert(
       write_place(document, place),
       write_clauses(document, Document { sections }, depth: 1, actions),
@@ -131,6 +133,18 @@ pub fn write_bundle(document: Document, actions: [Action]) -> List<Change> {
     :remove(name) => remove(document.number(name))
     :move(name, place) => move(document.number(name), write_place(document, place))
   })
+}
+
+fn write_rewording(document: Document, name: Name, added: [Word]) -> Reword {
+  Reword {
+    clause: document.number(name),
+    text: write_words(document, added),
+    plain: flag_for(added),
+  }
+}
+
+fn flag_for(words: [Word]) -> PlainFlag {
+  if words.any(word => word is :example(_, _)) { some(some(true)) } else { none }
 }
 
 // A clause has a label just if its bundle refers to it.
@@ -142,6 +156,7 @@ fn write_clauses(
 ) -> List<NewClause> {
   new.sections.filter(it => it.depth == depth).map(it => NewClause {
     text: write_words(document, it.words),
+    plain: flag_for(it.words),
     label: if bundle.any(action => refers_to(action, it.name)) { label(it.name) } else { none },
     clauses: write_clauses(document, Document { sections: new.family(it.name) }, depth + 1, bundle),
   })

@@ -15,11 +15,23 @@ pub type Change = reword(Reword) | insert(Insert) | remove(Remove) | move(Move)
 
 pub Change is Json { tag = :member("type") }
 
+// If it's true, the `text` beside it has no references. It's none if it was left out, so that
+// `show` leaves it out too, and `some(none)` for a null, so that this can be refused.
+pub type PlainFlag = Bool??
+
 // Puts `text` in place of the words that `strike` quotes, or else of the clause's whole wording.
-pub data Reword { clause: Text, strike: Wording? = none, text: Wording } where strike != ""
+pub data Reword { clause: Text, strike: Wording? = none, text: Wording, plain: PlainFlag = none }
+  where strike != "", plain is not some(none), "plain has to be true or false"
 
 pub data Insert { after: Text, clauses: List<NewClause> } where not clauses.is_empty()
-pub data NewClause { text: Wording, label: Label? = none, clauses: List<NewClause> = [] }
+
+pub data NewClause {
+  text: Wording,
+  plain: PlainFlag = none,
+  label: Label? = none,
+  clauses: List<NewClause> = [],
+} where plain is not some(none), "plain has to be true or false"
+
 pub data Remove { clause: Text }
 pub data Move { clause: Text, after: Text }
 

@@ -5,7 +5,8 @@
 
 pub type Name = Int
 
-pub type Word = plain(Name) | reference(name: Name, to: Name)
+// An example only looks like a reference, and has to stay just as it is.
+pub type Word = plain(Name) | reference(name: Name, to: Name) | example(name: Name, inside: Text)
 pub data Section { name: Name, depth: Int, words: List<Word> }
 pub type Place = top | after(Name) | first_under(Name)
 
@@ -47,6 +48,7 @@ pub fn spell(words: [Word], name_of: fn(Name) -> Text) -> Text {
   spelled = words.map(word => match word {
     :plain(name) => "w{name} "
     :reference(name, to) => "r{name}[[{name_of(to)}]] "
+    :example(name, inside) => "e{name}[[{inside}]] "
   })
 
   spelled.join("")

@@ -142,6 +142,7 @@ fn pieces(word: Word) -> List<Piece> {
   match word {
     :plain(name) => [:text("w{name}"), :text(" ")]
     :reference(name, to) => [:text("r{name}"), :reference(to), :text(" ")]
+    :example(name, inside) => ["e{name}", "[", "[", inside, "]", "]", " "].map(it => Piece.text(it))
   }
 }
 
