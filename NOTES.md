@@ -19,6 +19,7 @@ The owner has settled the earlier questions, and their answers are under "Settle
 11. Each clause that I'm shown in a part has the same `id`, `number`, `text` and `references` as in the whole preview, and they come in the same order.
 12. The part that I chose never slips to another clause when the draft changes.
 13. A proposal's `numbers` never points me at another clause than the one that I named.
+14. Wording that I wrote as plain is never renumbered or flagged.
 
 ## Other rules
 
@@ -54,7 +55,9 @@ The owner has settled the earlier questions, and their answers are under "Settle
 - `numbers` counts a reference that a `strike` quotes, but not plain text that looks like one. It leaves out labels, and references that only go because their whole wording does.
 - Revising a proposal gives the clauses that it adds new identities. So a proposal that was built on the earlier version gets no `number` for them, even once they're in the draft.
 - A refused `select` leaves the earlier selection in place. A selection ends with its connection, and passes over proposals that have been accepted.
-- New wording can't refer to a clause that doesn't exist, so it can't contain `[[removed]]`, and there's no way to write `[[name]]` as plain text. If separate proposals have spelled that between them, it's quoted whole, as a reference is, so striking it and writing it again makes it one.
+- New wording can't refer to a clause that doesn't exist, so it can't contain `[[removed]]` unless it's plain.
+- A plain `[[name]]` is quoted whole, as a reference is. Striking it and writing it again without `plain` makes it one, and so does a new wording of the whole clause.
+- A rewording that would spell `[[name]]` together with the text around it is refused, unless a plain rewording has a part in that.
 - Wordings and titles can have tabs and line feeds, but no other control characters, and no marks that change the direction of text.
 - A word ends at a space, a punctuation mark or a symbol, in any script, except for the marks that README.md puts inside one. Nothing else ends one, so a word directly after an emoji such as ⚠️ may have to be quoted with it.
 - A proposal that an older server saved may have taken just part of a number or a contraction. It keeps that part, so its redline marks only that, and it doesn't collide with a saved proposal that took another part.

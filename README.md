@@ -69,8 +69,8 @@ A refused request changes nothing, and gets an `error` with a `message` and one 
 
 | `type` | Fields | What it does |
 |-|-|-|
-| `reword` | `clause`, [`strike`], `text` | Puts `text` in place of the passage that `strike` quotes, or else of the clause's whole wording. The passage has to be whole words, and to occur just once in the clause. |
-| `insert` | `after`, `clauses` | Adds clauses, each with `text`, [`label`] and [`clauses`] of its own. |
+| `reword` | `clause`, [`strike`], `text`, [`plain`] | Puts `text` in place of the passage that `strike` quotes, or else of the clause's whole wording. The passage has to be whole words, and to occur just once in the clause. |
+| `insert` | `after`, `clauses` | Adds clauses, each with `text`, [`plain`], [`label`] and [`clauses`] of its own. |
 | `remove` | `clause` | Removes a clause and its subclauses. |
 | `move` | `clause`, `after` | Moves a clause and its subclauses. |
 
@@ -79,6 +79,8 @@ A refused request changes nothing, and gets an `error` with a `message` and one 
 A word ends at a space, a punctuation mark or a symbol. But a `.` or `,` directly between two digits (0 to 9) is part of the word, and so is a `'` or `’` directly between two words. So `1.5` and `can't` are each one word. So is a run of Chinese or Thai letters, which can only be struck whole.
 
 A cross-reference is written `[[3.1]]`, or `[[label]]` for a clause that the same request adds. A draft or a preview shows it with its clause's current number, or as `[[removed]]`, and lists it the same way in the clause's `references`.
+
+With `"plain":true`, that one `text` has no references, whatever it spells, and is shown just as written. Use it for an example such as `{"matrix":[[1]]}` or `[[nodiscard]]`. It doesn't affect subclauses or `strike`, and a `plain` that isn't true or false is a `bad_request`.
 
 The `changes` that `show` returns keep the numbers that they were written with. To rework them, use its `numbers`, as in `[{"was":"3","number":"4"},{"was":"4"}]`. That has an entry for each clause that the changes name by number, in `clause`, `after` or a reference, in the order of the text that they were written against. `"2.0"` names clause 2, and `"0"` names none. `was` is the number as written, and `number` is the clause's in the current draft, left out if the draft lacks it. A closed proposal has no `numbers`, and nor does one that an older server saved, until it's revised.
 

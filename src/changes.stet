@@ -19,6 +19,8 @@ pub Change is Json { tag = :member("type") }
 // `show` leaves it out too, and `some(none)` for a null, so that this can be refused.
 pub type PlainFlag = Bool??
 
+fn is_plain(flag: PlainFlag) -> Bool { flag is some(some(true)) }
+
 // Puts `text` in place of the words that `strike` quotes, or else of the clause's whole wording.
 pub data Reword { clause: Text, strike: Wording? = none, text: Wording, plain: PlainFlag = none }
   where strike != "", plain is not some(none), "plain has to be true or false"
@@ -62,7 +64,8 @@ type Builder {
   wordings: read Wordings,
   searchables: Map<ClauseId, Searchable> = Map(),  // made once for each clause that's quoted
   labels: Map<Text, ClauseId> = Map(),
-  numbers: Set<Text> = Set(),  // those that the changes have used
+  numbers: Set<Text> = Set(),      // those that the changes have used
+  plain_at: Set<TokenId> = Set(),  // the tokens that plain rewordings are put in place of
   ids: Ids,
   patch: Patch = Patch {},
   // Gaps are filled last, since several changes may put clauses in the same one.
@@ -114,7 +117,7 @@ pub fn anchor(changes: [Change], draft: Draft, edit ids: Ids) -> (Patch, List<Me
 
 fn Builder.reword(edit self, reword: Reword) {
   clause = @outline.clause(reword.clause)
-  var added = @words_of(reword.text)
+  var added = @words_of(reword.text, reword.plain)
   struck = match reword.strike {
     some(quotation) => @find_quoted(reword.clause, quotation)
     none => {
@@ -123,6 +126,7 @@ fn Builder.reword(edit self, reword: Reword) {
     }
   }
 
+  if is_plain(reword.plain) { @plain_at.add(struck[0]) }
   @replace(struck[0], added)
   for id in struck[1..] { @replace(id, []) }
 }
@@ -149,7 +153,11 @@ fn Builder.find_quoted(edit self, number: Str, quotation: Wording) -> List<Token
   quoted.map(token => token.id)
 }
 
-fn Builder.words_of(edit self, text: Wording) -> List<Content> {
+fn Builder.words_of(edit self, text: Wording, plain: PlainFlag) -> List<Content> {
+  if is_plain(plain) {
+    return wording.split_plain(text).map(piece => Content.word(piece))
+  }
+
   wording.split(text).map(piece => match wording.leading_reference(piece) {
     some(name) => Content.reference(@target_of(name))
     none => Content.word(piece)
@@ -163,11 +171,14 @@ fn Builder.target_of(edit self, name: Str) -> ClauseId {
 }
 
 // New brackets next to old ones could look like a reference, which then wouldn't follow its clause.
-// Separate proposals may have spelled one already, and that's no fault of these changes.
+// One that's there already is no fault of these changes, and one that a plain rewording helps to
+// spell isn't meant to follow anything.
 fn Builder.check_for_false_references(self) {
   for clause, _ in @searchables {
     words = @wordings.of(clause)
-    if not false_references(words).has_all(false_references(@patch.apply(words))) {
+    earlier = false_references(words)
+    stretches = words.split_where(token => @plain_at.has(token.id))
+    if not stretches.all(it => earlier.has_all(false_references(@patch.apply(it)))) {
       fail Refusal(:bad_change, "a cross-reference has to be written whole, in one change")
     }
   }
@@ -212,7 +223,7 @@ fn Builder.add_clause(edit self, gap: Gap, clause: NewClause, depth: Depth) fail
   id = if clause.label is some(label) { @labels[label] } else { @ids.new_clause() }
   @put_in(gap, :heading(id, depth))
   @put_in(gap, :start(id))
-  for word in @words_of(clause.text) { @put_in(gap, word) }
+  for word in @words_of(clause.text, clause.plain) { @put_in(gap, word) }
 
   inner_depth = checked_depth(depth + 1)
   @put_in(gap, :gap(inner_depth))

@@ -1,4 +1,4 @@
-import ./helpers { clause, insert, move, remove, reword, rewrite, text_of }
+import ./helpers { clause, insert, move, remove, reword, reword_plainly, rewrite, text_of }
 import ./model_words { Symbols, is_edge }
 
 // Applies the changes to a draft that has these clauses.
@@ -120,6 +120,19 @@ test "a reference can't be pieced together from plain brackets" {
   expect reworded("See [1].", [reword("1", "[1]", "[[1]]")]) == "See [[1]]."
 }
 
+test "a plain rewording may spell a reference, alone or with what's around it" {
+  expect reworded("See it.", [reword_plainly("1", "it", "[[removed]]")]) == "See [[removed]]."
+  expect reworded("[1]", [reword_plainly("1", "1", "[1]")]) == "[[1]]"
+  expect reworded("[[1, 2]]", [reword_plainly("1", ", 2", "")]) == "[[1]]"
+}
+
+test "a plain rewording excuses no other change" {
+  plain = reword_plainly("1", "See", "[[x]]")
+  for other in [reword("1", "1", "[1]"), reword("1", ".", " [[x]]")] {
+    expect reworded("See [1].", [plain, other]) fails Refusal { code: :bad_change, .. }
+  }
+}
+
 // ## Any wording
 
 // Separate proposals can leave any of these side by side, and so can make one word of two, or spell
@@ -166,6 +179,11 @@ test "what a rewording does depends only on the text that's shown" (fragments: F
 
       for added in ["", "~", "[", "]", "1", "[[1]]"] {
         parts: List<Text> = [shown[..start].join(""), added, shown[end..].join("")]
+        if times == 1 {
+          expect reworded_fragments(fragments, [reword_plainly("1", passage.join(""), added)])
+            == parts.join("")
+        }
+
         changes = [reword("1", passage.join(""), added)]
         if times == 1 and count_references(parts.join("")) == parts.sum(count_references) {
           expect reworded_fragments(fragments, changes) == parts.join("")

@@ -20,6 +20,10 @@ pub fn reword(number: Str, strike: Str, text: Str) -> Change {
 
 pub fn rewrite(number: Str, text: Str) -> Change { :reword(Reword { clause: number, text }) }
 
+pub fn reword_plainly(number: Str, strike: Str, text: Str) -> Change {
+  :reword(Reword { clause: number, strike, text, plain: some(some(true)) })
+}
+
 pub const sample_text = "1 Scope | 2 Retries | 2.1 A peer may retry twice. | 3 See [[2.1]]."
 
 // Turns an empty draft into `sample_text`.

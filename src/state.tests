@@ -1,5 +1,6 @@
 import ./helpers {
-  clause, fingerprint_of, insert, move, remove, reword, rewrite, sample, sample_text, text_of,
+  clause, fingerprint_of, insert, move, remove, reword, reword_plainly, rewrite, sample,
+  sample_text, text_of,
 }
 import ./proposals { Rework, Status }
 import ./runs { markup }
@@ -367,4 +368,20 @@ test "plain text that looks like a reference can be struck, and made into one" {
   var state = meeting_with_false_reference()
   state.edit_now([reword("1", "[[1]]", "[[1]]"), insert("0", [clause("Foreword")])])
   expect state.draft().clauses[1].text == "It may cite [[2]]."
+}
+
+fn State.numbers_in(self, id: ProposalId) -> List<Text> {
+  mentions = @originals.get(id)?.mentions else panic("a new proposal has them")
+  mentions.map(it => it.number)
+}
+
+test "a quotation names a clause only if it quotes a reference to one" {
+  var state = meeting()
+  state.edit_now([rewrite("1", "It may cite [[3]]."), rewrite("2", "Unlike [[2.1]]")])
+  state.edit_now([reword_plainly("1", "cite", "cite [[2]] or"), remove("2.1")])
+  expect text_of(state.draft())
+    == "1 It may cite [[2]] or [[3]]. | 2 Unlike [[removed]] | 3 See [[removed]]."
+  expect state.numbers_in(state.submit([reword_plainly("1", "[[2]] or [[3]]", "")])) == ["1", "3"]
+  expect state.numbers_in(state.submit([reword("2", "[[removed]]", "")])) == ["2"]
+  expect state.numbers_in(state.submit([rewrite("1", "")])) == ["1"]
 }

@@ -9,10 +9,15 @@ pub fn is_printable(text: Str) -> Bool {
 }
 
 // Each word is a piece, and so is each cross-reference, space and punctuation mark.
-pub fn split(text: Str) -> List<Text> {
+pub fn split(text: Str) -> List<Text> { split_by(text, first_piece_size) }
+
+// Here, what looks like a cross-reference is just brackets and words.
+pub fn split_plain(text: Str) -> List<Text> { split_by(text, first_plain_piece_size) }
+
+fn split_by(text: Str, first_size: fn(Str) -> Int) -> List<Text> {
   var pieces = List<Text>(), rest = text
   while not rest.is_empty() {
-    size = first_piece_size(rest)
+    size = first_size(rest)
     pieces.push(rest[..size])
     rest = rest[size..]
   }
@@ -21,14 +26,13 @@ pub fn split(text: Str) -> List<Text> {
 }
 
 fn first_piece_size(text: Str) -> Int {
+  name = leading_reference(text) else return first_plain_piece_size(text)
+  reference(name).size
+}
+
+fn first_plain_piece_size(text: Str) -> Int {
   first = text.chars.first() else panic("a piece isn't empty")
-  if leading_reference(text) is some(name) {
-    reference(name).size
-  } else if is_in_word(first) {
-    first_word_size(text)
-  } else {
-    first.utf8_size()
-  }
+  if is_in_word(first) { first_word_size(text) } else { first.utf8_size() }
 }
 
 fn first_word_size(text: Str) -> Int {
