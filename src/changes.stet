@@ -40,6 +40,10 @@ pub data Move { clause: Text, after: Text }
 // A clause that a bundle names by number, in a `clause`, an `after` or a reference.
 pub data Mention { number: Text, clause: ClauseId }
 
+pub spec fn Mention.is_in(self, text: Draft) -> Bool {
+  any it in text.clauses { it.id == @clause and it.number == @number }
+}
+
 // Returns the clauses that the changes reword, remove, move or insert something after or under.
 pub fn named_clauses(changes: [Change], draft: Draft) -> List<ClauseId> {
   numbers = Set.of(changes.map(change => change.number()))
@@ -64,7 +68,8 @@ type Builder {
   wordings: read Wordings,
   searchables: Map<ClauseId, Searchable> = Map(),  // made once for each clause that's quoted
   labels: Map<Text, ClauseId> = Map(),
-  numbers: Set<Text> = Set(),      // those that the changes have used
+  // The numbers that the changes use. Those in references and destinations are added along the way.
+  numbers: Set<Text>,
   plain_at: Set<TokenId> = Set(),  // the tokens that plain rewordings are put in place of
   ids: Ids,
   patch: Patch = Patch {},
@@ -91,15 +96,18 @@ pub fn anchor(changes: [Change], draft: Draft, edit ids: Ids) -> (Patch, List<Me
   }
 
   claim ids.follows(old ids)
+  claim if succeeds {
+    every it in result.1 { it.is_in(draft) }
+  }
 
   (outline, wordings) = (Outline(draft), Wordings(draft.tokens))
-  var builder = Builder { base: draft, outline, wordings, ids, first_ids: proof_only(ids) }
+  numbers = Set.of(changes.map(change => change.number()))
+  var builder = Builder { base: draft, outline, wordings, numbers, ids, first_ids: proof_only(ids) }
   for change in changes {
     if change is :insert(insert) { builder.declare_labels(insert.clauses) }
   }
 
   for change in changes {
-    builder.numbers.add(change.number())
     match change {
       :reword(reword) => builder.reword(reword)
       :insert(insert) => builder.insert(insert)
@@ -111,8 +119,15 @@ pub fn anchor(changes: [Change], draft: Draft, edit ids: Ids) -> (Patch, List<Me
   builder.check_for_false_references()
   builder.fill_gaps()
   ids = builder.ids
-  mentioned = draft.clauses.filter(it => builder.numbers.has(it.number))
-  (builder.patch, mentioned.map(it => Mention { number: it.number, clause: it.id }))
+  (builder.patch, mentions(builder.numbers, draft))
+}
+
+fn mentions(numbers: Set<Text>, draft: Draft) -> List<Mention> {
+  claim every it in result { it.is_in(draft) }
+
+  draft.clauses
+    .filter(it => numbers.has(it.number))
+    .map(it => Mention { number: it.number, clause: it.id })
 }
 
 fn Builder.reword(edit self, reword: Reword) {
@@ -154,6 +169,11 @@ fn Builder.find_quoted(edit self, number: Str, quotation: Wording) -> List<Token
 }
 
 fn Builder.words_of(edit self, text: Wording, plain: PlainFlag) -> List<Content> {
+  // **Plain wording.** It has no references, so nothing can renumber or flag it.
+  claim if is_plain(plain) {
+    succeeds and every it in result { it is :word(_) }
+  }
+
   if is_plain(plain) {
     return wording.split_plain(text).map(piece => Content.word(piece))
   }

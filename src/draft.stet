@@ -27,7 +27,7 @@ pub Draft is StandIn {
 
 pub fn Draft.new(take text: List<Token>) -> Draft {
   claim result.tokens == old text
-  claim result.shows_its_tokens()
+  claim result.shows_its_tokens(), result.has_bare_fingerprint()
 
   // **References.** A reference shows the number that its clause is shown with, or else is flagged.
   claim every clause in result.clauses { name_of(clause.id, result.numbers) == clause.number }
@@ -186,6 +186,9 @@ pub spec fn Draft.shows_its_tokens(self) -> Bool {
       any clause in @clauses { clause.id == id }
     }
 }
+
+// Every Draft has, too. An update's fingerprint uses a dash to set its parts apart.
+pub spec fn Draft.has_bare_fingerprint(self) -> Bool { not @fingerprint.bytes.has('-') }
 
 // Whether a clause shows these words, with each reference named as its target is among `shown`.
 spec fn is_written(clause: Clause, words: [Token], shown: [Clause]) -> Bool {

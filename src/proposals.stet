@@ -387,6 +387,7 @@ pub fn Proposals.follow_edit(edit self, patch: Patch) {
 
 // Call this when the draft has become the proposal's preview.
 pub fn Proposals.mark_accepted(edit self, id: ProposalId) {
+  claim if (old self).plan([id]) succeeds { succeeds }
   claim if succeeds and (old self).is_sound() {
     @is_sound() and @has_accepted((old self).plan([id]), old self)
   }

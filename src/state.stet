@@ -101,6 +101,7 @@ fn State.set_draft(edit self, take draft: Frozen<Draft>) {
 
 fn amend(base: Draft, patches: [Frozen<Patch>]) -> Frozen<Draft> {
   claim if succeeds { result.tokens == patched_in_turn(base.tokens, patches) }
+  claim if succeeds { result.has_bare_fingerprint() }
   claim fails == is_too_long(patched_in_turn(base.tokens, patches))
 
   text = apply_all(base.tokens, patches)
@@ -136,6 +137,10 @@ pub fn State.preview(self, selection: [ProposalId]) -> Frozen<Draft> {
     result.tokens == @proposals.applied(@proposals.plan(selection), @text())
   }
 
+  claim if succeeds {
+    result.has_bare_fingerprint() or @proposals.plan(selection).is_empty()
+  }
+
   // **Any compatible set.** Only the limit on length can stop its preview.
   claim if @is_sound() and @proposals.are_compatible(selection) {
     succeeds or is_too_long(@proposals.applied(@proposals.plan(selection), @text()))
@@ -168,7 +173,9 @@ pub fn State.redline(self, selection: [ProposalId]) -> (Frozen<Draft>, Redline) 
 
 pub fn State.propose(edit self, member: Member, submission: Submission) -> ProposalId {
   claim if succeeds {
-    @originals.row(result) is some(kept) and identical(kept.changes, submission.changes)
+    @originals.row(result) is some(kept)
+      and identical(kept.changes, submission.changes)
+      and kept.has_numbers_of((old self).preview(submission.bases()).value)
   }
 
   claim if succeeds {
@@ -192,7 +199,9 @@ pub fn State.propose(edit self, member: Member, submission: Submission) -> Propo
 
 pub fn State.revise(edit self, member: Member, id: ProposalId, submission: Submission) {
   claim if succeeds {
-    @originals.row(id) is some(kept) and identical(kept.changes, submission.changes)
+    @originals.row(id) is some(kept)
+      and identical(kept.changes, submission.changes)
+      and kept.has_numbers_of((old self).preview(submission.bases()).value)
   }
 
   claim if succeeds {
@@ -262,7 +271,10 @@ fn State.prepare(
   }
 
   claim if succeeds { result.0.author == member.name }
-  claim if succeeds { identical(result.2.changes, submission.changes) }
+  claim if succeeds {
+    identical(result.2.changes, submission.changes)
+      and result.2.has_numbers_of((old self).preview(submission.bases()).value)
+  }
 
   claim if succeeds {
     result.1.takes_only_from(@proposals.applied(@proposals.plan(submission.bases()), @text()))
@@ -300,6 +312,14 @@ pub fn State.accept(edit self, member: Member, id: ProposalId, seen: Str) {
     ]))
   }
 
+  // **Nothing unseen.** Whenever the chair's update was made, the draft read as it does now, and it
+  // listed just the proposals that are accepted.
+  claim if succeeds and (old self).draft().has_bare_fingerprint() {
+    fingerprints.draft_in(seen) == (old self).draft().fingerprint and every it: ProposalId {
+      fingerprints.proposals_in(seen).has(it) == (old @proposals).plan([id]).has(it)
+    }
+  }
+
   // The chair can accept any ready proposal that has a preview.
   claim if member.is_chair
       and (old @proposals).is_ready(id)
@@ -333,8 +353,9 @@ pub fn State.accept(edit self, member: Member, id: ProposalId, seen: Str) {
   check_chair(member)
   @proposals.check_ready(id)
   preview = @preview([id])
+  current = fingerprints.of_update(@draft().value, preview.value, @proposals.plan([id]))
   check_seen(preview.value, seen)
-  if seen != fingerprints.of_update(@draft().value, preview.value, @proposals.plan([id])) {
+  if seen != current {
     fail Refusal(:outdated, "the draft or the proposals aren't the ones that you saw")
   }
 
@@ -352,6 +373,11 @@ pub fn State.accept(edit self, member: Member, id: ProposalId, seen: Str) {
 spec fn State.text(self) -> [Token] {
   if @revision == 0 { return [Token { id: TokenId(0), content: :gap(1) }] }
   if @drafts.row(@revision) is some(draft) { draft.tokens } else { [] }
+}
+
+// **Numbers.** Each is saved with the clause that had it in the text which its author saw.
+spec fn Original.has_numbers_of(self, text: Draft) -> Bool {
+  @mentions is some(mentions) and every it in mentions { it.is_in(text) }
 }
 
 // A list in a proof can be longer than any that `size_of` could be given.

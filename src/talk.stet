@@ -125,6 +125,17 @@ fn details_of(state: State, id: ProposalId) -> Details {
 }
 
 fn renumber(mentions: [Mention], draft: Draft) -> List<Renumbering> {
+  // **The same clause.** An entry has the number that its clause is shown with, if it's shown.
+  claim result.size == mentions.size
+  claim if draft.shows_its_tokens() {
+    every i, it in mentions {
+      result[i].was == it.number and every number: Text {
+        (result[i].number == number)
+          == any shown in draft.clauses { shown.id == it.clause and shown.number == number }
+      }
+    }
+  }
+
   mentions.map(it => Renumbering { was: it.number, number: draft.number_of(it.clause) })
 }
 
