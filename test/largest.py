@@ -21,10 +21,10 @@ def token(name):
 
 
 @contextmanager
-def server():
+def server(*options):
     env = {**os.environ, "TOKENS": ",".join(f"{name}:{token(name)}" for name in AUTHORS + ["cat"])}
     command = [os.environ["PROGRAM"], "--listen", f"127.0.0.1:{PORT}", "--chair", "cat"]
-    process = subprocess.Popen(command, env=env, stdout=subprocess.PIPE)
+    process = subprocess.Popen([*command, *options], env=env, stdout=subprocess.PIPE)
     try:
         assert process.stdout.readline().startswith(b"listening")
         yield process
@@ -81,13 +81,14 @@ def insert(after, *clauses):
     return {"type": "insert", "after": after, "clauses": clauses}
 
 
-def load_draft(chair):
+def load_draft(chair, parts=PARTS):
     clauses = [{"text": f"{SENTENCE} [[part]]."}] * CLAUSES_PER_PART
     changes = [insert("0", {"text": "Part", "label": "part", "clauses": clauses})]
-    for _ in range(PARTS):
+    for _ in range(parts):
         chair.change("edit_draft", "ok", changes)
         chair.wait_for("draft")
-    assert chair.change("edit_draft", "error", changes)["code"] == "too_large"
+    if parts == PARTS:
+        assert chair.change("edit_draft", "error", changes)["code"] == "too_large"
 
 
 def send_oversized_requests():
@@ -102,6 +103,32 @@ def send_oversized_requests():
 
     ann.socket.sendall(b"x" * ((1 << 20) + 1) + b"\n")
     assert ann.wait_for("error")["message"] == "the line is too long"
+
+
+def send_longest_wordings():
+    """Each is about as long as a request or a member's quota allows."""
+    ann = Client("ann")
+
+    def propose(**change):
+        reword = {"type": "reword", "clause": "1.1", **change}
+        return ann.change("propose", "proposed", [reword], title="T")["proposal"]
+
+    def added_by(proposal):
+        [clause] = ann.redline([proposal])["clauses"]
+        ann.ask("select", proposals=[])
+        return "".join(run["text"] for run in clause["runs"] if run["type"] == "added")
+
+    for text in ["1." * 500_000 + "1", "[[1]]" * 40_000]:
+        with timed(f"propose and redline {len(text):,} bytes of plain {text[:5]}"):
+            proposal = propose(strike="may", text=text, plain=True)
+            assert added_by(proposal) == text
+        ann.ask("withdraw", proposal=proposal)
+
+    numbers = [it["number"] for it in ann.latest["draft"]["clauses"]]
+    with timed("name every clause, and show their numbers"):
+        proposal = propose(text="".join(f"[[{it}]]" for it in reversed(numbers)) * 10)
+        shown = ann.ask("show", "proposal", proposal=proposal)["numbers"]
+    assert shown == [{"was": it, "number": it} for it in numbers]
 
 
 def fill_agenda():
@@ -193,3 +220,7 @@ with timed("restart after a kill"), server() as process:
     assert client.preview(selections[0]) == previews[0]
     process.terminate()
     assert process.wait(30) == 0
+
+with server("--data", "wordings"):
+    load_draft(Client("cat"), PARTS - 1)  # This leaves room for a preview of each wording.
+    send_longest_wordings()
