@@ -1,9 +1,7 @@
 # Notes
 
 ## Open questions
-**May the chair accept changes that a part doesn't show?** The ticket for `within` says that the chair can accept from the preview of a part. But a proposal may also change clauses outside the part, and then accepting it would give text that the chair never saw, against rule 1 and SPEC.md. Building on it could overwrite unseen wording, against rule 4. The rules win for now, as "Parts" below says: such a preview's fingerprint is refused, and the whole preview or a redline is needed. If that's too strict, should renumbering alone be let through, or everything?
-
-The owner has settled the earlier questions, and their answers are under "Settled" below.
+None. The owner has settled the earlier questions, and their answers are under "Settled" below.
 
 ## Rules that must always hold
 1. Accepting a proposal accepts just the proposals that the chair was shown, and changes the draft just as was shown, to exactly the text of its preview.
@@ -32,6 +30,14 @@ The owner has settled the earlier questions, and their answers are under "Settle
 - Accepting a proposal that builds on a pending one accepts both, since its preview shows both.
 - A reference to a clause doesn't collide with that clause's removal. Both can be accepted, in either order, and the reference is flagged.
 - Whoever starts the server gives each member a token, and names one chair. A server holds one draft.
+- The chair can't accept changes that a part doesn't show, even if they're only renumbering. A redline serves for that.
+- `within` is looked up in the draft as it is when the `select` arrives, even if that draft has yet to reach the screen.
+- A run of Chinese letters is one word.
+- A `propose` that's sent twice makes two proposals.
+- A `reason` says why a proposal was sent back, and isn't updated.
+- A proposal's `clauses` leaves out subclauses and a move's new place.
+- A request has 60 s to arrive.
+- The data folder mustn't be swapped while it's in use.
 
 ### Redlines
 - Each word keeps its own `by`, even in a clause that's added or removed. If proposal 1 strikes a word, and 2 builds on it and removes the clause, that word is struck by 1 and the rest by 2.
@@ -40,7 +46,7 @@ The owner has settled the earlier questions, and their answers are under "Settle
 
 ### Parts
 - A part has the whole preview's `fingerprint` only if the rest of that preview reads just as the draft does. A clause outside the part that's added, removed, reworded or renumbered, or whose references read differently, gives it a fingerprint that every request refuses as `outdated`. A clause that moves into the part is shown there, so it doesn't count.
-- `within` is looked up in the draft as it is when the `select` arrives, even if that draft has yet to reach the screen. It can't name a clause that only a proposal adds.
+- `within` can't name a clause that only a proposal adds.
 - Once the chosen clause has left the draft, its part stays `"removed"` until the next `select`, even if the same wording is put back.
 - `"within":null` is a `bad_request`. So is `within` with `"redline":true`, even if the selection is `[]`.
 

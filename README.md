@@ -7,7 +7,7 @@ A TCP server for a standards working group. It keeps pending proposals attached 
     stet build
     TOKENS=cat:cat-example-token,ann:ann-example-token tmp/main --listen 127.0.0.1:7000 --chair cat
 
-`TOKENS` names the members. In real use, make each token from 16 random bytes. The draft and its proposals are saved in `data`, or in the folder that `--data` names. Connections aren't encrypted, so outside a trusted network, use a TLS or SSH tunnel.
+`TOKENS` names the members. In real use, make each token from 16 random bytes. The draft and its proposals are saved in `data`, or in the folder that `--data` names. Don't swap or empty that folder while the server is running, or it may confirm a change that's then lost. Connections aren't encrypted, so outside a trusted network, use a TLS or SSH tunnel.
 
 ## A short meeting
 
@@ -34,9 +34,9 @@ Each message is one line of JSON. Here the chair sends the lines marked `>` to a
 
 > {"type":"select","proposals":[1]}
 < {"type":"ok"}
-< {"type":"preview","proposals":[1],"fingerprint":"2710a0fa6b33061bda51ad056d76b96b","clauses":[{"id":24,"number":"1","text":"Scope","references":[]},{"id":1,"number":"2","text":"A peer shall retry.","references":[]},{"id":2,"number":"3","text":"See [[2]].","references":["2"]}]}
+< {"type":"preview","proposals":[1],"fingerprint":"2710a0fa6b33061bda51ad056d76b96b-ab043cf38fbb7ad42029be35c0fb244d-1","clauses":[{"id":24,"number":"1","text":"Scope","references":[]},{"id":1,"number":"2","text":"A peer shall retry.","references":[]},{"id":2,"number":"3","text":"See [[2]].","references":["2"]}]}
 
-> {"type":"accept","proposal":1,"seen":"2710a0fa6b33061bda51ad056d76b96b"}
+> {"type":"accept","proposal":1,"seen":"2710a0fa6b33061bda51ad056d76b96b-ab043cf38fbb7ad42029be35c0fb244d-1"}
 < {"type":"ok"}
 < {"type":"draft","revision":2,"fingerprint":"2710a0fa6b33061bda51ad056d76b96b","clauses":[{"id":24,"number":"1","text":"Scope","references":[]},{"id":1,"number":"2","text":"A peer shall retry.","references":[]},{"id":2,"number":"3","text":"See [[2]].","references":["2"]}]}
 < {"type":"proposals","ready":[],"need_rework":[{"proposal":2,"author":"cat","title":"No retries","reason":"overlaps_accepted","because_of":1}]}
@@ -62,6 +62,8 @@ Each request gets one reply, in order, and a change is on disk before it's confi
 | `edit_draft` | `seen`, `changes` | The chair | `ok` |
 
 `seen` is the `fingerprint` of the text that you were looking at. For `accept`, that's the proposal's own preview or redline. With `builds_on`, it's the preview of that proposal. Otherwise it's the draft. If the text is different now, or you saw only a part that leaves changes out, the request is refused as `outdated`.
+
+An `accept` is also `outdated` unless it would accept just the `proposals` that the update listed, and the draft reads as it did for that update. A late revision that keeps the same text and `proposals` is still accepted. The other requests go only by the text, so they take the fingerprint of any update that showed it. A selection with nothing pending has the draft's fingerprint. Send a fingerprint back whole, and don't rely on its form.
 
 A refused request changes nothing, and gets an `error` with a `message` and one of these as its `code`: `bad_request`, `bad_token`, `bad_change`, `not_allowed`, `outdated`, `unknown_proposal`, `unknown_clause`, `closed`, `needs_rework`, `collision`, `too_large` or `try_later`. If the reply is `unconfirmed`, or none comes, the change may have been saved, so reconnect and look before you send it again. On a slow disk it may only show up a little later, as an update, and a `propose` that's sent twice makes two proposals.
 
@@ -110,7 +112,9 @@ These come unasked, between replies. Each replaces the last of its kind, and a s
 | `redline` | In place of `preview`, if the `select` had `"redline":true` | Just what would change, as under Redlines below |
 | `no_preview` | In place of either, while the selection can't be shown | A `code` and a `message` |
 
-The reasons for rework are `overlaps_accepted`, `overlaps_edit`, `base_needs_rework`, `base_revised` and `base_dropped`. A `revise` makes the proposal ready again.
+The reasons for rework are `overlaps_accepted`, `overlaps_edit`, `base_needs_rework`, `base_revised` and `base_dropped`. A `reason` says why the proposal was sent back, and isn't updated, so `base_needs_rework` stays even once the base has been accepted. A `revise` makes the proposal ready again.
+
+A proposal's `clauses` are those that its changes reword, remove or move, or insert something after or under. That leaves out their subclauses, and a move's new place.
 
 ### Parts
 
@@ -119,9 +123,10 @@ To preview just the section in hand, give `select` the number of a clause in the
 ```
 > {"type":"select","proposals":[1],"within":"1"}
 < {"type":"ok"}
-< {"type":"preview","proposals":[1],"fingerprint":"partial-2710a0fa6b33061bda51ad056d76b96b","within":"2","clauses":[{"id":1,"number":"2","text":"A peer shall retry.","references":[]}]}
+< {"type":"preview","proposals":[1],"fingerprint":"partial-2710a0fa6b33061bda51ad056d76b96b-ab043cf38fbb7ad42029be35c0fb244d-1","within":"2","clauses":[{"id":1,"number":"2","text":"A peer shall retry.","references":[]}]}
 ```
 
+- The number is looked up when the `select` arrives, so one that crosses a renumbering gets the clause that has that number by then.
 - Each `preview` on that connection then has that clause and its subclauses, just as the whole preview has them.
 - Its `within` is the clause's number in the preview, since the part follows its clause when that's renumbered or moved. If the preview lacks the clause, `within` is `"removed"` and `clauses` is empty.
 - If the rest of the preview reads just as the draft does, the `fingerprint` is the whole preview's, so the chair can accept from the part, and a member can build on it.
@@ -136,7 +141,7 @@ A `redline` compares the current draft with the selection's preview. It has the 
 ```
 > {"type":"select","proposals":[1],"redline":true}
 < {"type":"ok"}
-< {"type":"redline","proposals":[1],"fingerprint":"2710a0fa6b33061bda51ad056d76b96b","against":"ab043cf38fbb7ad42029be35c0fb244d","clauses":[{"id":24,"number":"1","added_by":1,"runs":[{"type":"added","text":"Scope","by":1}]},{"id":1,"was":"1","number":"2","runs":[{"type":"kept","text":"A peer "},{"type":"struck","text":"may","by":1},{"type":"added","text":"shall","by":1},{"type":"kept","text":" retry."}]}],"renumbered":[{"id":2,"was":"2","number":"3","references":["2"]}],"flagged":[]}
+< {"type":"redline","proposals":[1],"fingerprint":"2710a0fa6b33061bda51ad056d76b96b-ab043cf38fbb7ad42029be35c0fb244d-1","against":"ab043cf38fbb7ad42029be35c0fb244d","clauses":[{"id":24,"number":"1","added_by":1,"runs":[{"type":"added","text":"Scope","by":1}]},{"id":1,"was":"1","number":"2","runs":[{"type":"kept","text":"A peer "},{"type":"struck","text":"may","by":1},{"type":"added","text":"shall","by":1},{"type":"kept","text":" retry."}]}],"renumbered":[{"id":2,"was":"2","number":"3","references":["2"]}],"flagged":[]}
 ```
 
 | List | What's in it | Each entry has |
@@ -157,7 +162,7 @@ Subclauses that go with their parent are marked too. `moved_by` is for a clause 
 
 ### Limits
 
-A request can have 1 MiB and 500 changes, a title 300 bytes, and a selection 1,000 entries. Clauses nest 12 deep. A draft or a preview can have about 350,000 words. Each member can have 100 open proposals that add or take out about 90,000 words in all, and the group 300 with about 700,000.
+A request can have 1 MiB and 500 changes, a title 300 bytes, and a selection 1,000 entries. A request has 60 s to arrive, or the connection ends with no reply. Clauses nest 12 deep. A draft or a preview can have about 350,000 words. Each member can have 100 open proposals that add or take out about 90,000 words in all, and the group 300 with about 700,000.
 
 On four cores, an acceptance reached 50 screens with their own previews of a 100,000-word draft in 0.5 s. With 100 screens and the longest draft, it took 3 s and under 1 GB. On that draft, a preview of 299 proposals took 0.09 s, and their redline 0.13 s. A part is cut from the whole preview, so it takes the server about as long, though less is sent.
 
@@ -167,7 +172,10 @@ Inside the server, a text is a list of *tokens*: its words, references, headings
 
 ### Proved
 
-- **What the chair saw (rule 1).** If an acceptance succeeds, the draft is exactly that proposal's preview from just before. Every call checks that this preview has the fingerprint which the chair sent. That a different text has a different fingerprint is only tested.
+- **What the chair saw (rule 1).**
+  - If an acceptance succeeds, the draft is exactly that proposal's preview from just before. The proposal and the pending ones that it builds on are accepted, and no others.
+  - An update's fingerprint names its text, the draft that it started from and its proposals. Every acceptance is checked against all three.
+  - It names each text by a hash. That different texts have different hashes, and that a screen's fingerprint is made from what the screen is sent, is only tested.
 - **Either order (rule 2).**
   - Two proposals are listed as colliding if they, or pending ones that they build on, take the same token, and never otherwise. None collides with itself.
   - A selection has no preview if two of its proposals collide, or if one is neither ready nor accepted. Otherwise it has one, unless the text would be too long.
@@ -175,7 +183,7 @@ Inside the server, a text is a list of *tokens*: its words, references, headings
   - Accepting any one proposal of a compatible set leaves the set compatible, and its preview as it was. So accepting them all gives that text in any order, unless the limit on length refuses one.
 - **References (rule 3).** In a draft or a preview, a clause's `text` is its words, with each reference written as the number that its target is shown with, or as `[[removed]]` if the target isn't shown. Its `references` lists the same names. No two clauses share a number, and none has "removed" for one.
 - **Anchors (rule 4).**
-  - Every proposal, revision and edit is checked for the current fingerprint of the text that it applies to. It takes only tokens of that text.
+  - Every proposal, revision and edit is checked for a fingerprint that names the text which it applies to, as that is now. It takes only tokens of that text.
   - No two tokens share an id, and an id is never used again for another token.
   - Whenever a proposal is previewed or accepted, every token that it takes is there.
   - An acceptance or an edit sends back for rework the proposals that it overlaps, those that build on them, and no others.
@@ -186,7 +194,7 @@ Inside the server, a text is a list of *tokens*: its words, references, headings
   - No other code calls the functions that replace the draft, or accept, revise or drop a proposal.
 - **Redlines (rules 8 and 10).**
   - A selection has a redline whenever it has a preview, and the redline compares the current draft with exactly that preview.
-  - So by rule 1, accepting a proposal gives the text that its current redline leads to. Rule 10 is proved only that far. The chair can also accept from an earlier redline that leads to the same text, and if the draft has changed since, that can make changes which it didn't mark.
+  - So by rule 1, accepting a proposal from a redline, even an earlier one, starts from the text that the redline did, and gives the one that it led to.
   - A clause in `clauses` has its true numbers as `was` and `number`. Its kept and added runs are exactly its `text` in the preview. Its kept and struck runs are its wording in the draft, except that kept references have the preview's numbers.
   - A clause in `renumbered` has its true numbers and the preview's `references`, and its wording would read the same in both texts if they were numbered alike. One in neither list is the same in both.
   - `flagged` has each clause with a reference that the selection would newly flag as removed, and no others.
@@ -195,28 +203,32 @@ Inside the server, a text is a list of *tokens*: its words, references, headings
   - The chosen clause is the one that had the given number in the draft when the `select` arrived. Neither an update nor a refused `select` changes which it is.
   - `within` is that clause's number in the preview. If the preview lacks it, the part is empty and `"removed"`.
   - If a part has the whole preview's fingerprint, each clause of that preview is in the part or is just as in the draft, and no clause outside the part is removed.
+- **Numbers (rule 13).** Each number that's saved with a proposal is saved with the clause that had it in the text which the proposal was written against. Its entry in `numbers` has the number that this clause has in the draft, or none if the draft lacks it. Which numbers are listed, and in what order, is only tested.
+- **Plain wording (rule 14).** A `text` that's marked as plain is turned into words alone, with no references. That they spell it as written, and that the mark is passed on for each change, is only tested.
 
 ### Where the proofs stop
 
-- The proofs know a clause only by its id. That a moved clause keeps its id, and that a new one gets an id of its own, is only tested. So that much of rules 3, 8 and 12 isn't proved.
+- The proofs know a clause only by its id. That a moved clause keeps its id, and that a new one gets an id of its own, is only tested. So that much of rules 3, 8, 12 and 13 isn't proved.
 - Rules 2 and 4 rest on the saved proposals agreeing with each other and with the draft. A new server's do, and every command has to prove that it keeps them so, including any that's added later. Nothing checks that of the data as it's loaded, and the store is trusted to give back what was saved.
-- Rules 3, 8 and 12 rest on the saved draft's clauses matching its tokens. That's proved of the one function which makes or loads a draft.
+- Rules 3, 8, 12 and 13 rest on the saved draft's clauses matching its tokens, and rule 1 on its fingerprint having no dash. Both are proved of the one function which makes or loads a draft.
 - The proofs cover the calls that return. It isn't proved that a command ends, that it doesn't panic, or that every valid proposal or edit is taken.
 - The code between a connection and the proved functions is only tested. It finds who is asking and whether they're the chair, passes each request to its command, and puts the answers into replies and updates.
 
 ### Only tested
 
-- **Turning changes into patches:** that a change takes the words and places which its author named, that it puts in the wording and clauses which they wrote, and that `[[3.1]]` is tied to clause 3.1.
+- **Turning changes into patches:** where words end, that a change takes the words and places which its author named, that it puts in the wording and clauses which they wrote, and that `[[3.1]]` is tied to clause 3.1.
 - **The rest of what's shown:** that clauses are numbered 1, 1.1, 2 and so on, which `clauses` a proposal is listed with, and the `reason` and `because_of` for rework.
 - **The rest of a redline:** which proposal each mark names, that a moved clause is listed as moved, that no more is marked or listed than need be, how runs are ordered and joined, the order of the lists, and that a selection's order doesn't affect them (rule 9).
 - **The rest of a part:** that it does get the whole preview's fingerprint when nothing else changes, that a `partial-` one is refused, which `select` is refused, and that a screen is sent the part that it chose.
 - **Screens (rule 5), and crashes (rule 7),** along with sign-in, the protocol and the limits.
 
-Six kinds of test cover what isn't proved, besides the examples:
+Eight kinds of test cover what isn't proved, besides the examples:
 
-- Random meetings are compared with a separate, plain model. Their bundles have nested clauses, labels, empty wordings, and places that several changes fill or that one vacates. Valid ones have to succeed, and those whose changes overlap have to be refused.
+- Random meetings are compared with a separate, plain model. Their bundles have nested clauses, labels, plain and empty wordings, and places that several changes fill or that one vacates. Valid ones have to succeed, and those whose changes overlap have to be refused.
 - Every passage is struck from random wordings of brackets, words and references, and the result is compared with the text that was shown.
-- Redlines are compared with a model of their own in those meetings, and with the draft from before and after an acceptance. What they keep is also checked on random wordings that have joined words.
+- Splitting, quotations and redlines are compared with a model of where words end, on random numbers and contractions, whether those are saved as one token or as several.
+- Every preview, part and redline that a small random meeting has shown is tried on later acceptances, proposals and edits.
+- Redlines are compared with a model of their own in the random meetings, and with the draft from before and after an acceptance. What they keep is also checked on random wordings that have joined words.
 - Parts are compared with the model in those meetings too, along with whether they show all that changes.
-- The whole server runs on a simulated network and disk. There, random meetings with power failures compare each screen with the model, requests race each other, and each command is tried under crashes and disk failures.
+- The whole server runs on a simulated network and disk. There, random meetings with power failures compare each screen and each proposal's `numbers` with the model, requests race each other, and each command is tried under crashes and disk failures.
 - test/largest.py runs the built server at its limits.
