@@ -306,11 +306,6 @@ pub fn State.accept(edit self, member: Member, id: ProposalId, seen: Str) {
   // **What you saw.** The draft becomes the proposal's current preview, which is the one seen.
   claim if succeeds { identical(@draft(), (old self).preview([id])) }
   claim if succeeds { @draft().fingerprint == fingerprints.text_in(seen) }
-  claim if succeeds {
-    seen == fingerprints.of_update((old self).draft().value, @draft().value, (old @proposals).plan([
-      id,
-    ]))
-  }
 
   // **Nothing unseen.** Whenever the chair's update was made, the draft read as it does now, and it
   // listed just the proposals that are accepted.

@@ -229,6 +229,7 @@ pub proof fn fit_after_put(
     new_proposal_is_coherent(now, before, id, proposal, patch, plan)
   }
 
+  // Its tokens all have new ids, so it shares none with the text or another proposal.
   prove every token: TokenId {
     if now.adds(id, token) { later.has_given(token) and not ids.has_given(token) }
   }
