@@ -7,7 +7,7 @@ A TCP server for a standards working group. It keeps pending proposals attached 
     stet build
     TOKENS=cat:cat-example-token,ann:ann-example-token tmp/main --listen 127.0.0.1:7000 --chair cat
 
-`TOKENS` names the members. In real use, make each token from 16 random bytes. The draft and its proposals are saved in `data`, or in the folder that `--data` names. Don't swap or empty that folder while the server is running, or it may confirm a change that's then lost. Connections aren't encrypted, so outside a trusted network, use a TLS or SSH tunnel.
+A server holds one draft. `TOKENS` gives each member a token, and `--chair` names the one who chairs. In real use, make each token from 16 random bytes. The draft and its proposals are saved in `data`, or in the folder that `--data` names. Don't swap or empty that folder while the server is running, or it may confirm a change that's then lost. Connections aren't encrypted, so outside a trusted network, use a TLS or SSH tunnel.
 
 ## A short meeting
 
@@ -63,7 +63,7 @@ Each request gets one reply, in order, and a change is on disk before it's confi
 
 `seen` is the `fingerprint` of the text that you were looking at. For `accept`, that's the proposal's own preview or redline. With `builds_on`, it's the preview of that proposal. Otherwise it's the draft. If the text is different now, or you saw only a part that leaves changes out, the request is refused as `outdated`.
 
-An `accept` is also `outdated` unless it would accept just the `proposals` that the update listed, and the draft reads as it did for that update. A late revision that keeps the same text and `proposals` is still accepted. The other requests go only by the text, so they take the fingerprint of any update that showed it. A selection with nothing pending has the draft's fingerprint. Send a fingerprint back whole, and don't rely on its form.
+Accepting a proposal also accepts the pending ones that it builds on, since its preview shows them. An `accept` is `outdated` unless it would accept just the `proposals` that the update listed, and the draft reads as it did for that update. A late revision that keeps the same text and `proposals` is still accepted. The other requests go only by the text, so they take the fingerprint of any update that showed it. A selection with nothing pending has the draft's fingerprint. Send a fingerprint back whole, and don't rely on its form.
 
 A refused request changes nothing, and gets an `error` with a `message` and one of these as its `code`: `bad_request`, `bad_token`, `bad_change`, `not_allowed`, `outdated`, `unknown_proposal`, `unknown_clause`, `closed`, `needs_rework`, `collision`, `too_large` or `try_later`. If the reply is `unconfirmed`, or none comes, the change may have been saved, so reconnect and look before you send it again. On a slow disk it may only show up a little later, as an update, and a `propose` that's sent twice makes two proposals.
 
@@ -132,7 +132,7 @@ To preview just the section in hand, give `select` the number of a clause in the
 - If the rest of the preview reads just as the draft does, the `fingerprint` is the whole preview's, so the chair can accept from the part, and a member can build on it.
 - Otherwise there are changes that the part doesn't show, even if they're only new numbers. The `fingerprint` then begins with `partial-`, and is refused as `outdated`. To accept or build on that text, select it whole or as a redline. Above, proposal 1 also adds a clause and renumbers another.
 - A number that no clause of the draft has is refused as `unknown_clause`, unless the selection is refused anyway, or is `[]`. A refused `select` keeps the earlier part, and one without `within` goes back to the whole text.
-- A `within` that isn't a string, or that comes with `"redline":true`, is a `bad_request`.
+- A `within` that isn't a string, or that comes with `"redline":true`, is a `bad_request`, even if the selection is `[]`.
 
 ### Redlines
 
@@ -166,6 +166,8 @@ A request can have 1 MiB and 500 changes, a title 300 bytes, and a selection 1,0
 
 On four cores, an acceptance reached 50 screens with their own previews of a 100,000-word draft in 0.5 s. With 100 screens and the longest draft, it took 3 s and under 1 GB. On that draft, a preview of 299 proposals took 0.09 s, and their redline 0.13 s. A part is cut from the whole preview, so it takes the server about as long, though less is sent.
 
+Each edit of the longest draft adds about 14 MB to the data folder. In 300 such edits it reached 2.4 GB before the server compacted it.
+
 ## What's proved, and what's tested
 
 Inside the server, a text is a list of *tokens*: its words, references, headings and the places between clauses. A proposal is a *patch*, which *takes* certain tokens and puts others in their place. Every token and every clause has an id. The rules are numbered as in NOTES.md.
@@ -192,25 +194,25 @@ Inside the server, a text is a list of *tokens*: its words, references, headings
   - Accepting, rejecting and editing succeed only for the chair, and revising and withdrawing only for the author. Proposing or revising saves the member who asked as the author.
   - Proposing, revising, withdrawing and rejecting leave the draft as it was.
   - No other code calls the functions that replace the draft, or accept, revise or drop a proposal.
-- **Redlines (rules 8 and 10).**
+- **Redlines (rules 1 and 8).**
   - A selection has a redline whenever it has a preview, and the redline compares the current draft with exactly that preview.
   - So by rule 1, accepting a proposal from a redline, even an earlier one, starts from the text that the redline did, and gives the one that it led to.
   - A clause in `clauses` has its true numbers as `was` and `number`. Its kept and added runs are exactly its `text` in the preview. Its kept and struck runs are its wording in the draft, except that kept references have the preview's numbers.
   - A clause in `renumbered` has its true numbers and the preview's `references`, and its wording would read the same in both texts if they were numbered alike. One in neither list is the same in both.
   - `flagged` has each clause with a reference that the selection would newly flag as removed, and no others.
-- **Parts (rules 1, 11 and 12).**
+- **Parts (rules 1 and 9).**
   - A part has the chosen clause and those numbered under it, such as 2, 2.1 and 2.1.1, and no others. They're just as in the whole preview, and in the same order.
   - The chosen clause is the one that had the given number in the draft when the `select` arrived. Neither an update nor a refused `select` changes which it is.
   - `within` is that clause's number in the preview. If the preview lacks it, the part is empty and `"removed"`.
   - If a part has the whole preview's fingerprint, each clause of that preview is in the part or is just as in the draft, and no clause outside the part is removed.
-- **Numbers (rule 13).** Each number that's saved with a proposal is saved with the clause that had it in the text which the proposal was written against. Its entry in `numbers` has the number that this clause has in the draft, or none if the draft lacks it. Which numbers are listed, and in what order, is only tested.
-- **Plain wording (rule 14).** A `text` that's marked as plain is turned into words alone, with no references. That they spell it as written, and that the mark is passed on for each change, is only tested.
+- **Numbers (rule 10).** Each number that's saved with a proposal is saved with the clause that had it in the text which the proposal was written against. Its entry in `numbers` has the number that this clause has in the draft, or none if the draft lacks it. Which numbers are listed, and in what order, is only tested.
+- **Plain wording (rule 11).** A `text` that's marked as plain is turned into words alone, with no references. That they spell it as written, and that the mark is passed on for each change, is only tested.
 
 ### Where the proofs stop
 
-- The proofs know a clause only by its id. That a moved clause keeps its id, and that a new one gets an id of its own, is only tested. So that much of rules 3, 8, 12 and 13 isn't proved.
+- The proofs know a clause only by its id. That a moved clause keeps its id, and that a new one gets an id of its own, is only tested. So that much of rules 3, 8, 9 and 10 isn't proved.
 - Rules 2 and 4 rest on the saved proposals agreeing with each other and with the draft. A new server's do, and every command has to prove that it keeps them so, including any that's added later. Nothing checks that of the data as it's loaded, and the store is trusted to give back what was saved.
-- Rules 3, 8, 12 and 13 rest on the saved draft's clauses matching its tokens, and rule 1 on its fingerprint having no dash. Both are proved of the one function which makes or loads a draft.
+- Rules 3, 8, 9 and 10 rest on the saved draft's clauses matching its tokens, and rule 1 on its fingerprint having no dash. Both are proved of the one function which makes or loads a draft.
 - The proofs cover the calls that return. It isn't proved that a command ends, that it doesn't panic, or that every valid proposal or edit is taken.
 - The code between a connection and the proved functions is only tested. It finds who is asking and whether they're the chair, passes each request to its command, and puts the answers into replies and updates.
 
@@ -218,7 +220,7 @@ Inside the server, a text is a list of *tokens*: its words, references, headings
 
 - **Turning changes into patches:** where words end, that a change takes the words and places which its author named, that it puts in the wording and clauses which they wrote, and that `[[3.1]]` is tied to clause 3.1.
 - **The rest of what's shown:** that clauses are numbered 1, 1.1, 2 and so on, which `clauses` a proposal is listed with, and the `reason` and `because_of` for rework.
-- **The rest of a redline:** which proposal each mark names, that a moved clause is listed as moved, that no more is marked or listed than need be, how runs are ordered and joined, the order of the lists, and that a selection's order doesn't affect them (rule 9).
+- **The rest of a redline:** which proposal each mark names, that a moved clause is listed as moved, that no more is marked or listed than need be, how runs are ordered and joined, the order of the lists, and that a selection's order doesn't affect them (rule 2).
 - **The rest of a part:** that it does get the whole preview's fingerprint when nothing else changes, that a `partial-` one is refused, which `select` is refused, and that a screen is sent the part that it chose.
 - **Screens (rule 5), and crashes (rule 7),** along with sign-in, the protocol and the limits.
 
