@@ -9,7 +9,7 @@ import server/scenarios {
 import ./changes { Change }
 import ./fingerprints
 import ./helpers {
-  clause, excerpt_sample, insert, lines_of, redline_sample, remove, reword, rewrite, sample,
+  clause, excerpt_sample, insert, lines_of, move, redline_sample, remove, reword, rewrite, sample,
   sample_text,
 }
 import ./model { Line }
@@ -459,6 +459,21 @@ test "a refused selection keeps the earlier form" {
   })
 }
 
+test "a run of Chinese letters is struck and marked whole" {
+  with_server(() => {
+    request = edit_draft(open_meeting(excerpt_sample()), [rewrite("1", "对端可以重试。")])
+    seen = fingerprint(send("cat", request), "draft")
+    _ = receive("ann")
+    expect codes(send("ann", propose(seen, reword("1", "可以", "必须")))) == ["bad_change"]
+
+    _ = send("ann", propose(seen, reword("1", "对端可以重试", "对端必须重试")))
+    expect latest(send("ann", select_redline([1])), "redline").contains(
+      `"runs":[{"type":"struck","text":"对端可以重试","by":1},`
+        + `{"type":"added","text":"对端必须重试","by":1},{"type":"kept","text":"。"}]`
+    )
+  })
+}
+
 // ## Parts
 
 // Returns the latest preview's `within`, and its clauses.
@@ -674,6 +689,80 @@ test "a late revision that keeps the text and the proposals is still accepted" {
   })
 }
 
+test "an earlier update serves again once the draft is put back as it read" {
+  with_server(() => {
+    var seen = propose_shall()
+    request = accept(1, fingerprint(send("cat", select([1])), "preview"))
+    seen = fingerprint(send("cat", edit_draft(seen, [reword("4", "Annex", "Appendix")])), "draft")
+    expect codes(send("cat", request)) == ["outdated"]
+
+    _ = send("cat", edit_draft(seen, [reword("4", "Appendix", "Annex")]))
+    expect kinds(send("cat", request))[0] == "ok"
+  })
+}
+
+test "an earlier update no longer serves once one of its proposals has been accepted" {
+  with_server(() => {
+    _ = propose_shall()
+    base = fingerprint(send("bob", select([1])), "preview")
+    _ = send("bob", build_on(1, base, [reword("4", "Annex", "Appendix")]))
+    earlier = send("cat", select([2]))
+    expect latest(earlier, "preview").contains(`"proposals":[1,2],`)
+
+    accept_from_preview(1)
+    expect codes(send("cat", accept(2, fingerprint(earlier, "preview")))) == ["outdated"]
+
+    fresh = send("cat", select([2]))
+    expect latest(fresh, "preview").contains(`"proposals":[2],`)
+    expect text_in(fresh, "preview") == text_in(earlier, "preview")
+    expect kinds(send("cat", accept(2, fingerprint(fresh, "preview"))))[0] == "ok"
+  })
+}
+
+// ## Proposals
+
+fn build_on(base: Int, seen: Str, changes: [Change]) -> Text {
+  json.encode_deep(Request.propose(Submission { title: "T", builds_on: base, seen, changes }))
+}
+
+fn accept_from_preview(proposal: Int) {
+  shown = fingerprint(send("cat", select([proposal])), "preview")
+  expect kinds(send("cat", accept(proposal, shown)))[0] == "ok"
+}
+
+test "a proposal keeps its reason for rework, whatever becomes of the wording or its base" {
+  with_server(() => {
+    var seen = propose_shall()
+    base = fingerprint(send("bob", select([1])), "preview")
+    _ = send("bob", build_on(1, base, [reword("2", "shall", "must")]))
+    for (strike, text) in [("may", "can"), ("can", "may")] {
+      seen = fingerprint(send("cat", edit_draft(seen, [reword("2", strike, text)])), "draft")
+    }
+
+    first = `{"proposal":1,"author":"ann","title":"T","reason":"overlaps_edit"}`
+    second = `{"proposal":2,"author":"bob","title":"T","reason":"base_needs_rework","because_of":1}`
+    expect latest(receive("bob"), "proposals").ends_with("\"need_rework\":[{first},{second}]}")
+
+    _ = send("ann", revise(1, seen, [reword("2", "may", "shall")]))
+    accept_from_preview(1)
+    expect latest(receive("bob"), "proposals").ends_with("\"need_rework\":[{second}]}")
+  })
+}
+
+test "a subclause is moved out and its parent removed by two proposals, and not by one" {
+  with_server(() => {
+    seen = open_meeting(excerpt_sample())
+    expect codes(send("ann", propose_all(seen, [move("2.1", "4"), remove("2")]))) == ["bad_change"]
+
+    _ = send("ann", propose(seen, move("2.1", "4")))
+    base = fingerprint(send("ann", select([1])), "preview")
+    _ = send("ann", build_on(1, base, [remove("2")]))
+    accept_from_preview(2)
+    expect text_in(receive("bob"), "draft")
+      == "1 Scope | 2 See [[removed]]. | 3 Annex | 4 Log it, as [[1]] says."
+  })
+}
+
 // ## Numbers
 
 fn numbers_of(proposal: Int, connection: Str = "bob") -> Text {
@@ -714,6 +803,40 @@ test "a proposal's numbers were those of its base's preview" {
 
     _ = send("cat", accept(1, base))
     expect numbers_of(2) == `[{"was":"1","number":"1"},{"was":"3","number":"3"}]`
+  })
+}
+
+test "a clause that a revised base adds again isn't the one that was named" {
+  with_server(() => {
+    (seen, terms) = (open_meeting(excerpt_sample()), insert("0", [clause("Terms")]))
+    _ = send("ann", propose(seen, terms))
+    base = fingerprint(send("bob", select([1])), "preview")
+    _ = send("bob", build_on(1, base, [reword("1", "Terms", "Definitions")]))
+    _ = send("ann", revise(1, seen, [terms]))
+    accept_from_preview(1)
+
+    lines = receive("bob")
+    expect text_in(lines, "draft").starts_with("1 Terms | 2 Scope |")
+    expect latest(lines, "proposals").ends_with(`"reason":"base_revised","because_of":1}]}`)
+    expect status_of(2) == "needs_rework" and numbers_of(2) == `[{"was":"1"}]`
+  })
+}
+
+test "a move that's sent twice collides with itself, and has its new place only in `numbers`" {
+  with_server(() => {
+    request = propose(open_meeting(excerpt_sample()), move("2", "4"))
+    for id in [1, 2] {
+      expect send("ann", request)[0] == `{"type":"proposed","proposal":` + "{id}}"
+    }
+
+    expect latest(receive("bob"), "proposals")
+      == `{"type":"proposals","ready":[`
+        + `{"proposal":1,"author":"ann","title":"T","version":1,"clauses":["2"],"collides_with":[2]},`
+        + `{"proposal":2,"author":"ann","title":"T","version":1,"clauses":["2"],"collides_with":[1]}`
+        + `],"need_rework":[]}`
+    for id in [1, 2] {
+      expect numbers_of(id) == `[{"was":"2","number":"2"},{"was":"4","number":"4"}]`
+    }
   })
 }
 
