@@ -23,7 +23,7 @@ data Sight {
 
 test "an update's fingerprint vouches for just what the update showed" (seed: u64) {
   var rng = random.new(seed), state = State(), sights = Set<Sight>()
-  state.edit_draft(chair, state.draft().fingerprint, [insert("0", [clause("A"), clause("A")])])
+  state.edit_draft(chair, state.draft().hash, [insert("0", [clause("A"), clause("A")])])
   for _ in 0..proposal_count { _ = state.propose(chair, make_up(state, none, edit rng)) }
   for _ in 0..8 {
     sights.extend(look_around(state))
@@ -80,12 +80,7 @@ fn with_status(state: State, status: Str) -> List<ProposalId> {
 fn look_around(state: State) -> List<Sight> {
   draft = state.draft()
   var sights: List<Sight> = [
-    Sight {
-      fingerprint: draft.fingerprint,
-      proposals: [],
-      draft: draft.clauses,
-      text: draft.clauses,
-    },
+    Sight { fingerprint: draft.hash, proposals: [], draft: draft.clauses, text: draft.clauses },
   ]
   selections: List<List<ProposalId>> = [[1], [2], [3], [1, 2], [3, 1], [3, 2], [2, 3, 1]]
   for proposals in selections {
@@ -139,6 +134,6 @@ fn make_up(state: State, base: ProposalId?, edit rng: random.Rng) -> Submission 
   numbers = ["1", "2", "1 2"][rng.below(3)]
   changes = numbers.split(' ').map(number => rewrite(number, ["A", "B"][rng.below(2)]))
   var submission = Submission { title: "T", builds_on: base, seen: "", changes }
-  submission.seen = state.preview(submission.bases()).fingerprint
+  submission.seen = state.preview(submission.bases()).hash
   submission
 }

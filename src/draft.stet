@@ -16,7 +16,7 @@ pub data Clause is Json {
 pub type Draft {
   pub readonly tokens: List<Token>,
   pub readonly clauses: List<Clause>,
-  pub readonly fingerprint: Text,  // A client sends this back to say which text it has seen.
+  pub readonly hash: Text,  // of the clauses, so it says just how the text reads
   numbers: Map<ClauseId, Text>,
 }
 
@@ -27,7 +27,7 @@ pub Draft is StandIn {
 
 pub fn Draft.new(take text: List<Token>) -> Draft {
   claim result.tokens == old text
-  claim result.shows_its_tokens(), result.has_bare_fingerprint()
+  claim result.shows_its_tokens(), result.has_bare_hash()
 
   // **References.** A reference shows the number that its clause is shown with, or else is flagged.
   claim every clause in result.clauses { name_of(clause.id, result.numbers) == clause.number }
@@ -57,8 +57,8 @@ pub fn Draft.new(take text: List<Token>) -> Draft {
     start_is_silent(clause, text, numbers)
   }
 
-  fingerprint = codec.hex(sha256.sha256(json.encode(clauses))[..16])
-  Draft { tokens: text, clauses, fingerprint, numbers }
+  hash = codec.hex(sha256.sha256(json.encode(clauses))[..16])
+  Draft { tokens: text, clauses, hash, numbers }
 }
 
 pub fn Draft.empty() -> Draft { Draft([Token { id: TokenId(0), content: :gap(1) }]) }
@@ -188,7 +188,7 @@ pub spec fn Draft.shows_its_tokens(self) -> Bool {
 }
 
 // Every Draft has, too. An update's fingerprint uses a dash to set its parts apart.
-pub spec fn Draft.has_bare_fingerprint(self) -> Bool { not @fingerprint.bytes.has('-') }
+pub spec fn Draft.has_bare_hash(self) -> Bool { not @hash.bytes.has('-') }
 
 // Whether a clause shows these words, with each reference named as its target is among `shown`.
 spec fn is_written(clause: Clause, words: [Token], shown: [Clause]) -> Bool {

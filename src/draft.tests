@@ -17,11 +17,11 @@ test "a wording belongs to its clause wherever it is in the list" {
   near = draft_of([:heading(a, 1), :start(a), :word("A"), :heading(b, 1), :start(b), :word("B")])
   far = draft_of([:start(b), :word("B"), :heading(a, 1), :heading(b, 1), :start(a), :word("A")])
   expect far.clauses.map(it => it.text) == ["A", "B"]
-  expect far.fingerprint == near.fingerprint
-  expect far.fingerprint != Draft.empty().fingerprint
+  expect far.hash == near.hash
+  expect far.hash != Draft.empty().hash
 }
 
-test "the fingerprint changes with anything that a screen is shown" {
+test "the hash changes with anything that a screen is shown" {
   (a, b) = (ClauseId(1), ClauseId(2))
   drafts = [
     draft_of([:heading(a, 1), :heading(b, 1), :start(a), :start(b)]),
@@ -32,5 +32,5 @@ test "the fingerprint changes with anything that a screen is shown" {
     draft_of([:heading(a, 1), :heading(b, 1), :start(a), :start(b), :word("[[2]]")]),
   ]
 
-  expect Set.of(drafts.map(it => it.fingerprint)).size == drafts.size
+  expect Set.of(drafts.map(it => it.hash)).size == drafts.size
 }

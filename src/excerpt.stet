@@ -5,7 +5,7 @@ import ./proposals { ProposalId }
 import ./tokens { ClauseId }
 import ./wording
 
-// No text's fingerprint begins with this, since those are hexadecimal.
+// No text's hash begins with this, since those are hexadecimal.
 pub const partial_mark = "partial-"
 
 pub data Excerpt {

@@ -9,8 +9,8 @@ const chair = Member { name: "cat", is_chair: true }
 // Returns the sample draft, with these changes as proposal 1.
 fn meeting(changes: [Change]) -> State {
   var state = State()
-  state.edit_draft(chair, state.draft().fingerprint, [excerpt_sample()])
-  _ = state.propose(chair, Submission { title: "T", seen: state.draft().fingerprint, changes })
+  state.edit_draft(chair, state.draft().hash, [excerpt_sample()])
+  _ = state.propose(chair, Submission { title: "T", seen: state.draft().hash, changes })
   state
 }
 
@@ -91,7 +91,7 @@ test "nor if the part's own changes renumber or flag the rest" {
   expect not can_accept_from("3", [move("3", "4")])
 
   var state = meeting([remove("4")])
-  state.edit_draft(chair, state.draft().fingerprint, [reword("3", "[[2]]", "[[4]]")])
+  state.edit_draft(chair, state.draft().hash, [reword("3", "[[2]]", "[[4]]")])
   expect excerpt_of(state, "4").fingerprint != fingerprint_of(state, [1])
 }
 

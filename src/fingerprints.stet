@@ -1,4 +1,4 @@
-// A text's fingerprint says only how it reads. An acceptance does more than give a text, so the
+// A text's hash says only how it reads. An acceptance does more than give a text, so the
 // fingerprint of a preview, a part or a redline goes on to name the draft that it started from,
 // and its proposals, as in TEXT-DRAFT-1.2.
 import ./draft { Draft }
@@ -6,20 +6,20 @@ import ./proposals { ProposalId }
 
 // `proposals` are the pending ones that went into the preview, in any order.
 pub fn of_update(draft: Draft, preview: Draft, proposals: [ProposalId]) -> Text {
-  claim if preview.has_bare_fingerprint() { text_in(result) == preview.fingerprint }
-  claim if draft.has_bare_fingerprint() and preview.has_bare_fingerprint() {
-    (proposals.is_empty() or draft_in(result) == draft.fingerprint)
+  claim if preview.has_bare_hash() { text_in(result) == preview.hash }
+  claim if draft.has_bare_hash() and preview.has_bare_hash() {
+    (proposals.is_empty() or draft_in(result) == draft.hash)
       and every id: ProposalId { proposals_in(result).has(id) == proposals.has(id) }
   }
 
-  if proposals.is_empty() { return preview.fingerprint }
+  if proposals.is_empty() { return preview.hash }
   ids = proposals.sorted()
   listed = ids.map(id => "{id}").join(".")
   proof list_reads_back(ids)
-  "{preview.fingerprint}-{draft.fingerprint}-{listed}"
+  "{preview.hash}-{draft.hash}-{listed}"
 }
 
-// Returns the fingerprint of just the text that an update showed.
+// Returns the hash of the text that an update showed.
 pub fn text_in(fingerprint: Str) -> Str { fingerprint.cut('-').0 }
 
 // ## For claims

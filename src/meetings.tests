@@ -79,7 +79,7 @@ fn Trial.compare_selection(edit self) {
   for id in selection {
     if later.proposals.get(id).status is not :accepted {
       (before, (shown, own)) = (later.draft(), later.redline([id]))
-      expect shown.fingerprint == later.preview([id]).fingerprint
+      expect shown.hash == later.preview([id]).hash
       later.accept(chair, id, fingerprint_of(later, [id]))
       expect_to_lead(own, before.clauses, later.draft().clauses)
     }

@@ -47,7 +47,7 @@ pub data Proposal {
 pub data Submission {
   title: Title,
   builds_on: ProposalId? = none,
-  seen: Text,  // the fingerprint of the text whose numbers and words the changes use
+  seen: Text,  // the fingerprint of an update that showed the text which the changes apply to
   changes: Bundle,
 }
 

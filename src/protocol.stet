@@ -96,8 +96,8 @@ pub data Preview {
 
 pub data RedlineUpdate {
   proposals: List<ProposalId>,
-  fingerprint: Text,  // the preview's
-  against: Text,      // the draft's
+  fingerprint: Text,  // the same as a whole preview's
+  against: Text,      // the same as the draft update's
   lists: format.Flat<Redline>,
 }
 

@@ -13,13 +13,11 @@ fn meeting() -> State {
   state
 }
 
-fn State.edit_now(edit self, changes: [Change]) {
-  @edit_draft(chair, @draft().fingerprint, changes)
-}
+fn State.edit_now(edit self, changes: [Change]) { @edit_draft(chair, @draft().hash, changes) }
 
 fn State.submit(edit self, changes: [Change], builds_on: ProposalId? = none) {
   var submission = Submission { title: "A proposal", builds_on, seen: "", changes }
-  submission.seen = @preview(submission.bases()).fingerprint
+  submission.seen = @preview(submission.bases()).hash
   _ = @propose(chair, submission)
 }
 
@@ -173,7 +171,7 @@ test "a proposal can build on one with a higher number" {
   var state = meeting()
   state.submit([remove("1")])
   state.submit([move("4", "0")])
-  seen = state.preview([2]).fingerprint
+  seen = state.preview([2]).hash
   state.revise(chair, 1, Submission { title: "T", builds_on: 2, seen, changes: [move("1", "4")] })
   expect state.lines([1, 2]) == ["4 to 4, moved by 1: (Annex)"]
 }

@@ -5,7 +5,7 @@ pub type Code =
   | bad_token
   | bad_change  // A change doesn't fit the text that it was written against.
   | not_allowed
-  | outdated  // The text isn't the one whose fingerprint was sent.
+  | outdated  // Things aren't as they were for the update whose fingerprint was sent.
   | unknown_proposal
   | unknown_clause
   | closed  // The proposal has been accepted, rejected or withdrawn.

@@ -185,7 +185,7 @@ fn Room.compare(edit self, member: Str) {
   expect draft.revision == @revision
 
   // The Trial's State has had no restarts, so this shows that they don't disturb the clauses' ids.
-  expect draft.fingerprint == @trial.state.draft().fingerprint
+  expect draft.fingerprint == @trial.state.draft().hash
 
   @compare_list(display.list else panic("the proposals are sent at sign-in"))
   if not display.selection.is_empty() { @compare_preview(display) }
@@ -234,7 +234,7 @@ fn Room.compare_preview(self, display: Display) {
       expect describe(shown.lists.value) == expected_lines(@trial.model, selection)
       expect Set.of(shown.proposals) == Set.of(selection.flat_map(id => @trial.model.chain(id)))
       expect shown.fingerprint == fingerprint_of(@trial.state, selection)
-      expect shown.against == @trial.state.draft().fingerprint
+      expect shown.against == @trial.state.draft().hash
     }
     some(:no_preview(refusal)) => expect @trial.obstacle(selection) == refusal.code
     else => panic("a selection is answered in the form that was asked for")

@@ -82,11 +82,7 @@ pub fn Screen.catch_up(self, state: State) -> (Screen, Text) {
 
 fn draft_update(state: State) -> Update {
   draft = state.draft()
-  :draft(DraftUpdate {
-    revision: state.revision,
-    fingerprint: draft.fingerprint,
-    clauses: draft.clauses,
-  })
+  :draft(DraftUpdate { revision: state.revision, fingerprint: draft.hash, clauses: draft.clauses })
 }
 
 fn proposal_list(state: State) -> Update {
@@ -162,7 +158,7 @@ fn redline_update(state: State, selection: [ProposalId]) -> Update {
   :redline(RedlineUpdate {
     proposals: plan,
     fingerprint: fingerprints.of_update(state.draft().value, preview.value, plan),
-    against: state.draft().fingerprint,
+    against: state.draft().hash,
     lists: format.Flat { value: redline },
   })
 }

@@ -62,9 +62,9 @@ pub fn State.draft(self) -> Frozen<Draft> {
   @drafts.get(@revision) else panic("the current revision is kept")
 }
 
-// Changes the draft without a proposal. `seen` is the fingerprint of the text that the chair saw.
+// Changes the draft without a proposal. `seen` is the fingerprint of the chair's update.
 pub fn State.edit_draft(edit self, member: Member, seen: Str, changes: [Change]) {
-  claim if succeeds { fingerprints.text_in(seen) == (old self).draft().fingerprint }
+  claim if succeeds { fingerprints.text_in(seen) == (old self).draft().hash }
   claim if succeeds and (old self).is_sound() { @follows(old self) }
   claim if succeeds { member.is_chair }
 
@@ -101,7 +101,7 @@ fn State.set_draft(edit self, take draft: Frozen<Draft>) {
 
 fn amend(base: Draft, patches: [Frozen<Patch>]) -> Frozen<Draft> {
   claim if succeeds { result.tokens == patched_in_turn(base.tokens, patches) }
-  claim if succeeds { result.has_bare_fingerprint() }
+  claim if succeeds { result.has_bare_hash() }
   claim fails == is_too_long(patched_in_turn(base.tokens, patches))
 
   text = apply_all(base.tokens, patches)
@@ -114,7 +114,7 @@ fn check_chair(member: Member) {
 }
 
 fn check_seen(draft: Draft, seen: Str) {
-  if draft.fingerprint == fingerprints.text_in(seen) { return }
+  if draft.hash == fingerprints.text_in(seen) { return }
   if seen.starts_with(partial_mark) {
     fail Refusal(
       :outdated,
@@ -138,7 +138,7 @@ pub fn State.preview(self, selection: [ProposalId]) -> Frozen<Draft> {
   }
 
   claim if succeeds {
-    result.has_bare_fingerprint() or @proposals.plan(selection).is_empty()
+    result.has_bare_hash() or @proposals.plan(selection).is_empty()
   }
 
   // **Any compatible set.** Only the limit on length can stop its preview.
@@ -179,7 +179,7 @@ pub fn State.propose(edit self, member: Member, submission: Submission) -> Propo
   }
 
   claim if succeeds {
-    fingerprints.text_in(submission.seen) == (old self).preview(submission.bases()).fingerprint
+    fingerprints.text_in(submission.seen) == (old self).preview(submission.bases()).hash
   }
 
   claim if succeeds and (old self).is_sound() { @follows(old self) }
@@ -205,7 +205,7 @@ pub fn State.revise(edit self, member: Member, id: ProposalId, submission: Submi
   }
 
   claim if succeeds {
-    fingerprints.text_in(submission.seen) == (old self).preview(submission.bases()).fingerprint
+    fingerprints.text_in(submission.seen) == (old self).preview(submission.bases()).hash
   }
 
   claim if succeeds and (old self).is_sound() { @follows(old self) }
@@ -263,7 +263,7 @@ fn State.prepare(
 ) -> (Proposal, Patch, Original) {
   claim identical(self, State { ..old self, ids: @ids }) and @ids.follows(old @ids)
   claim if succeeds {
-    fingerprints.text_in(submission.seen) == (old self).preview(submission.bases()).fingerprint
+    fingerprints.text_in(submission.seen) == (old self).preview(submission.bases()).hash
   }
 
   claim if succeeds {
@@ -305,12 +305,12 @@ pub fn State.accept(edit self, member: Member, id: ProposalId, seen: Str) {
 
   // **What you saw.** The draft becomes the proposal's current preview, which is the one seen.
   claim if succeeds { identical(@draft(), (old self).preview([id])) }
-  claim if succeeds { @draft().fingerprint == fingerprints.text_in(seen) }
+  claim if succeeds { @draft().hash == fingerprints.text_in(seen) }
 
   // **Nothing unseen.** Whenever the chair's update was made, the draft read as it does now, and it
   // listed just the proposals that are accepted.
-  claim if succeeds and (old self).draft().has_bare_fingerprint() {
-    fingerprints.draft_in(seen) == (old self).draft().fingerprint and every it: ProposalId {
+  claim if succeeds and (old self).draft().has_bare_hash() {
+    fingerprints.draft_in(seen) == (old self).draft().hash and every it: ProposalId {
       fingerprints.proposals_in(seen).has(it) == (old @proposals).plan([id]).has(it)
     }
   }

@@ -15,21 +15,14 @@ fn meeting() -> State {
   state
 }
 
-fn State.edit_now(edit self, changes: [Change]) {
-  @edit_draft(chair, @draft().fingerprint, changes)
-}
+fn State.edit_now(edit self, changes: [Change]) { @edit_draft(chair, @draft().hash, changes) }
 
 fn State.submit(edit self, changes: [Change], member: Member = ann) -> ProposalId {
-  @propose(member, Submission { title: "A proposal", seen: @draft().fingerprint, changes })
+  @propose(member, Submission { title: "A proposal", seen: @draft().hash, changes })
 }
 
 fn State.build_on(edit self, base: ProposalId, changes: [Change]) -> ProposalId {
-  @propose(ann, Submission {
-    title: "More",
-    builds_on: base,
-    seen: @preview([base]).fingerprint,
-    changes,
-  })
+  @propose(ann, Submission { title: "More", builds_on: base, seen: @preview([base]).hash, changes })
 }
 
 fn State.open_statuses(self) -> List<Status> { @proposals.open().map(row => row.1.status) }
@@ -131,7 +124,7 @@ test "only the chair accepts, only once, and only the preview that's current" {
   other = state.submit([rewrite("3", "X")])
   earlier = fingerprint_of(state, [id])
   state.edit_now([remove("1")])
-  for seen in [earlier, state.draft().fingerprint, fingerprint_of(state, [id, other])] {
+  for seen in [earlier, state.draft().hash, fingerprint_of(state, [id, other])] {
     expect state.accept(chair, id, seen) fails Refusal { code: :outdated, .. }
   }
 
@@ -196,12 +189,7 @@ test "a proposal shares its base's collisions and its rework" {
 }
 
 fn State.revision_on(self, base: ProposalId, change: Change) -> Submission {
-  Submission {
-    title: "Again",
-    builds_on: base,
-    seen: @preview([base]).fingerprint,
-    changes: [change],
-  }
+  Submission { title: "Again", builds_on: base, seen: @preview([base]).hash, changes: [change] }
 }
 
 test "a revision replaces a proposal, and sends back those that build on it" {
@@ -252,12 +240,12 @@ test "changes are refused unless they were written against the text that they'd 
   var state = meeting_with_chain()
   id = state.submit([rewrite("1", "Purpose")])
   builds_on: ProposalId? = each(none, 1, 2)
-  earlier = state.preview(if builds_on is some(base) { [base] } else { [] }).fingerprint
+  earlier = state.preview(if builds_on is some(base) { [base] } else { [] }).hash
   state.edit_now([reword("2.1", "may", "shall")])
 
   texts = [state.draft(), state.preview([1]), state.preview([2])]
-  current = texts[builds_on else 0].fingerprint
-  for seen in texts.map(text => text.fingerprint) + [earlier, ""] {
+  current = texts[builds_on else 0].hash
+  for seen in texts.map(text => text.hash) + [earlier, ""] {
     submission = Submission { title: "T", builds_on, seen, changes: [remove("2")] }
     var trial = copy state
     if seen == current {
