@@ -1,12 +1,8 @@
 // One part of a preview: a clause and its subclauses.
 import ./draft { Clause, Draft }
-import ./fingerprints
-import ./proposals { ProposalId }
+import ./fingerprints { Amendment }
 import ./tokens { ClauseId }
 import ./wording
-
-// No text's hash begins with this, since those are hexadecimal.
-pub const partial_mark = "partial-"
 
 pub data Excerpt {
   fingerprint: Text,
@@ -16,44 +12,46 @@ pub data Excerpt {
 
 // Sending a fingerprint back says "I've seen this text". A screen has the draft and this part, so
 // it's only given the preview's fingerprint if those two show all of the preview between them.
-pub fn Excerpt.new(
-  draft: Draft,
-  preview: Draft,
-  proposals: [ProposalId],
-  clause: ClauseId,
-) -> Excerpt {
+pub fn Excerpt.new(amendment: Amendment, clause: ClauseId) -> Excerpt {
+  spec before = amendment.draft.value
+  spec after = amendment.preview.value
+
   // **The same clauses.** They're the preview's own, in its order.
-  claim result.clauses == preview.clauses.filter(it => is_part_of(it, clause, preview))
+  claim result.clauses == after.clauses.filter(it => is_part_of(it, clause, after))
 
   // **The chosen clause.** It's shown, and `within` is its number, unless the preview lacks it.
-  claim if preview.shows_its_tokens() {
-    every it in preview.clauses {
+  claim if after.shows_its_tokens() {
+    every it in after.clauses {
       if it.id == clause { result.clauses.has(it) and result.within == it.number }
     }
   }
 
-  claim if preview.shows_its_tokens() and not preview.clauses.any(it => it.id == clause) {
+  claim if after.shows_its_tokens() and not after.clauses.any(it => it.id == clause) {
     result.within == "removed" and result.clauses.is_empty()
   }
 
   // **Nothing unseen.** With the preview's fingerprint, each clause of the preview is on the screen
   // just as it reads there, and the draft loses no clause from outside the part.
-  claim if result.fingerprint == fingerprints.of_update(draft, preview, proposals) {
-    (every it in preview.clauses { result.clauses.has(it) or draft.clauses.has(it) })
-      and every it in draft.clauses {
-        is_part_of(it, clause, draft) or any kept in preview.clauses { kept.id == it.id }
+  claim if result.fingerprint == fingerprints.of_amendment(amendment) {
+    (every it in after.clauses { result.clauses.has(it) or before.clauses.has(it) })
+      and every it in before.clauses {
+        is_part_of(it, clause, before) or any kept in after.clauses { kept.id == it.id }
       }
   }
 
+  (draft, preview) = (amendment.draft, amendment.preview)
   (was, number) = (draft.number_of(clause), preview.number_of(clause))
   clauses = preview.clauses.filter(it => is_within(it, number))
   shown = Set.of(clauses.map(it => it.id))
   is_rest_unchanged = preview.clauses.filter(it => not is_within(it, number))
     == draft.clauses.filter(it => not is_within(it, was) and not shown.has(it.id))
 
-  whole = fingerprints.of_update(draft, preview, proposals)
   Excerpt {
-    fingerprint: if is_rest_unchanged { whole } else { partial_mark + whole },
+    fingerprint: if is_rest_unchanged {
+      fingerprints.of_amendment(amendment)
+    } else {
+      fingerprints.of_partial_view(amendment)
+    },
     within: number else wording.removed,
     clauses,
   }

@@ -16,7 +16,7 @@ fn meeting(changes: [Change]) -> State {
 
 fn excerpt_of(state: State, number: Str) -> Excerpt {
   chosen = state.draft().clauses.first_where(it => it.number == number) else panic("no such clause")
-  Excerpt(state.draft().value, state.preview([1]).value, [1], chosen.id)
+  Excerpt(state.amendment([1]), chosen.id)
 }
 
 fn shown(changes: [Change], number: Str) -> Text {

@@ -4,6 +4,7 @@ import ./draft { Clause, Draft }
 import ./fingerprints
 import ./model { Line }
 import ./proposals { ProposalId }
+import ./redline { Redline }
 import ./state { State }
 
 pub fn clause(text: Str, clauses: [NewClause] = []) -> NewClause { NewClause { text, clauses } }
@@ -57,11 +58,11 @@ pub fn excerpt_sample() -> Change {
 
 // Returns the fingerprint that a screen gets with the selection's preview.
 pub fn fingerprint_of(state: State, selection: [ProposalId]) -> Text {
-  fingerprints.of_update(
-    state.draft().value,
-    state.preview(selection).value,
-    state.proposals.plan(selection),
-  )
+  fingerprints.of_amendment(state.amendment(selection))
+}
+
+pub fn redline_of(state: State, selection: [ProposalId]) -> Redline {
+  state.redline(state.amendment(selection))
 }
 
 pub fn text_of(draft: Draft) -> Text {

@@ -7,7 +7,6 @@ import server/scenarios {
   checkpoint, close, power_loss, send_sigterm, set_disk_fault, start, wait, write_bytes,
 }
 import ./changes { Change }
-import ./fingerprints
 import ./helpers {
   clause, excerpt_sample, insert, lines_of, move, redline_sample, remove, reword, rewrite, sample,
   sample_text,
@@ -429,7 +428,7 @@ test "the chair can accept from the current redline, and not from an outdated on
     shown = fingerprint(second, "redline")
     third = send("cat", accept(1, shown))
     expect kinds(third) == ["ok", "draft", "proposals", "redline"]
-    expect fingerprint(third, "draft") == fingerprints.text_in(shown)
+    expect fingerprint(third, "draft") == shown.cut('-').0
     expect third[3].replace(fingerprint(third, "draft"), "same")
       == `{"type":"redline","proposals":[],"fingerprint":"same","against":"same",`
         + `"clauses":[],"renumbered":[],"flagged":[]}`

@@ -3,7 +3,7 @@ import format
 import random
 import ./bundles { Author, write_bundle }
 import ./excerpt { Excerpt }
-import ./helpers { fingerprint_of, lines_of }
+import ./helpers { fingerprint_of, lines_of, redline_of }
 import ./model { Blame, Meeting, Motion, Name }
 import ./model_redline { expected_lines }
 import ./proposals { Submission }
@@ -69,17 +69,18 @@ fn Trial.compare_selection(edit self) {
   @compare_some_part(selection)
   @compare_some_part(selection.first_items(1))  // This one often shows all that changes.
 
-  lists = @state.redline(selection).1
+  lists = redline_of(@state, selection)
   expect describe(lists) == expected_lines(@model, selection)
   expect_to_lead(lists, @state.draft().clauses, preview.clauses)
 
   var later = copy @state
   @rng.shuffle(edit selection)
-  expect @state.redline(selection).1 == lists
+  expect redline_of(@state, selection) == lists
   for id in selection {
     if later.proposals.get(id).status is not :accepted {
-      (before, (shown, own)) = (later.draft(), later.redline([id]))
-      expect shown.hash == later.preview([id]).hash
+      (before, shown) = (later.draft(), later.amendment([id]))
+      own = later.redline(shown)
+      expect shown.preview.hash == later.preview([id]).hash
       later.accept(chair, id, fingerprint_of(later, [id]))
       expect_to_lead(own, before.clauses, later.draft().clauses)
     }
@@ -92,8 +93,7 @@ fn Trial.compare_some_part(edit self, selection: [Int]) {
   draft = @state.draft()
   if draft.clauses.is_empty() { return }
   at = @rng.below(draft.clauses.size)
-  plan = @state.proposals.plan(selection)
-  excerpt = Excerpt(draft.value, @state.preview(selection).value, plan, draft.clauses[at].id)
+  excerpt = Excerpt(@state.amendment(selection), draft.clauses[at].id)
   @compare_part(excerpt, selection, @model.document.sections[at].name)
 }
 

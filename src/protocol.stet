@@ -78,7 +78,7 @@ pub fn Reply.line(self) -> Text {
 pub type Update =
   | draft(DraftUpdate)
   | proposals(ProposalList)
-  | preview(Preview)
+  | preview(PreviewUpdate)
   | redline(RedlineUpdate)
   | no_preview(Refusal)
 
@@ -87,7 +87,7 @@ pub Update is Json { tag = :member("type") }
 pub data DraftUpdate { revision: Int, fingerprint: Text, clauses: List<Clause> }
 pub data ProposalList { ready: List<Ready> = [], need_rework: List<NeedsRework> = [] }
 
-pub data Preview {
+pub data PreviewUpdate {
   proposals: List<ProposalId>,
   fingerprint: Text,
   within: Text? = none,  // none if it's the whole text

@@ -1,5 +1,7 @@
 import ./changes { Change }
-import ./helpers { clause, fingerprint_of, insert, move, redline_sample, remove, reword, rewrite }
+import ./helpers {
+  clause, fingerprint_of, insert, move, redline_of, redline_sample, remove, reword, rewrite,
+}
 import ./proposals { Submission }
 import ./runs { Mark, markup }
 import ./state { Member, State }
@@ -21,7 +23,9 @@ fn State.submit(edit self, changes: [Change], builds_on: ProposalId? = none) {
   _ = @propose(chair, submission)
 }
 
-fn State.lines(self, selection: [ProposalId]) -> List<Text> { describe(@redline(selection).1) }
+fn State.lines(self, selection: [ProposalId]) -> List<Text> {
+  describe(redline_of(self, selection))
+}
 
 // Writes a line for each entry of the three lists.
 pub fn describe(redline: Redline) -> List<Text> {
@@ -76,7 +80,7 @@ test "a redline shows which proposal changes which words, in any order" {
   state.submit([reword("2", "5 seconds", "5 whole seconds")])
   expect state.lines([1, 2])
     == ["2 to 2: (A peer )(-1 may)(+1 shall)( retry within 5 )(+2 whole )(seconds.)"]
-  expect state.redline([2, 1]).1 == state.redline([1, 2]).1
+  expect redline_of(state, [2, 1]) == redline_of(state, [1, 2])
 }
 
 test "rewording a whole clause marks only what differs" {
@@ -155,9 +159,9 @@ test "a flag is old news only for the same clause and the same target" {
   state.submit([reword("4", "Annex", "[[2.1]]"), insert("4", [clause("[[2.1]]")])])
   state.edit_now([remove("2.1")])
   state.submit([remove("2")])
-  expect state.redline([1]).1.flagged == []
-  expect state.redline([2]).1.flagged == ["4", "5"]
-  expect state.redline([3]).1.flagged == ["2"]
+  expect redline_of(state, [1]).flagged == []
+  expect redline_of(state, [2]).flagged == ["4", "5"]
+  expect redline_of(state, [3]).flagged == ["2"]
 }
 
 test "a move is marked even if the number stays, and names the last proposal to make it" {

@@ -2,9 +2,9 @@
 // slow client skips ahead, and nothing queues up for it.
 import format
 import ./excerpt { Excerpt }
-import ./fingerprints
+import ./fingerprints { Amendment }
 import ./protocol {
-  DraftUpdate, NeedsRework, Preview, ProposalList, Ready, RedlineUpdate, Select, Update,
+  DraftUpdate, NeedsRework, PreviewUpdate, ProposalList, Ready, RedlineUpdate, Select, Update,
 }
 import ./proposals { ProposalId, Rework }
 import ./refusal { Refusal }
@@ -68,13 +68,7 @@ pub fn Screen.catch_up(self, state: State) -> (Screen, Text) {
   if is_new_draft { lines.add(draft_update(state).line()) }
   if @saves != state.saves { lines.add(proposal_list(state).line()) }
   if not @selection.is_empty() and (is_new_draft or @ingredients != ingredients) {
-    update = match @form {
-      :whole => preview_update(state, @selection)
-      :within(clause) => excerpt_update(state, @selection, clause)
-      :redline => redline_update(state, @selection)
-    }
-
-    lines.add(update.line())
+    lines.add(selection_update(state, @selection, @form).line())
   }
 
   (Screen { ..self, saves: state.saves, revision: state.revision, ingredients }, lines)
@@ -82,7 +76,11 @@ pub fn Screen.catch_up(self, state: State) -> (Screen, Text) {
 
 fn draft_update(state: State) -> Update {
   draft = state.draft()
-  :draft(DraftUpdate { revision: state.revision, fingerprint: draft.hash, clauses: draft.clauses })
+  :draft(DraftUpdate {
+    revision: state.revision,
+    fingerprint: fingerprints.of_draft(draft.value),
+    clauses: draft.clauses,
+  })
 }
 
 fn proposal_list(state: State) -> Update {
@@ -118,47 +116,42 @@ fn ingredients_of(state: State, selection: [ProposalId]) -> Ingredients {
   :versions(versions)
 }
 
-fn preview_update(state: State, selection: [ProposalId]) -> Update {
-  (plan, preview) = (state.proposals.plan(selection), state.preview(selection)) catch refusal {
-    return :no_preview(refusal)
-  }
-
-  fingerprint = fingerprints.of_update(state.draft().value, preview.value, plan)
-  :preview(Preview { proposals: plan, fingerprint, clauses: preview.clauses })
-}
-
-fn excerpt_update(state: State, selection: [ProposalId], clause: ClauseId) -> Update {
-  claim if state.preview(selection) returns whole
-      and Excerpt(
-        state.draft().value,
-        whole.value,
-        state.proposals.plan(selection),
-        clause,
-      ) returns it {
+fn selection_update(state: State, selection: [ProposalId], form: Form) -> Update {
+  // **Parts.** A screen is sent the part of the selection's current preview.
+  claim if form is :within(clause)
+      and state.amendment(selection) returns current
+      and Excerpt(current, clause) returns it {
     result is :preview(sent)
       and sent.fingerprint == it.fingerprint
       and sent.within == it.within
       and sent.clauses == it.clauses
   }
 
-  (plan, preview) = (state.proposals.plan(selection), state.preview(selection)) catch refusal {
-    return :no_preview(refusal)
+  // **Redlines.** A selection that has a preview has one, which compares the draft with that.
+  claim if form is :redline and state.preview(selection) returns preview {
+    result is :redline(sent)
+      and if state.draft().shows_its_tokens() {
+        sent.lists.value.is_faithful(state.draft().value, preview.value)
+      }
   }
 
-  Excerpt { fingerprint, within, clauses } =
-    Excerpt(state.draft().value, preview.value, plan, clause)
-  :preview(Preview { proposals: plan, fingerprint, within, clauses })
-}
-
-fn redline_update(state: State, selection: [ProposalId]) -> Update {
-  (plan, (preview, redline)) = (state.proposals.plan(selection), state.redline(selection)) catch e {
-    return :no_preview(e)
+  amendment = state.amendment(selection) catch refusal { return :no_preview(refusal) }
+  proposals = amendment.proposals
+  match form {
+    :whole => :preview(PreviewUpdate {
+      proposals,
+      fingerprint: fingerprints.of_amendment(amendment),
+      clauses: amendment.preview.clauses,
+    })
+    :within(clause) => {
+      Excerpt { fingerprint, within, clauses } = Excerpt(amendment, clause)
+      :preview(PreviewUpdate { proposals, fingerprint, within, clauses })
+    }
+    :redline => :redline(RedlineUpdate {
+      proposals,
+      fingerprint: fingerprints.of_amendment(amendment),
+      against: fingerprints.of_draft(amendment.draft.value),
+      lists: format.Flat { value: state.redline(amendment) },
+    })
   }
-
-  :redline(RedlineUpdate {
-    proposals: plan,
-    fingerprint: fingerprints.of_update(state.draft().value, preview.value, plan),
-    against: state.draft().hash,
-    lists: format.Flat { value: redline },
-  })
 }

@@ -7,8 +7,7 @@ import server/store
 import ./changes { Bundle, Change, Mention, anchor, named_clauses }
 import ./credits { Credits }
 import ./draft { Draft }
-import ./excerpt { partial_mark }
-import ./fingerprints
+import ./fingerprints { Amendment }
 import ./patch { Patch, apply_all, patched, patched_in_turn, what_a_patch_leaves }
 import ./proposals {
   Proposal, ProposalId, Proposals, Submission, fit_after_accept, fit_after_drop, fit_after_edit,
@@ -82,7 +81,7 @@ pub fn State.edit_draft(edit self, member: Member, seen: Str, changes: [Change])
 
   check_chair(member)
   base = @draft()
-  check_seen(base.value, seen)
+  fingerprints.check_text(seen, base.value)
   patch = Frozen.of(anchor(changes, base.value, edit @ids).0)
   @set_draft(amend(base.value, [patch]))
   @proposals.follow_edit(patch.value)
@@ -111,18 +110,6 @@ fn amend(base: Draft, patches: [Frozen<Patch>]) -> Frozen<Draft> {
 
 fn check_chair(member: Member) {
   if not member.is_chair { fail Refusal(:not_allowed, "only the chair may do that") }
-}
-
-fn check_seen(draft: Draft, seen: Str) {
-  if draft.hash == fingerprints.text_in(seen) { return }
-  if seen.starts_with(partial_mark) {
-    fail Refusal(
-      :outdated,
-      "there are changes outside the part that you saw, so select the whole text",
-    )
-  }
-
-  fail Refusal(:outdated, "the text isn't the one that you saw")
 }
 
 // ## Proposals
@@ -157,18 +144,26 @@ pub fn State.preview(self, selection: [ProposalId]) -> Frozen<Draft> {
   amend(@draft().value, plan.map(id => @proposals.patch(id)))
 }
 
-// Returns the selection's preview, and how that differs from the draft.
-pub fn State.redline(self, selection: [ProposalId]) -> (Frozen<Draft>, Redline) {
+// Returns the selection's preview, with the draft and the proposals that it's made from.
+pub fn State.amendment(self, selection: [ProposalId]) -> Amendment {
   claim succeeds == (@preview(selection) succeeds)
-  claim if succeeds { identical(result.0, @preview(selection)) }
-  claim if succeeds and @draft().shows_its_tokens() {
-    result.1.is_faithful(@draft().value, result.0.value)
+  claim if succeeds {
+    identical(result.draft, @draft())
+      and identical(result.preview, @preview(selection))
+      and result.proposals == @proposals.plan(selection)
   }
 
-  (draft, preview) = (@draft(), @preview(selection))
-  patches = @proposals.plan(selection).map(id => (id, @proposals.patch(id)))
-  redline = Redline(draft.value, preview.value, Credits(draft.tokens, patches))
-  (preview, redline)
+  Amendment { draft: @draft(), preview: @preview(selection), proposals: @proposals.plan(selection) }
+}
+
+// The amendment has to come from this State, which has its proposals' patches.
+pub fn State.redline(self, amendment: Amendment) -> Redline {
+  claim if amendment.draft.shows_its_tokens() and amendment.preview.shows_its_tokens() {
+    result.is_faithful(amendment.draft.value, amendment.preview.value)
+  }
+
+  patches = amendment.proposals.map(id => (id, @proposals.patch(id)))
+  Redline(amendment.draft.value, amendment.preview.value, Credits(amendment.draft.tokens, patches))
 }
 
 pub fn State.propose(edit self, member: Member, submission: Submission) -> ProposalId {
@@ -283,7 +278,7 @@ fn State.prepare(
   }
 
   base = @preview(submission.bases())
-  check_seen(base.value, submission.seen)
+  fingerprints.check_text(submission.seen, base.value)
   (patch, mentions) = anchor(submission.changes, base.value, edit @ids)
   proposal = Proposal {
     author: member.name,
@@ -318,9 +313,8 @@ pub fn State.accept(edit self, member: Member, id: ProposalId, seen: Str) {
   // The chair can accept any ready proposal that has a preview.
   claim if member.is_chair
       and (old @proposals).is_ready(id)
-      and (old self).preview([id]) returns shown
-      and fingerprints.of_update((old self).draft().value, shown.value, (old @proposals).plan([id]))
-        == seen {
+      and (old self).amendment([id]) returns shown
+      and fingerprints.of_amendment(shown) == seen {
     succeeds
   }
 
@@ -347,14 +341,9 @@ pub fn State.accept(edit self, member: Member, id: ProposalId, seen: Str) {
 
   check_chair(member)
   @proposals.check_ready(id)
-  preview = @preview([id])
-  current = fingerprints.of_update(@draft().value, preview.value, @proposals.plan([id]))
-  check_seen(preview.value, seen)
-  if seen != current {
-    fail Refusal(:outdated, "the draft or the proposals aren't the ones that you saw")
-  }
-
-  @set_draft(preview)
+  amendment = @amendment([id])
+  fingerprints.check_amendment(seen, amendment)
+  @set_draft(amendment.preview)
   @proposals.mark_accepted(id)
   proof if (old self).is_sound() {
     plan = (old @proposals).plan([id])

@@ -1,5 +1,5 @@
 import ./helpers {
-  clause, fingerprint_of, insert, move, remove, reword, reword_plainly, rewrite, sample,
+  clause, fingerprint_of, insert, move, redline_of, remove, reword, reword_plainly, rewrite, sample,
   sample_text, text_of,
 }
 import ./proposals { Rework, Status }
@@ -66,7 +66,7 @@ test "a number or a contraction is one word" {
   expect state.proposals.collisions().values() == [[4], [], [], [1]]
   expect state.preview([1, 2, 3]).clauses[0].text
     == "Wait 1.75 s, or 6 s. It can't fail, but it may stop."
-  expect state.redline([1]).1.clauses.map(it => markup(it.runs))
+  expect redline_of(state, [1]).clauses.map(it => markup(it.runs))
     == ["(Wait )(-1 1.5)(+1 1.75)( s, or 5 s. It can't fail, but it can stop.)"]
 }
 
