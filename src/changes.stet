@@ -37,30 +37,18 @@ pub data NewClause {
 pub data Remove { clause: Text }
 pub data Move { clause: Text, after: Text }
 
-// A clause that a bundle names by number, in a `clause`, an `after` or a reference.
+// A clause that a bundle names by number anywhere: in a `clause`, an `after` or a reference.
 pub data Mention { number: Text, clause: ClauseId }
 
-pub spec fn Mention.is_in(self, text: Draft) -> Bool {
-  any it in text.clauses { it.id == @clause and it.number == @number }
+// A bundle's patch, and two lists of clauses, each in the text's order.
+pub data Anchored {
+  patch: Patch,
+  // All that it names, since an author who reworks it has to bring each number up to date.
+  mentions: List<Mention>,
+  // Just those that it's about, by which the group finds it. A reference or a move's new place
+  // doesn't make a clause a subject.
+  subjects: List<ClauseId>,
 }
-
-// Returns the clauses that the changes reword, remove, move or insert something after or under.
-pub fn named_clauses(changes: [Change], draft: Draft) -> List<ClauseId> {
-  numbers = Set.of(changes.map(change => change.number()))
-  draft.clauses.filter_map(it => if numbers.has(it.number) { it.id } else { none })
-}
-
-fn Change.number(self) -> Text {
-  match self {
-    :reword(reword) => reword.clause
-    :insert(insert) => number_in_place(insert.after)
-    :remove(remove) => remove.clause
-    :move(move) => move.clause
-  }
-}
-
-// The place after "2.0" is the first under clause 2.
-fn number_in_place(after: Str) -> Str { after.trim_suffix(".0") }
 
 type Builder {
   base: read Draft,
@@ -68,8 +56,6 @@ type Builder {
   wordings: read Wordings,
   searchables: Map<ClauseId, Searchable> = Map(),  // made once for each clause that's quoted
   labels: Map<Text, ClauseId> = Map(),
-  // The numbers that the changes use. Those in references and destinations are added along the way.
-  numbers: Set<Text>,
   plain_at: Set<TokenId> = Set(),  // the tokens that plain rewordings are put in place of
   ids: Ids,
   patch: Patch = Patch {},
@@ -87,22 +73,20 @@ type Builder {
     identical(@base.tokens, old @base.tokens) and @first_ids == old @first_ids
   }
 
-// Returns the patch, and the clauses that the changes name by number, in the text's order.
-pub fn anchor(changes: [Change], draft: Draft, edit ids: Ids) -> (Patch, List<Mention>) {
+pub fn anchor(changes: [Change], draft: Draft, edit ids: Ids) -> Anchored {
   // **Anchors.** It takes only tokens of this text, and each token that it adds has a new id.
-  claim if succeeds { result.0.takes_only_from(draft.tokens) }
+  claim if succeeds { result.patch.takes_only_from(draft.tokens) }
   claim if succeeds {
-    result.0.adds_only_new(old ids, ids) and result.0.adds_no_id_twice()
+    result.patch.adds_only_new(old ids, ids) and result.patch.adds_no_id_twice()
   }
 
   claim ids.follows(old ids)
   claim if succeeds {
-    every it in result.1 { it.is_in(draft) }
+    every it in result.mentions { it.is_in(draft) }
   }
 
   (outline, wordings) = (Outline(draft), Wordings(draft.tokens))
-  numbers = Set.of(changes.map(change => change.number()))
-  var builder = Builder { base: draft, outline, wordings, numbers, ids, first_ids: proof_only(ids) }
+  var builder = Builder { base: draft, outline, wordings, ids, first_ids: proof_only(ids) }
   for change in changes {
     if change is :insert(insert) { builder.declare_labels(insert.clauses) }
   }
@@ -116,18 +100,22 @@ pub fn anchor(changes: [Change], draft: Draft, edit ids: Ids) -> (Patch, List<Me
     }
   }
 
-  builder.check_for_false_references()
+  quoted = builder.quoted_clauses(changes)
+  builder.check_for_false_references(quoted)
   builder.fill_gaps()
   ids = builder.ids
-  (builder.patch, mentions(builder.numbers, draft))
+  mentions = find_mentions(changes, builder.referred_to(quoted), draft)
+  Anchored { patch: builder.patch, subjects: find_subjects(changes, mentions), mentions }
 }
 
-fn mentions(numbers: Set<Text>, draft: Draft) -> List<Mention> {
-  claim every it in result { it.is_in(draft) }
+// Returns the clauses that have a passage struck, and not their whole wording.
+fn Builder.quoted_clauses(self, changes: [Change]) -> Set<ClauseId> {
+  var quoted = Set<ClauseId>()
+  for change in changes {
+    if change is :reword(it) and it.strike is not none { quoted.add(@outline.clause(it.clause)) }
+  }
 
-  draft.clauses
-    .filter(it => numbers.has(it.number))
-    .map(it => Mention { number: it.number, clause: it.id })
+  quoted
 }
 
 fn Builder.reword(edit self, reword: Reword) {
@@ -153,19 +141,12 @@ fn Builder.find_quoted(edit self, number: Str, quotation: Wording) -> List<Token
     @searchables[clause] = Searchable(words.map(token => @base.spell(token.content)))
   }
 
-  quoted = match @searchables[clause].find(quotation) {
-    :once(start, end) => words[start..end]
+  match @searchables[clause].find(quotation) {
+    :once(start, end) => words[start..end].map(token => token.id)
     :nowhere => fail Refusal(:bad_change, "clause {number} doesn't have the words to strike")
     :more_than_once =>
       fail Refusal(:bad_change, "clause {number} has the words to strike more than once")
   }
-
-  // Only the tokens can tell a quoted reference from plain text that looks like one.
-  for token in quoted {
-    if token.content is :reference(to) and @base.number_of(to) is some(used) { @numbers.add(used) }
-  }
-
-  quoted.map(token => token.id)
 }
 
 fn Builder.words_of(edit self, text: Wording, plain: PlainFlag) -> List<Content> {
@@ -185,16 +166,14 @@ fn Builder.words_of(edit self, text: Wording, plain: PlainFlag) -> List<Content>
 }
 
 fn Builder.target_of(edit self, name: Str) -> ClauseId {
-  if @labels.get(name) is some(clause) { return clause }
-  @numbers.add(name)
-  @outline.clause(name)
+  @labels.get(name) else @outline.clause(name)
 }
 
 // New brackets next to old ones could look like a reference, which then wouldn't follow its clause.
 // One that's there already is no fault of these changes, and one that a plain rewording helps to
-// spell isn't meant to follow anything.
-fn Builder.check_for_false_references(self) {
-  for clause, _ in @searchables {
+// spell isn't meant to follow anything. Only a quoted clause can have new wording next to old.
+fn Builder.check_for_false_references(self, quoted: Set<ClauseId>) {
+  for clause in quoted {
     words = @wordings.of(clause)
     earlier = false_references(words)
     stretches = words.split_where(token => @plain_at.has(token.id))
@@ -266,7 +245,6 @@ fn Builder.remove(edit self, number: Str) {
 // The clauses keep their ids, and their wordings stay where they are.
 fn Builder.move(edit self, move: Move) {
   (from, to) = (@outline.gap_after(move.clause), @outline.gap_after(move.after))
-  @numbers.add(number_in_place(move.after))
   shift = to.depth - from.depth
   for mark in @outline.branch(move.clause) {
     @replace(mark.id, [])
@@ -308,4 +286,63 @@ fn Builder.replace(edit self, id: TokenId, contents: [Content]) {
   if @patch.takes(id) { fail Refusal(:bad_change, "the changes overlap each other") }
   added = @ids.new_tokens(contents)
   @patch.replacements[id] = added
+}
+
+// ## The clauses that a bundle names
+
+fn find_subjects(changes: [Change], mentions: [Mention]) -> List<ClauseId> {
+  numbers = Set.of(changes.map(change => change.subject()))
+  mentions.filter_map(it => if numbers.has(it.number) { it.clause } else { none })
+}
+
+fn find_mentions(changes: [Change], referred_to: Set<ClauseId>, draft: Draft) -> List<Mention> {
+  claim every it in result { it.is_in(draft) }
+
+  numbers = Set.of(changes.flat_map(change => change.numbers()))
+  draft.clauses
+    .filter(it => numbers.has(it.number) or referred_to.has(it.id))
+    .map(it => Mention { number: it.number, clause: it.id })
+}
+
+// Returns the number of the clause that it rewords, removes or moves, or inserts after or under.
+fn Change.subject(self) -> Text {
+  match self {
+    :reword(reword) => reword.clause
+    :insert(insert) => number_in_place(insert.after)
+    :remove(remove) => remove.clause
+    :move(move) => move.clause
+  }
+}
+
+// Returns the numbers in its `clause` and its `after`.
+fn Change.numbers(self) -> List<Text> {
+  if self is :move(move) { [move.clause, number_in_place(move.after)] } else { [@subject()] }
+}
+
+// The place after "2.0" is the first under clause 2.
+fn number_in_place(after: Str) -> Str { after.trim_suffix(".0") }
+
+// Returns the targets of the references that the changes quote or write. Only the tokens can tell
+// a reference from plain text that looks like one.
+fn Builder.referred_to(self, quoted: Set<ClauseId>) -> Set<ClauseId> {
+  var targets = Set<ClauseId>()
+  for clause in quoted {
+    for token in @wordings.words_of(clause) {
+      if token.content is :reference(to) and @patch.takes(token.id) { targets.add(to) }
+    }
+  }
+
+  for _, added in @patch.replacements {
+    for token in added {
+      if token.content is :reference(to) { targets.add(to) }
+    }
+  }
+
+  targets
+}
+
+// ## For claims
+
+pub spec fn Mention.is_in(self, text: Draft) -> Bool {
+  any it in text.clauses { it.id == @clause and it.number == @number }
 }

@@ -5,8 +5,8 @@ import ./model_words { Symbols, is_edge }
 fn change_draft(clauses: [NewClause], changes: [Change]) -> Draft {
   var ids = Ids()
   empty = Draft.empty()
-  draft = Draft(anchor([insert("0", clauses)], empty, edit ids).0.apply(empty.tokens))
-  Draft(anchor(changes, draft, edit ids).0.apply(draft.tokens))
+  draft = Draft(anchor([insert("0", clauses)], empty, edit ids).patch.apply(empty.tokens))
+  Draft(anchor(changes, draft, edit ids).patch.apply(draft.tokens))
 }
 
 // Starts from "1 A | 2 B | 2.1 C | 3 D".
@@ -162,7 +162,7 @@ fn reworded_tokens(words: [Content], changes: [Change]) -> Text {
   contents.push(:start(only_clause))
   contents.extend(words + [Content.gap(2), :gap(1)])
   draft = Draft(ids.new_tokens(contents))
-  Draft(anchor(changes, draft, edit ids).0.apply(draft.tokens)).clauses[0].text
+  Draft(anchor(changes, draft, edit ids).patch.apply(draft.tokens)).clauses[0].text
 }
 
 fn count_references(text: Str) -> Int { wording.split(text).count(it => it.starts_with("[[")) }

@@ -39,7 +39,7 @@ pub data Proposal {
   version: Int,
   builds_on: ProposalId?,
   status: Status = :ready,
-  clauses: List<ClauseId>,  // those that its changes name
+  clauses: List<ClauseId>,  // its changes' subjects, as `changes.Anchored` lists them
   size: Int,                // its patch's
 }
 

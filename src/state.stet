@@ -4,7 +4,7 @@ part proofs/state
 
 import server/saved_state
 import server/store
-import ./changes { Bundle, Change, Mention, anchor, named_clauses }
+import ./changes { Anchored, Bundle, Change, Mention, anchor }
 import ./credits { Credits }
 import ./draft { Draft }
 import ./fingerprints { Amendment }
@@ -82,7 +82,7 @@ pub fn State.edit_draft(edit self, member: Member, seen: Str, changes: [Change])
   check_chair(member)
   base = @draft()
   fingerprints.check_text(seen, base.value)
-  patch = Frozen.of(anchor(changes, base.value, edit @ids).0)
+  patch = Frozen.of(anchor(changes, base.value, edit @ids).patch)
   @set_draft(amend(base.value, [patch]))
   @proposals.follow_edit(patch.value)
   proof if (old self).is_sound() {
@@ -181,7 +181,7 @@ pub fn State.propose(edit self, member: Member, submission: Submission) -> Propo
   claim if succeeds { @proposals.author_of(result) == member.name }
   claim @text() == (old self).text()
 
-  (proposal, patch, original) = @prepare(member, submission, version: 1)
+  Prepared { proposal, patch, original } = @prepare(member, submission, version: 1)
   spec made = (proposal, patch)
   id = @proposals.add(proposal, patch)
   proof if (old self).is_sound() {
@@ -210,7 +210,7 @@ pub fn State.revise(edit self, member: Member, id: ProposalId, submission: Submi
 
   earlier = @proposals.get_open(id)
   check_author(member, earlier)
-  (proposal, patch, original) = @prepare(member, submission, earlier.version + 1)
+  Prepared { proposal, patch, original } = @prepare(member, submission, earlier.version + 1)
   spec made = (proposal, patch)
   @proposals.revise(id, proposal, patch)
   proof if (old self).is_sound() {
@@ -250,46 +250,44 @@ fn check_author(member: Member, proposal: Proposal) {
   if member.name != proposal.author { fail Refusal(:not_allowed, "only its author may do that") }
 }
 
-fn State.prepare(
-  edit self,
-  member: Member,
-  submission: Submission,
-  version: Int,
-) -> (Proposal, Patch, Original) {
+// All that's saved of a submission.
+data Prepared { proposal: Proposal, patch: Patch, original: Original }
+
+fn State.prepare(edit self, member: Member, submission: Submission, version: Int) -> Prepared {
   claim identical(self, State { ..old self, ids: @ids }) and @ids.follows(old @ids)
   claim if succeeds {
     fingerprints.text_in(submission.seen) == (old self).preview(submission.bases()).hash
   }
 
   claim if succeeds {
-    @proposals.can_bear(result.0) and result.0.builds_on == submission.builds_on
+    @proposals.can_bear(result.proposal) and result.proposal.builds_on == submission.builds_on
   }
 
-  claim if succeeds { result.0.author == member.name }
+  claim if succeeds { result.proposal.author == member.name }
   claim if succeeds {
-    identical(result.2.changes, submission.changes)
-      and result.2.has_numbers_of((old self).preview(submission.bases()).value)
+    identical(result.original.changes, submission.changes)
+      and result.original.has_numbers_of((old self).preview(submission.bases()).value)
   }
 
   claim if succeeds {
-    result.1.takes_only_from(@proposals.applied(@proposals.plan(submission.bases()), @text()))
-      and result.1.adds_only_new(old @ids, @ids)
-      and result.1.adds_no_id_twice()
+    result.patch.takes_only_from(@proposals.applied(@proposals.plan(submission.bases()), @text()))
+      and result.patch.adds_only_new(old @ids, @ids)
+      and result.patch.adds_no_id_twice()
   }
 
   base = @preview(submission.bases())
   fingerprints.check_text(submission.seen, base.value)
-  (patch, mentions) = anchor(submission.changes, base.value, edit @ids)
+  Anchored { patch, mentions, subjects } = anchor(submission.changes, base.value, edit @ids)
   proposal = Proposal {
     author: member.name,
     title: submission.title,
     version,
     builds_on: submission.builds_on,
-    clauses: named_clauses(submission.changes, base.value),
+    clauses: subjects,
     size: patch.size(),
   }
 
-  (proposal, patch, Original { changes: submission.changes, mentions })
+  Prepared { proposal, patch, original: Original { changes: submission.changes, mentions } }
 }
 
 // `seen` is the fingerprint of the preview that the chair saw. That includes the proposals which
