@@ -1,6 +1,5 @@
 // These tests run the real main on a simulated network, disk and clock. Each connection is named
 // after the member who uses it, and Cat chairs.
-import format
 import json
 import tasks
 import server/scenarios {
@@ -12,10 +11,13 @@ import ./helpers {
   sample_text,
 }
 import ./model { Line }
-import ./protocol { Accept, EditDraft, ProposalNumber, Request, Revise, Select, Update }
-import ./proposals { Submission }
+import ./protocol { Update }
+import ./requests { accept, edit_draft, propose, revise, select, show }
 import ./room
-import ./wire { field, hello, join, receive, send, token }
+import ./wire {
+  codes, field, fingerprint, hello, join, kinds, latest, lines_in, part_in, receive, send, text_in,
+  token,
+}
 
 with scenarios
 
@@ -29,51 +31,6 @@ fn with_server(scenario: fn()) {
     settings: ["--listen", "127.0.0.1:8090", "--chair", "cat", "TOKENS={members}"],
     scenario,
   )
-}
-
-fn kinds(lines: [Text]) -> List<Text> { lines.map(line => field(line, "type")) }
-
-fn latest(lines: [Text], kind: Str) -> Text {
-  lines.last_where(line => field(line, "type") == kind) else panic("no such line")
-}
-
-fn fingerprint(lines: [Text], kind: Str) -> Text { field(latest(lines, kind), "fingerprint") }
-
-fn text_in(lines: [Text], kind: Str) -> Text {
-  message = json.parse(latest(lines, kind))
-  message.at("clauses")
-    .items()
-    .map(it => "{it.at("number").text()} {it.at("text").text()}")
-    .join(" | ")
-}
-
-fn edit_draft(seen: Str, changes: [Change]) -> Text {
-  json.encode_deep(Request.edit_draft(EditDraft { seen, changes }))
-}
-
-fn propose(seen: Str, change: Change) -> Text { propose_all(seen, [change]) }
-
-fn propose_all(seen: Str, changes: [Change]) -> Text {
-  json.encode_deep(Request.propose(Submission { title: "T", seen, changes }))
-}
-
-// This leaves `redline` out, as older clients do.
-fn select(proposals: List<Int>) -> Text {
-  json.object().put("type", "select").put("proposals", proposals).finish()
-}
-
-fn select_redline(proposals: [Int]) -> Text {
-  json.encode_deep(Request.select(Select { proposals, redline: true }))
-}
-
-fn select_within(proposals: [Int], number: Str) -> Text {
-  json.encode_deep(Request.select(Select { proposals, within: number }))
-}
-
-fn show(proposal: Int) -> Text { json.encode_deep(Request.show(ProposalNumber { proposal })) }
-
-fn accept(proposal: Int, seen: Str) -> Text {
-  json.encode_deep(Request.accept(Accept { proposal, seen }))
 }
 
 // Signs everyone in and loads the draft. Returns its fingerprint.
@@ -97,7 +54,7 @@ test "a stranger is shown nothing, and gets no second try on that connection" {
   with_server(() => {
     first_line = each(hello("eve"), "HELO", "x".repeat(2000))
     reply = write_bytes("eve", "{first_line}\n{hello("ann")}\n", 1s)
-    expect reply.bytes().utf8_lossy().lines().map(line => field(line, "type")) == ["error"]
+    expect kinds(lines_in(reply.bytes())) == ["error"]
     expect reply.is_closed()
   })
 }
@@ -115,13 +72,13 @@ test "a shutdown doesn't wait for an idle screen" {
 test "the chair's edit reaches every screen, and survives a power failure" {
   with_server(() => {
     seen = open_meeting()
-    expect field(send("ann", edit_draft(seen, [remove("1")]))[0], "code") == "not_allowed"
+    expect codes(send("ann", edit_draft(seen, [remove("1")]))) == ["not_allowed"]
     expect kinds(send("cat", edit_draft(seen, [remove("1")])))[0] == "ok"
 
     for member in ["ann", "bob"] { expect text_in(receive(member), "draft") == without_scope }
 
     // Clause 1 is now another clause, so the same request mustn't remove it.
-    expect field(send("cat", edit_draft(seen, [remove("1")]))[0], "code") == "outdated"
+    expect codes(send("cat", edit_draft(seen, [remove("1")]))) == ["outdated"]
 
     power_loss()
     start([])
@@ -133,8 +90,7 @@ test "a change that can't be saved reaches no screen" {
   with_server(() => {
     seen = open_meeting()
     set_disk_fault(:full)
-    expect field(send("cat", edit_draft(seen, [insert("0", [clause("X")])]))[0], "code")
-      == "try_later"
+    expect codes(send("cat", edit_draft(seen, [insert("0", [clause("X")])]))) == ["try_later"]
     expect receive("ann") == []
   })
 }
@@ -158,22 +114,31 @@ test "a member's malformed request is refused, and the connection carries on" {
       `{"type":"edit_draft","seen":"","changes":[{"type":"reword","clause":"1","stirke":"a","text":""}]}`,
       `{"type":"edit_draft","seen":"","changes":[{"type":"reword","clause":"1","strike":"","text":""}]}`,
       `{"type":"edit_draft","seen":"","changes":[{"type":"reword","clause":"1","text":"\u0000"}]}`,
-      propose("", remove("1")).replace(`"T"`, `""`),
-      propose("", remove("1")).replace(`"T"`, `"\u202e"`),
-      propose("", remove("1")).replace(`"T"`, "\"{"T".repeat(301)}\""),
-      select(List.filled(1000, 1)).replace("[", "[1,"),
+      select(List.filled(1001, 1)),
     ] {
-      expect send("cat", line).map(reply => field(reply, "code")) == ["bad_request"]
+      expect codes(send("cat", line)) == ["bad_request"]
     }
+  })
+}
+
+test "a title has to be 1 to 300 bytes of text" {
+  with_server(() => {
+    front = `{"type":"propose","seen":"` + open_meeting() + `","title":"`
+    back = `","changes":[{"type":"remove","clause":"1"}]}`
+    for title in ["", `\u202e`, "T".repeat(301)] {
+      expect codes(send("ann", front + title + back)) == ["bad_request"]
+    }
+
+    expect kinds(send("ann", front + "T".repeat(300) + back))[0] == "proposed"
   })
 }
 
 test "screens are shown which proposals collide, and where they now are" {
   with_server(() => {
     seen = open_meeting()
-    expect send("ann", propose(seen, reword("2.1", "may", "shall")))[0]
+    expect send("ann", propose(seen, [reword("2.1", "may", "shall")]))[0]
       == `{"type":"proposed","proposal":1}`
-    _ = send("bob", propose(seen, remove("2")))
+    _ = send("bob", propose(seen, [remove("2")]))
     expect latest(receive("cat"), "proposals").contains(`"clauses":["2.1"],"collides_with":[2]`)
 
     _ = send("cat", edit_draft(seen, [insert("0", [clause("Foreword")])]))
@@ -186,10 +151,10 @@ test "screens are shown which proposals collide, and where they now are" {
 test "a selected preview is mirrored as the draft changes" {
   with_server(() => {
     var seen = open_meeting()
-    _ = send("ann", propose(seen, reword("2.1", "may", "shall")))
+    _ = send("ann", propose(seen, [reword("2.1", "may", "shall")]))
     expect kinds(send("ann", select([1]))) == ["ok", "preview"]
-    expect kinds(send("ann", propose(seen, remove("2")))) == ["proposed", "proposals"]
-    expect send("ann", select([1, 2])).map(line => field(line, "code")) == ["collision"]
+    expect kinds(send("ann", propose(seen, [remove("2")]))) == ["proposed", "proposals"]
+    expect codes(send("ann", select([1, 2]))) == ["collision"]
 
     seen = fingerprint(send("cat", edit_draft(seen, [remove("1")])), "draft")
     expect text_in(receive("ann"), "preview")
@@ -204,8 +169,8 @@ test "a selected preview is mirrored as the draft changes" {
 // Ann proposes to remove clause 1, and Bob to reword it. Returns the requests that accept each.
 fn propose_rivals() -> List<Text> {
   seen = open_meeting()
-  _ = send("ann", propose(seen, remove("1")))
-  _ = send("bob", propose(seen, reword("1", "Scope", "Purpose")))
+  _ = send("ann", propose(seen, [remove("1")]))
+  _ = send("bob", propose(seen, [reword("1", "Scope", "Purpose")]))
   [1, 2].map(id => accept(id, fingerprint(send("cat", select([id])), "preview")))
 }
 
@@ -241,7 +206,7 @@ test "a proposal that races with a renumbering is refused or keeps to its clause
     (replies, _) = simulate(
       only: [],
       () => tasks.all(
-        () => send("ann", propose(seen, remove("2"))),
+        () => send("ann", propose(seen, [remove("2")])),
         () => send("cat", edit_draft(seen, [remove("1")])),
       ),
     )
@@ -306,11 +271,10 @@ type Command = edit_draft | propose | revise | withdraw | reject
 fn prepare(command: Command) -> (Text, Text) {
   _ = propose_rivals()
   seen = fingerprint(send("desk", hello("cat")), "draft")
-  proposal = propose(seen, remove("2"))
   match command {
     :edit_draft => ("cat", edit_draft(seen, [reword("1", "Scope", "Aim")]))
-    :propose => ("ann", proposal)
-    :revise => ("ann", proposal.replace(`"propose"`, `"revise","proposal":1`))
+    :propose => ("ann", propose(seen, [remove("2")]))
+    :revise => ("ann", revise(1, seen, [remove("2")]))
     :withdraw => ("ann", `{"type":"withdraw","proposal":1}`)
     :reject => ("cat", `{"type":"reject","proposal":1}`)
   }
@@ -343,12 +307,12 @@ test "whatever fails, each other command happens whole or not at all, and is kep
 test "a revision reaches the screens that are previewing the proposal" {
   with_server(() => {
     seen = open_meeting()
-    _ = send("ann", propose(seen, remove("2")))
+    _ = send("ann", propose(seen, [remove("2")]))
     _ = send("bob", select([1]))
-    _ = send("ann", propose(seen, remove("1")).replace(`"propose"`, `"revise","proposal":1`))
+    _ = send("ann", revise(1, seen, [remove("1")]))
     expect text_in(receive("bob"), "preview") == without_scope
 
-    expect field(send("ann", `{"type":"reject","proposal":1}`)[0], "code") == "not_allowed"
+    expect codes(send("ann", `{"type":"reject","proposal":1}`)) == ["not_allowed"]
     _ = send("ann", `{"type":"withdraw","proposal":1}`)
     expect field(latest(receive("bob"), "no_preview"), "message") == "proposal 1 has been withdrawn"
   })
@@ -363,7 +327,7 @@ test "any member can look up what a proposal said and what became of it" {
     details = latest(send("bob", `{"type":"show","proposal":2}`), "proposal")
     expect field(details, "status") == "needs_rework"
     expect details.contains(`[{"type":"reword","clause":"1","strike":"Scope","text":"Purpose"}]`)
-    expect field(send("bob", `{"type":"show","proposal":-1}`)[0], "code") == "unknown_proposal"
+    expect codes(send("bob", `{"type":"show","proposal":-1}`)) == ["unknown_proposal"]
   })
 }
 
@@ -379,7 +343,7 @@ fn long_clause(size: Int) -> Change { insert("0", [clause("x".repeat(size))]) }
 test "a long request is answered while a long update is waiting to be read" {
   with_server(() => {
     edited = send("cat", edit_draft(open_meeting(), [long_clause(300_000)]))
-    request = propose(fingerprint(edited, "draft"), long_clause(300_000))
+    request = propose(fingerprint(edited, "draft"), [long_clause(300_000)])
     expect kinds(send("ann", request)) == ["draft", "proposals", "proposed", "proposals"]
   })
 }
@@ -389,8 +353,8 @@ test "a long request is answered while a long update is waiting to be read" {
 test "a redline comes in place of the preview, on just the connection that asks" {
   with_server(() => {
     seen = open_meeting(redline_sample())
-    _ = send("ann", propose(seen, reword("2", "may", "shall")))
-    _ = send("ann", propose(seen, reword("2", "5 seconds", "5 whole seconds")))
+    _ = send("ann", propose(seen, [reword("2", "may", "shall")]))
+    _ = send("ann", propose(seen, [reword("2", "5 seconds", "5 whole seconds")]))
     preview = fingerprint(send("bob", select([1, 2])), "preview")
     expect send("ann", `{"type":"select","proposals":[1,2],"redline":true}`) == [
       `{"type":"ok"}`,
@@ -404,26 +368,26 @@ test "a redline comes in place of the preview, on just the connection that asks"
         + `{"type":"kept","text":"seconds."}]}],"renumbered":[],"flagged":[]}`,
     ]
     expect receive("bob") == []
-    expect kinds(send("ann", propose(seen, remove("4")))) == ["proposed", "proposals"]
+    expect kinds(send("ann", propose(seen, [remove("4")]))) == ["proposed", "proposals"]
 
-    revision = propose(seen, remove("1")).replace(`"propose"`, `"revise","proposal":1`)
+    revision = revise(1, seen, [remove("1")])
     expect latest(send("ann", revision), "redline").contains(`"was":"1","removed_by":1,"runs"`)
     expect kinds(receive("bob")).last() == "preview"
     expect kinds(send("ann", select([1, 2]))) == ["ok", "preview"]
-    expect kinds(send("ann", select_redline([]))) == ["ok"]
+    expect kinds(send("ann", select([], redline: true))) == ["ok"]
   })
 }
 
 test "the chair can accept from the current redline, and not from an outdated one" {
   with_server(() => {
     seen = open_meeting(redline_sample())
-    _ = send("ann", propose(seen, reword("4", "Annex", "Annex to [[1]]")))
-    first = send("cat", select_redline([1]))
+    _ = send("ann", propose(seen, [reword("4", "Annex", "Annex to [[1]]")]))
+    first = send("cat", select([1], redline: true))
     second = send("cat", edit_draft(seen, [remove("1")]))
     expect kinds(second) == ["ok", "draft", "proposals", "redline"]
     expect field(second[3], "against") == fingerprint(second, "draft")
     expect second[3].ends_with(`" to [[removed]]","by":1}]}],"renumbered":[],"flagged":["3"]}`)
-    expect field(send("cat", accept(1, fingerprint(first, "redline")))[0], "code") == "outdated"
+    expect codes(send("cat", accept(1, fingerprint(first, "redline")))) == ["outdated"]
 
     shown = fingerprint(second, "redline")
     third = send("cat", accept(1, shown))
@@ -438,12 +402,12 @@ test "the chair can accept from the current redline, and not from an outdated on
 test "a refused selection keeps the earlier form" {
   with_server(() => {
     seen = open_meeting(redline_sample())
-    for word in ["shall", "must"] { _ = send("ann", propose(seen, reword("2", "may", word))) }
+    for word in ["shall", "must"] { _ = send("ann", propose(seen, [reword("2", "may", word)])) }
 
-    expect kinds(send("ann", select_redline([1]))) == ["ok", "redline"]
-    expect send("ann", select([1, 2])).map(line => field(line, "code")) == ["collision"]
+    expect kinds(send("ann", select([1], redline: true))) == ["ok", "redline"]
+    expect codes(send("ann", select([1, 2]))) == ["collision"]
     _ = send("cat", select([2]))
-    expect send("cat", select_redline([1, 2])).map(line => field(line, "code")) == ["collision"]
+    expect codes(send("cat", select([1, 2], redline: true))) == ["collision"]
 
     edited = send("cat", edit_draft(seen, [reword("4", "Annex", "Appendix")]))
     expect latest(receive("ann"), "redline").contains(`"proposals":[1],`)
@@ -453,8 +417,7 @@ test "a refused selection keeps the earlier form" {
 
     plain = `{"type":"select","proposals":[2],"redline":false}`
     expect kinds(send("ann", plain)) == ["ok", "preview"]
-    expect send("ann", plain.replace("false", `"yes"`)).map(line => field(line, "code"))
-      == ["bad_request"]
+    expect codes(send("ann", plain.replace("false", `"yes"`))) == ["bad_request"]
   })
 }
 
@@ -463,10 +426,10 @@ test "a run of Chinese letters is struck and marked whole" {
     request = edit_draft(open_meeting(excerpt_sample()), [rewrite("1", "对端可以重试。")])
     seen = fingerprint(send("cat", request), "draft")
     _ = receive("ann")
-    expect codes(send("ann", propose(seen, reword("1", "可以", "必须")))) == ["bad_change"]
+    expect codes(send("ann", propose(seen, [reword("1", "可以", "必须")]))) == ["bad_change"]
 
-    _ = send("ann", propose(seen, reword("1", "对端可以重试", "对端必须重试")))
-    expect latest(send("ann", select_redline([1])), "redline").contains(
+    _ = send("ann", propose(seen, [reword("1", "对端可以重试", "对端必须重试")]))
+    expect latest(send("ann", select([1], redline: true)), "redline").contains(
       `"runs":[{"type":"struck","text":"对端可以重试","by":1},`
         + `{"type":"added","text":"对端必须重试","by":1},{"type":"kept","text":"。"}]`
     )
@@ -475,17 +438,10 @@ test "a run of Chinese letters is struck and marked whole" {
 
 // ## Parts
 
-// Returns the latest preview's `within`, and its clauses.
-fn part_in(lines: [Text]) -> Text {
-  "{field(latest(lines, "preview"), "within")}: {text_in(lines, "preview")}"
-}
-
-fn codes(lines: [Text]) -> List<Text> { lines.map(line => field(line, "code")) }
-
 // Ann's proposal 1 changes "may" to "shall". Returns the draft's fingerprint.
 fn propose_shall() -> Text {
   seen = open_meeting(excerpt_sample())
-  _ = send("ann", propose(seen, reword("2", "may", "shall")))
+  _ = send("ann", propose(seen, [reword("2", "may", "shall")]))
   _ = receive("bob")
   seen
 }
@@ -512,8 +468,8 @@ test "a preview within a clause has just that clause and its subclauses" {
 test "the chair can accept from a part" {
   with_server(() => {
     changes = [reword("2.1", "Log", "Count"), insert("2.1.0", [clause("Keep it a day.")])]
-    _ = send("ann", propose_all(open_meeting(excerpt_sample()), changes))
-    shown = send("cat", select_within([1], "2.1"))
+    _ = send("ann", propose(open_meeting(excerpt_sample()), changes))
+    shown = send("cat", select([1], within: "2.1"))
     expect part_in(shown) == "2.1: 2.1 Count it, as [[1]] says. | 2.1.1 Keep it a day."
 
     accepted = send("cat", accept(1, fingerprint(shown, "preview")))
@@ -528,9 +484,9 @@ test "the chair can accept from a part" {
 test "the chair can't accept changes that the part left out, on any connection" {
   with_server(() => {
     changes = [reword("2", "may", "shall"), reword("4", "Annex", "Appendix")]
-    _ = send("ann", propose_all(open_meeting(excerpt_sample()), changes))
+    _ = send("ann", propose(open_meeting(excerpt_sample()), changes))
     _ = send("desk", hello("cat"))
-    request = accept(1, fingerprint(send("cat", select_within([1], "2")), "preview"))
+    request = accept(1, fingerprint(send("cat", select([1], within: "2")), "preview"))
     for connection in ["cat", "desk"] { expect codes(send(connection, request)) == ["outdated"] }
 
     whole = fingerprint(send("desk", select([1])), "preview")
@@ -541,13 +497,13 @@ test "the chair can't accept changes that the part left out, on any connection" 
 test "a part follows its clause as the draft changes, and never slips to another" {
   with_server(() => {
     var seen = propose_shall()
-    _ = send("bob", select_within([1], "2"))
+    _ = send("bob", select([1], within: "2"))
     seen = fingerprint(send("cat", edit_draft(seen, [insert("0", [clause("Terms")])])), "draft")
     lines = receive("bob")
     expect part_in(lines) == "3: 3 A peer shall retry. | 3.1 Log it, as [[2]] says."
     expect latest(lines, "preview").ends_with(`"references":["2"]}]}`)
 
-    _ = send("bob", select_within([1], "5"))
+    _ = send("bob", select([1], within: "5"))
     _ = send("cat", edit_draft(seen, [remove("5"), insert("5", [clause("Annex")])]))
     expect part_in(receive("bob")) == "removed: "
   })
@@ -555,8 +511,8 @@ test "a part follows its clause as the draft changes, and never slips to another
 
 test "a part is empty if the selection removes its clause" {
   with_server(() => {
-    _ = send("ann", propose(open_meeting(excerpt_sample()), remove("4")))
-    lines = send("ann", select_within([1], "4"))
+    _ = send("ann", propose(open_meeting(excerpt_sample()), [remove("4")]))
+    lines = send("ann", select([1], within: "4"))
     expect kinds(lines) == ["ok", "preview"] and lines[1].contains(`"proposals":[1],`)
     expect lines[1].ends_with(`"within":"removed","clauses":[]}`)
   })
@@ -567,21 +523,21 @@ test "clause 10 isn't within clause 1" {
     request =
       edit_draft(open_meeting(excerpt_sample()), [insert("4", List.filled(6, clause("More")))])
     seen = fingerprint(send("cat", request), "draft")
-    _ = send("ann", propose(seen, reword("1", "Scope", "Purpose")))
-    expect part_in(send("ann", select_within([1], "1"))) == "1: 1 Purpose"
+    _ = send("ann", propose(seen, [reword("1", "Scope", "Purpose")]))
+    expect part_in(send("ann", select([1], within: "1"))) == "1: 1 Purpose"
   })
 }
 
 test "a refused selection keeps the earlier part, and one without `within` has the whole text" {
   with_server(() => {
     seen = propose_shall()
-    _ = send("bob", select_within([1], "2"))
+    _ = send("bob", select([1], within: "2"))
     for number in ["9", "2.0", "0", "", "2.", "02", "removed"] {
-      expect codes(send("bob", select_within([1], number))) == ["unknown_clause"]
+      expect codes(send("bob", select([1], within: number))) == ["unknown_clause"]
     }
 
     for number in ["9", "4"] {
-      expect codes(send("bob", select_within([7], number))) == ["unknown_proposal"]
+      expect codes(send("bob", select([7], within: number))) == ["unknown_proposal"]
     }
 
     for rest in [`2}`, `null}`, `"2","redline":true}`] {
@@ -591,8 +547,7 @@ test "a refused selection keeps the earlier part, and one without `within` has t
       }
     }
 
-    revision = propose(seen, reword("2", "may", "must"))
-    _ = send("ann", revision.replace(`"propose"`, `"revise","proposal":1`))
+    _ = send("ann", revise(1, seen, [reword("2", "may", "must")]))
     expect part_in(receive("bob")) == "2: 2 A peer must retry. | 2.1 Log it, as [[1]] says."
 
     lines = send("bob", select([1]))
@@ -605,8 +560,8 @@ test "a refused selection keeps the earlier part, and one without `within` has t
 test "an empty selection stops previews, whatever number it's within" {
   with_server(() => {
     seen = propose_shall()
-    _ = send("bob", select_within([1], "2"))
-    expect kinds(send("bob", select_within([], each("2", "9")))) == ["ok"]
+    _ = send("bob", select([1], within: "2"))
+    expect kinds(send("bob", select([], within: each("2", "9")))) == ["ok"]
     _ = send("cat", edit_draft(seen, [remove("4")]))
     expect kinds(receive("bob")) == ["draft", "proposals"]
   })
@@ -614,20 +569,12 @@ test "an empty selection stops previews, whatever number it's within" {
 
 // ## Late revisions
 
-fn revise(proposal: Int, seen: Str, changes: [Change], builds_on: Int? = none) -> Text {
-  submission = Submission { title: "T", builds_on, seen, changes }
-  json.encode_deep(Request.revise(Revise {
-    proposal,
-    submission: format.Flat { value: submission },
-  }))
-}
-
 // Selects a proposal in each of the three forms. Returns the kind of its updates, and the request.
 fn select_each_way(proposal: Int, within: Str) -> (Text, Text) {
   each(
     ("preview", select([proposal])),
-    ("preview", select_within([proposal], within)),
-    ("redline", select_redline([proposal])),
+    ("preview", select([proposal], within)),
+    ("redline", select([proposal], redline: true)),
   )
 }
 
@@ -639,13 +586,13 @@ test "a late revision can't have the chair accept a proposal that wasn't listed"
   (kind, selection) = select_each_way(2, within: "4")
   with_server(() => {
     appendix = reword("4", "Annex", "Appendix")
-    _ = send("bob", propose(propose_shall(), appendix))
+    _ = send("bob", propose(propose_shall(), [appendix]))
     earlier = fingerprint(send("cat", selection), kind)
 
     base = fingerprint(send("bob", select([1])), "preview")
     _ = send("bob", revise(2, base, [appendix, reword("2", "shall", "may")], builds_on: 1))
     next = receive("cat")
-    expect send("cat", accept(2, earlier))[0].contains(`"code":"outdated"`)
+    expect codes(send("cat", accept(2, earlier))) == ["outdated"]
     expect [1, 2].map(status_of) == ["ready", "ready"]
 
     expect latest(next, kind).contains(`"proposals":[1,2],`)
@@ -663,10 +610,10 @@ test "an earlier update can't undo the chair's own edit" {
     seen = fingerprint(send("cat", normative), "draft")
     _ = send("ann", revise(1, seen, [reword("2", "may", "shall"), rewrite("4", "Annex")]))
     _ = receive("cat")
-    expect send("cat", accept(1, earlier))[0].contains(`"code":"outdated"`)
+    expect codes(send("cat", accept(1, earlier))) == ["outdated"]
     expect text_in(send("later", hello("ann")), "draft").ends_with("4 Annex (normative)")
 
-    fresh = send("cat", select_redline([1]))
+    fresh = send("cat", select([1], redline: true))
     marked = json.parse(latest(fresh, "redline"))
     expect marked.at("clauses").items().map(it => it.at("number").text()) == ["2", "4"]
     expect kinds(send("cat", accept(1, fingerprint(fresh, "redline"))))[0] == "ok"
@@ -681,9 +628,9 @@ test "a late revision that keeps the text and the proposals is still accepted" {
     _ = send("ann", revise(1, seen, [reword("2", "may retry", "shall retry")]))
     expect kinds(send("cat", accept(1, chairs))).has("ok")
 
-    request = propose(bobs, rewrite("4", "Appendix"))
-    for line in [request.replace(`"propose"`, `"propose","builds_on":1`), request] {
-      expect kinds(send("bob", line)).has("proposed")
+    changes = [rewrite("4", "Appendix")]
+    for request in [propose(bobs, changes, builds_on: 1), propose(bobs, changes)] {
+      expect kinds(send("bob", request)).has("proposed")
     }
   })
 }
@@ -704,7 +651,7 @@ test "an earlier update no longer serves once one of its proposals has been acce
   with_server(() => {
     _ = propose_shall()
     base = fingerprint(send("bob", select([1])), "preview")
-    _ = send("bob", build_on(1, base, [reword("4", "Annex", "Appendix")]))
+    _ = send("bob", propose(base, [reword("4", "Annex", "Appendix")], builds_on: 1))
     earlier = send("cat", select([2]))
     expect latest(earlier, "preview").contains(`"proposals":[1,2],`)
 
@@ -720,10 +667,6 @@ test "an earlier update no longer serves once one of its proposals has been acce
 
 // ## Proposals
 
-fn build_on(base: Int, seen: Str, changes: [Change]) -> Text {
-  json.encode_deep(Request.propose(Submission { title: "T", builds_on: base, seen, changes }))
-}
-
 fn accept_from_preview(proposal: Int) {
   shown = fingerprint(send("cat", select([proposal])), "preview")
   expect kinds(send("cat", accept(proposal, shown)))[0] == "ok"
@@ -733,7 +676,7 @@ test "a proposal keeps its reason for rework, whatever becomes of the wording or
   with_server(() => {
     var seen = propose_shall()
     base = fingerprint(send("bob", select([1])), "preview")
-    _ = send("bob", build_on(1, base, [reword("2", "shall", "must")]))
+    _ = send("bob", propose(base, [reword("2", "shall", "must")], builds_on: 1))
     for (strike, text) in [("may", "can"), ("can", "may")] {
       seen = fingerprint(send("cat", edit_draft(seen, [reword("2", strike, text)])), "draft")
     }
@@ -751,11 +694,11 @@ test "a proposal keeps its reason for rework, whatever becomes of the wording or
 test "a subclause is moved out and its parent removed by two proposals, and not by one" {
   with_server(() => {
     seen = open_meeting(excerpt_sample())
-    expect codes(send("ann", propose_all(seen, [move("2.1", "4"), remove("2")]))) == ["bad_change"]
+    expect codes(send("ann", propose(seen, [move("2.1", "4"), remove("2")]))) == ["bad_change"]
 
-    _ = send("ann", propose(seen, move("2.1", "4")))
+    _ = send("ann", propose(seen, [move("2.1", "4")]))
     base = fingerprint(send("ann", select([1])), "preview")
-    _ = send("ann", build_on(1, base, [remove("2")]))
+    _ = send("ann", propose(base, [remove("2")], builds_on: 1))
     accept_from_preview(2)
     expect text_in(receive("bob"), "draft")
       == "1 Scope | 2 See [[removed]]. | 3 Annex | 4 Log it, as [[1]] says."
@@ -773,7 +716,7 @@ test "an author who has to rework a proposal is told what its numbers have becom
   with_server(() => {
     seen = open_meeting(excerpt_sample())
     changes = [remove("3"), insert("2.0", [clause("See [[4]].")])]
-    _ = send("ann", propose_all(seen, changes))
+    _ = send("ann", propose(seen, changes))
     edits = [insert("0", [clause("Terms")]), reword("3", "See", "Read"), remove("4")]
     _ = send("cat", edit_draft(seen, edits))
 
@@ -792,12 +735,12 @@ test "an author who has to rework a proposal is told what its numbers have becom
 
 test "a proposal's numbers were those of its base's preview" {
   with_server(() => {
-    _ = send("ann", propose(open_meeting(excerpt_sample()), insert("0", [clause("Terms")])))
+    _ = send("ann", propose(open_meeting(excerpt_sample()), [insert("0", [clause("Terms")])]))
     expect numbers_of(1) == "[]"
 
     base = fingerprint(send("ann", select([1])), "preview")
-    request = propose_all(base, [reword("3", "may", "shall"), reword("1", "Terms", "Definitions")])
-    _ = send("ann", request.replace(`"propose"`, `"propose","builds_on":1`))
+    changes = [reword("3", "may", "shall"), reword("1", "Terms", "Definitions")]
+    _ = send("ann", propose(base, changes, builds_on: 1))
     expect numbers_of(2) == `[{"was":"1"},{"was":"3","number":"2"}]`
 
     _ = send("cat", accept(1, base))
@@ -808,9 +751,9 @@ test "a proposal's numbers were those of its base's preview" {
 test "a clause that a revised base adds again isn't the one that was named" {
   with_server(() => {
     (seen, terms) = (open_meeting(excerpt_sample()), insert("0", [clause("Terms")]))
-    _ = send("ann", propose(seen, terms))
+    _ = send("ann", propose(seen, [terms]))
     base = fingerprint(send("bob", select([1])), "preview")
-    _ = send("bob", build_on(1, base, [reword("1", "Terms", "Definitions")]))
+    _ = send("bob", propose(base, [reword("1", "Terms", "Definitions")], builds_on: 1))
     _ = send("ann", revise(1, seen, [terms]))
     accept_from_preview(1)
 
@@ -823,7 +766,7 @@ test "a clause that a revised base adds again isn't the one that was named" {
 
 test "a move that's sent twice collides with itself, and has its new place only in `numbers`" {
   with_server(() => {
-    request = propose(open_meeting(excerpt_sample()), move("2", "4"))
+    request = propose(open_meeting(excerpt_sample()), [move("2", "4")])
     for id in [1, 2] {
       expect send("ann", request)[0] == `{"type":"proposed","proposal":` + "{id}}"
     }
@@ -841,18 +784,15 @@ test "a move that's sent twice collides with itself, and has its new place only 
 
 // ## Plain wording
 
-// The changes are written out in JSON.
-fn propose_json(seen: Str, changes: [Str]) -> Text {
-  `{"type":"propose","title":"T","seen":"` + seen + `","changes":[` + changes.join(",") + "]}"
-}
-
 test "an example that's written as plain isn't renumbered" {
   with_server(() => {
     seen = open_meeting(excerpt_sample())
     example = `{"type":"reword","clause":"4","text":"Send {\"matrix\":[[1]]}.","plain":true}`
     attribute = `{"type":"insert","after":"4","clauses":[{"text":"Mark it [[nodiscard]].",`
       + `"plain":true,"clauses":[{"text":"See [[2]]."}]}]}`
-    expect kinds(send("ann", propose_json(seen, [example, attribute])))[0] == "proposed"
+    request =
+      `{"type":"propose","title":"T","seen":"` + seen + `","changes":[` + "{example},{attribute}]}"
+    expect kinds(send("ann", request))[0] == "proposed"
     expect numbers_of(1) == `[{"was":"2","number":"2"},{"was":"4","number":"4"}]`
     expect send("bob", show(1))[0].contains(example)
 
@@ -878,7 +818,7 @@ test "wording is plain only if it says so, with true" {
       `{"type":"reword","clause":"4","text":"Mark it [[nodiscard]]."PLAIN}`,
       `{"type":"insert","after":"4","clauses":[{"text":"Mark it [[nodiscard]]."PLAIN}]}`,
     ] {
-      request = propose_json(seen, [change])
+      request = `{"type":"propose","title":"T","seen":"` + seen + `","changes":[` + change + "]}"
       for plain in ["", `,"plain":false`] {
         expect codes(send("ann", request.replace("PLAIN", plain))) == ["bad_change"]
       }
