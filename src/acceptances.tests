@@ -3,14 +3,13 @@
 import json
 import random
 import ./draft { Clause }
-import ./helpers { clause, insert, rewrite }
+import ./helpers { chair, clause, insert, meeting, rewrite, submission_of }
 import ./proposals { ProposalId, Submission }
 import ./protocol { Select, Update }
 import ./refusal { Refusal }
 import ./screen { Screen }
-import ./state { Member, State }
+import ./state { State }
 
-const chair = Member { name: "cat", is_chair: true }
 const proposal_count = 3
 
 // What an update told its reader, with the fingerprint that came with it.
@@ -22,8 +21,8 @@ data Sight {
 }
 
 test "an update's fingerprint vouches for just what the update showed" (seed: u64) {
-  var rng = random.new(seed), state = State(), sights = Set<Sight>()
-  state.edit_draft(chair, state.draft().hash, [insert("0", [clause("A"), clause("A")])])
+  var rng = random.new(seed), sights = Set<Sight>()
+  var state = meeting(insert("0", [clause("A"), clause("A")]))
   for _ in 0..proposal_count { _ = state.propose(chair, make_up(state, none, edit rng)) }
   for _ in 0..8 {
     sights.extend(look_around(state))
@@ -133,7 +132,5 @@ fn take_step(edit state: State, edit rng: random.Rng) {
 fn make_up(state: State, base: ProposalId?, edit rng: random.Rng) -> Submission {
   numbers = ["1", "2", "1 2"][rng.below(3)]
   changes = numbers.split(' ').map(number => rewrite(number, ["A", "B"][rng.below(2)]))
-  var submission = Submission { title: "T", builds_on: base, seen: "", changes }
-  submission.seen = state.preview(submission.bases()).hash
-  submission
+  submission_of(state, changes, builds_on: base)
 }

@@ -1,16 +1,15 @@
 import ./changes { Change }
-import ./helpers { clause, excerpt_sample, fingerprint_of, insert, move, remove, reword, rewrite }
+import ./helpers {
+  chair, clause, edit_now, fingerprint_of, insert, meeting, move, remove, reword, rewrite,
+  sample_with_annex, submit,
+}
 import ./proposals { Submission }
 import ./refusal { Refusal }
-import ./state { Member, State }
+import ./state { State }
 
-const chair = Member { name: "cat", is_chair: true }
-
-// Returns the sample draft, with these changes as proposal 1.
-fn meeting(changes: [Change]) -> State {
-  var state = State()
-  state.edit_draft(chair, state.draft().hash, [excerpt_sample()])
-  _ = state.propose(chair, Submission { title: "T", seen: state.draft().hash, changes })
+fn with_proposal(changes: [Change]) -> State {
+  var state = meeting(sample_with_annex())
+  _ = submit(edit state, changes)
   state
 }
 
@@ -20,7 +19,7 @@ fn excerpt_of(state: State, number: Str) -> Excerpt {
 }
 
 fn shown(changes: [Change], number: Str) -> Text {
-  excerpt = excerpt_of(meeting(changes), number)
+  excerpt = excerpt_of(with_proposal(changes), number)
   "{excerpt.within}: " + excerpt.clauses.map(it => "{it.number} {it.text}").join(" | ")
 }
 
@@ -56,7 +55,7 @@ test "a removed clause's part is empty, though another clause has its number" {
 // ## Fingerprints
 
 fn can_accept_from(number: Str, changes: [Change]) -> Bool {
-  var state = meeting(changes)
+  var state = with_proposal(changes)
   state.accept(chair, 1, excerpt_of(state, number).fingerprint) catch refusal {
     expect refusal.code == :outdated and refusal.message.contains("outside the part")
     return false
@@ -90,13 +89,13 @@ test "nor if the part's own changes renumber or flag the rest" {
   expect not can_accept_from("3", [remove("3")])
   expect not can_accept_from("3", [move("3", "4")])
 
-  var state = meeting([remove("4")])
-  state.edit_draft(chair, state.draft().hash, [reword("3", "[[2]]", "[[4]]")])
+  var state = with_proposal([remove("4")])
+  edit_now(edit state, [reword("3", "[[2]]", "[[4]]")])
   expect excerpt_of(state, "4").fingerprint != fingerprint_of(state, [1])
 }
 
 test "nobody can build on wording that their part left out" {
-  var state = meeting([reword("2", "may", "shall"), reword("4", "Annex", "Appendix")])
+  var state = with_proposal([reword("2", "may", "shall"), reword("4", "Annex", "Appendix")])
   submission = Submission {
     title: "T",
     builds_on: 1,

@@ -1,11 +1,13 @@
-// Short ways for tests to write changes and read drafts.
+// Short ways for tests to write changes, hold a meeting on a State, and read what it shows.
 import ./changes { Change, Insert, Move, NewClause, Remove, Reword }
 import ./draft { Clause, Draft }
 import ./fingerprints
 import ./model { Line }
-import ./proposals { ProposalId }
+import ./proposals { ProposalId, Submission }
 import ./redline { Redline }
-import ./state { State }
+import ./state { Member, State }
+
+// ## Changes
 
 pub fn clause(text: Str, clauses: [NewClause] = []) -> NewClause { NewClause { text, clauses } }
 
@@ -24,6 +26,8 @@ pub fn rewrite(number: Str, text: Str) -> Change { :reword(Reword { clause: numb
 pub fn reword_plainly(number: Str, strike: Str, text: Str) -> Change {
   :reword(Reword { clause: number, strike, text, plain: some(some(true)) })
 }
+
+// ## Drafts
 
 pub const sample_text = "1 Scope | 2 Retries | 2.1 A peer may retry twice. | 3 See [[2.1]]."
 
@@ -49,12 +53,50 @@ pub fn redline_sample() -> Change {
 // 2.1  Log it, as [[1]] says.
 // 3    See [[2]].
 // 4    Annex
-pub fn excerpt_sample() -> Change {
+pub fn sample_with_annex() -> Change {
   scope = NewClause { text: "Scope", label: "scope" }
   log = clause("Log it, as [[scope]] says.")
   retry = NewClause { text: "A peer may retry.", label: "retry", clauses: [log] }
   insert("0", [scope, retry, clause("See [[retry]]."), clause("Annex")])
 }
+
+// ## Meetings
+
+pub const ann = Member { name: "ann", is_chair: false }
+pub const chair = Member { name: "cat", is_chair: true }
+
+pub fn meeting(draft: Change = sample()) -> State {
+  var state = State()
+  edit_now(edit state, [draft])
+  state
+}
+
+// These three send the fingerprint of the text as it is now.
+pub fn edit_now(edit state: State, changes: [Change]) {
+  state.edit_draft(chair, state.draft().hash, changes)
+}
+
+pub fn accept_now(edit state: State, id: ProposalId) {
+  state.accept(chair, id, fingerprint_of(state, [id]))
+}
+
+pub fn submit(
+  edit state: State,
+  changes: [Change],
+  member: Member = ann,
+  builds_on: ProposalId? = none,
+) -> ProposalId {
+  state.propose(member, submission_of(state, changes, builds_on))
+}
+
+// It's written against the draft as it is now, or else against its base's preview.
+pub fn submission_of(state: State, changes: [Change], builds_on: ProposalId? = none) -> Submission {
+  var submission = Submission { title: "T", builds_on, seen: "", changes }
+  submission.seen = state.preview(submission.bases()).hash
+  submission
+}
+
+// ## What's shown
 
 // Returns the fingerprint that a screen gets with the selection's preview.
 pub fn fingerprint_of(state: State, selection: [ProposalId]) -> Text {

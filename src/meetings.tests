@@ -3,7 +3,7 @@ import format
 import random
 import ./bundles { Author, write_bundle }
 import ./excerpt { Excerpt }
-import ./helpers { fingerprint_of, lines_of, redline_of }
+import ./helpers { accept_now, chair, fingerprint_of, lines_of, redline_of }
 import ./model { Blame, Meeting, Motion, Name }
 import ./model_redline { expected_lines }
 import ./proposals { Submission }
@@ -11,8 +11,6 @@ import ./protocol { Accept, EditDraft, ProposalNumber, Request, Revise }
 import ./redline { describe, expect_to_lead }
 import ./refusal { Refusal }
 import ./state { Member, State }
-
-const chair = Member { name: "cat", is_chair: true }
 
 pub type Trial {
   rng: random.Rng,
@@ -81,7 +79,7 @@ fn Trial.compare_selection(edit self) {
       (before, shown) = (later.draft(), later.amendment([id]))
       own = later.redline(shown)
       expect shown.preview.hash == later.preview([id]).hash
-      later.accept(chair, id, fingerprint_of(later, [id]))
+      accept_now(edit later, id)
       expect_to_lead(own, before.clauses, later.draft().clauses)
     }
   }

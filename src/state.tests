@@ -1,38 +1,16 @@
 import ./helpers {
-  clause, fingerprint_of, insert, move, redline_of, remove, reword, reword_plainly, rewrite, sample,
-  sample_text, text_of,
+  accept_now, ann, chair, clause, edit_now, fingerprint_of, insert, meeting, move, redline_of,
+  remove, reword, reword_plainly, rewrite, sample_text, submission_of, submit, text_of,
 }
 import ./proposals { Rework, Status }
 import ./runs { markup }
 
-const ann = Member { name: "ann", is_chair: false }
-const chair = Member { name: "cat", is_chair: true }
-
-// Its draft is "1 Scope | 2 Retries | 2.1 A peer may retry twice. | 3 See [[2.1]].".
-fn meeting() -> State {
-  var state = State {}
-  state.edit_now([sample()])
-  state
-}
-
-fn State.edit_now(edit self, changes: [Change]) { @edit_draft(chair, @draft().hash, changes) }
-
-fn State.submit(edit self, changes: [Change], member: Member = ann) -> ProposalId {
-  @propose(member, Submission { title: "A proposal", seen: @draft().hash, changes })
-}
-
-fn State.build_on(edit self, base: ProposalId, changes: [Change]) -> ProposalId {
-  @propose(ann, Submission { title: "More", builds_on: base, seen: @preview([base]).hash, changes })
-}
-
 fn State.open_statuses(self) -> List<Status> { @proposals.open().map(row => row.1.status) }
-
-fn State.accept_now(edit self, id: ProposalId) { @accept(chair, id, fingerprint_of(self, [id])) }
 
 fn collide(first: Change, second: Change) -> Bool {
   var state = meeting()
-  a = state.submit([first])
-  b = state.submit([second])
+  a = submit(edit state, [first])
+  b = submit(edit state, [second])
   state.proposals.collisions()[a].has(b)
 }
 
@@ -55,12 +33,12 @@ test "proposals that are merely close don't collide" {
 
 test "a number or a contraction is one word" {
   var state = meeting()
-  state.edit_now([rewrite("1", "Wait 1.5 s, or 5 s. It can't fail, but it can stop.")])
+  edit_now(edit state, [rewrite("1", "Wait 1.5 s, or 5 s. It can't fail, but it can stop.")])
   var trial = copy state
-  expect trial.submit([reword("1", "1", "2")]) fails Refusal { code: :bad_change, .. }
+  expect submit(edit trial, [reword("1", "1", "2")]) fails Refusal { code: :bad_change, .. }
 
   for (strike, text) in [("1.5", "1.75"), ("5", "6"), ("can", "may"), ("1.5", "2.5")] {
-    _ = state.submit([reword("1", strike, text)])
+    _ = submit(edit state, [reword("1", strike, text)])
   }
 
   expect state.proposals.collisions().values() == [[4], [], [], [1]]
@@ -73,27 +51,30 @@ test "a number or a contraction is one word" {
 test "one member can't use up the group's quota" {
   var state = meeting()
   change = [rewrite("1", "X")]
-  expect state.submit([rewrite("1", "x".repeat(2_000_000))]) fails Refusal { code: :too_large, .. }
+  expect submit(edit state, [rewrite("1", "x".repeat(2_000_000))]) fails Refusal {
+    code: :too_large,
+    ..,
+  }
 
   state = meeting()
   for name in ["ann", "bob", "dan"] {
     member = Member { name, is_chair: false }
-    for _ in 0..100 { _ = state.submit(change, member) }
+    for _ in 0..100 { _ = submit(edit state, change, member) }
 
     var trial = copy state
-    expect trial.submit(change, member) fails Refusal { code: :too_large, .. }
+    expect submit(edit trial, change, member) fails Refusal { code: :too_large, .. }
   }
 
-  expect state.submit(change, chair) fails Refusal { code: :too_large, .. }
+  expect submit(edit state, change, chair) fails Refusal { code: :too_large, .. }
 }
 
 test "the chair's edit sends back just the proposals that it overlaps" {
   var state = meeting()
   for change in [reword("2.1", "may retry", "stops"), reword("2.1", "retry", "ask"), remove("2")] {
-    _ = state.submit([change])
+    _ = submit(edit state, [change])
   }
 
-  state.edit_now([reword("2.1", "may", "may not")])
+  edit_now(edit state, [reword("2.1", "may", "may not")])
   sent_back = Status.needs_rework(Rework { reason: :overlaps_edit })
   expect state.open_statuses() == [sent_back, :ready, sent_back]
   expect state.proposals.collisions()[2] == []
@@ -107,7 +88,7 @@ test "any compatible set can be previewed, and the draft stays as it is" {
     move("2", "0"),
     remove("2"),
   ] {
-    _ = state.submit([change])
+    _ = submit(edit state, [change])
   }
 
   expected = "1 Retries | 1.1 A peer shall retry once. | 2 Scope | 3 See [[1.1]]."
@@ -120,10 +101,10 @@ test "any compatible set can be previewed, and the draft stays as it is" {
 
 test "only the chair accepts, only once, and only the preview that's current" {
   var state = meeting()
-  id = state.submit([reword("2.1", "may", "shall")])
-  other = state.submit([rewrite("3", "X")])
+  id = submit(edit state, [reword("2.1", "may", "shall")])
+  other = submit(edit state, [rewrite("3", "X")])
   earlier = fingerprint_of(state, [id])
-  state.edit_now([remove("1")])
+  edit_now(edit state, [remove("1")])
   for seen in [earlier, state.draft().hash, fingerprint_of(state, [id, other])] {
     expect state.accept(chair, id, seen) fails Refusal { code: :outdated, .. }
   }
@@ -137,35 +118,35 @@ test "only the chair accepts, only once, and only the preview that's current" {
 
 test "a new reference to a clause that's removed is flagged in either order" {
   var state = meeting()
-  _ = state.submit([rewrite("1", "Unlike [[3]]")])
-  _ = state.submit([remove("3")])
-  for id in each([1, 2], [2, 1]) { state.accept_now(id) }
+  _ = submit(edit state, [rewrite("1", "Unlike [[3]]")])
+  _ = submit(edit state, [remove("3")])
+  for id in each([1, 2], [2, 1]) { accept_now(edit state, id) }
 
   expect text_of(state.draft()) == "1 Unlike [[removed]] | 2 Retries | 2.1 A peer may retry twice."
 }
 
 test "a proposal keeps to its word when the same word is added before it" {
   var state = meeting()
-  id = state.submit([reword("2.1", "may", "shall")])
-  state.edit_now([reword("2.1", "peer", "peer may wait, and")])
-  state.accept_now(id)
+  id = submit(edit state, [reword("2.1", "may", "shall")])
+  edit_now(edit state, [reword("2.1", "peer", "peer may wait, and")])
+  accept_now(edit state, id)
   expect state.draft().clauses[2].text == "A peer may wait, and shall retry twice."
 }
 
 // Proposal 1 adds a clause, 2 rewords it, and 3 refers to it. Each builds on the one before.
 fn meeting_with_chain() -> State {
   var state = meeting()
-  _ = state.submit([insert("1", [clause("Old terms")])])
-  _ = state.build_on(1, [reword("2", "Old", "New")])
-  _ = state.build_on(2, [reword("4", "See", "See [[2]] and")])
+  _ = submit(edit state, [insert("1", [clause("Old terms")])])
+  _ = submit(edit state, [reword("2", "Old", "New")], builds_on: 1)
+  _ = submit(edit state, [reword("4", "See", "See [[2]] and")], builds_on: 2)
   state
 }
 
 test "a chain gives the same text whether it's accepted at once or step by step" {
   var state = meeting_with_chain()
-  for id in 1..=each(0..3) { state.accept_now(id) }
+  for id in 1..=each(0..3) { accept_now(edit state, id) }
 
-  state.accept_now(3)
+  accept_now(edit state, 3)
   expect text_of(state.draft())
     == "1 Scope | 2 New terms | 3 Retries | 3.1 A peer may retry twice. | 4 See [[2]] and [[3.1]]."
   expect state.open_statuses() == []
@@ -173,12 +154,12 @@ test "a chain gives the same text whether it's accepted at once or step by step"
 
 test "a proposal shares its base's collisions and its rework" {
   var state = meeting_with_chain()
-  rival = state.submit([insert("1", [clause("Symbols")])])
-  sibling = state.build_on(1, [remove("2")])
+  rival = submit(edit state, [insert("1", [clause("Symbols")])])
+  sibling = submit(edit state, [remove("2")], builds_on: 1)
   expect state.proposals.collisions().values() == [[4], [4, 5], [4, 5], [1, 2, 3, 5], [2, 3, 4]]
   expect state.preview([3, sibling]) fails Refusal { code: :collision, .. }
 
-  state.accept_now(rival)
+  accept_now(edit state, rival)
   expect state.open_statuses() == [
     :needs_rework(Rework { reason: :overlaps_accepted, because_of: rival }),
     :needs_rework(Rework { reason: :base_needs_rework, because_of: 1 }),
@@ -189,7 +170,7 @@ test "a proposal shares its base's collisions and its rework" {
 }
 
 fn State.revision_on(self, base: ProposalId, change: Change) -> Submission {
-  Submission { title: "Again", builds_on: base, seen: @preview([base]).hash, changes: [change] }
+  Submission { ..submission_of(self, [change], builds_on: base), title: "Again" }
 }
 
 test "a revision replaces a proposal, and sends back those that build on it" {
@@ -204,7 +185,7 @@ test "a revision replaces a proposal, and sends back those that build on it" {
   expect state.accept(chair, 2, seen) fails Refusal { code: :outdated, .. }
 
   state.revise(ann, 3, state.revision_on(2, reword("2", "Old", "Odd")))
-  state.accept_now(3)
+  accept_now(edit state, 3)
   expect state.draft().clauses[1].text == "Odd words"
   expect state.revise(ann, 2, state.revision_on(1, remove("1"))) fails Refusal { code: :closed, .. }
 }
@@ -223,25 +204,25 @@ test "the author withdraws and the chair rejects" {
   if each(true, false) { state.withdraw(ann, 2) } else { state.reject(chair, 2) }
   expect state.open_statuses()
     == [:ready, :needs_rework(Rework { reason: :base_dropped, because_of: 2 })]
-  expect state.accept_now(2) fails Refusal { code: :closed, .. }
+  expect accept_now(edit state, 2) fails Refusal { code: :closed, .. }
 
-  state.accept_now(1)
+  accept_now(edit state, 1)
   expect state.withdraw(ann, 1) fails Refusal { code: :closed, .. }
 }
 
 test "a flagged reference can be struck and mended" {
   var state = meeting()
-  state.edit_now([remove("2.1")])
-  state.edit_now([reword("3", "[[removed]]", "[[2]]")])
+  edit_now(edit state, [remove("2.1")])
+  edit_now(edit state, [reword("3", "[[removed]]", "[[2]]")])
   expect text_of(state.draft()) == "1 Scope | 2 Retries | 3 See [[2]]."
 }
 
 test "changes are refused unless they were written against the text that they'd apply to" {
   var state = meeting_with_chain()
-  id = state.submit([rewrite("1", "Purpose")])
+  id = submit(edit state, [rewrite("1", "Purpose")])
   builds_on: ProposalId? = each(none, 1, 2)
   earlier = state.preview(if builds_on is some(base) { [base] } else { [] }).hash
-  state.edit_now([reword("2.1", "may", "shall")])
+  edit_now(edit state, [reword("2.1", "may", "shall")])
 
   texts = [state.draft(), state.preview([1]), state.preview([2])]
   current = texts[builds_on else 0].hash
@@ -260,12 +241,12 @@ test "changes are refused unless they were written against the text that they'd 
 
 test "even an empty wording can be taken by only one proposal" {
   var state = meeting()
-  state.edit_now([each(rewrite("2.1", ""), reword("2.1", "A peer may retry twice.", ""))])
-  filler = state.submit([rewrite("2.1", "A peer may wait.")])
-  rival = state.submit([each(remove("2.1"), remove("2"), rewrite("2.1", "Void."))])
+  edit_now(edit state, [each(rewrite("2.1", ""), reword("2.1", "A peer may retry twice.", ""))])
+  filler = submit(edit state, [rewrite("2.1", "A peer may wait.")])
+  rival = submit(edit state, [each(remove("2.1"), remove("2"), rewrite("2.1", "Void."))])
   expect state.proposals.collisions()[filler] == [rival]
 
-  state.accept_now(filler)
+  accept_now(edit state, filler)
   expect state.open_statuses()
     == [:needs_rework(Rework { reason: :overlaps_accepted, because_of: filler })]
 }
@@ -285,10 +266,10 @@ test "the changes that are kept are those of a proposal's latest version" {
 
 test "when a chain is accepted, each rival is told which step it overlapped" {
   var state = meeting_with_chain()
-  _ = state.submit([insert("1", [clause("Symbols")])])
-  _ = state.build_on(1, [remove("2")])
-  _ = state.submit([remove("3")])
-  state.accept_now(3)
+  _ = submit(edit state, [insert("1", [clause("Symbols")])])
+  _ = submit(edit state, [remove("2")], builds_on: 1)
+  _ = submit(edit state, [remove("3")])
+  accept_now(edit state, 3)
   expect state.open_statuses() == [
     :needs_rework(Rework { reason: :overlaps_accepted, because_of: 1 }),
     :needs_rework(Rework { reason: :overlaps_accepted, because_of: 2 }),
@@ -303,42 +284,45 @@ test "the quotas on size add up all open proposals, including those that need re
   var state = meeting()
   change = [rewrite("1", long_word(1))]
   members = List.filled_by(8, i => Member { name: "member-{i}", is_chair: false })
-  for _ in 0..2 { _ = state.submit(change, members[0]) }
+  for _ in 0..2 { _ = submit(edit state, change, members[0]) }
 
-  state.edit_now([rewrite("1", "Purpose")])
+  edit_now(edit state, [rewrite("1", "Purpose")])
   var trial = copy state
-  expect trial.submit(change, members[0]) fails Refusal { code: :too_large, .. }
+  expect submit(edit trial, change, members[0]) fails Refusal { code: :too_large, .. }
 
-  for member in members[1..] { _ = state.submit([rewrite("1", long_word(2))], member) }
+  for member in members[1..] { _ = submit(edit state, [rewrite("1", long_word(2))], member) }
 
   trial = copy state
-  expect trial.submit(change, ann) fails Refusal { code: :too_large, .. }
+  expect submit(edit trial, change, ann) fails Refusal { code: :too_large, .. }
 
   state.withdraw(members[0], 1)
-  expect state.submit(change, ann) succeeds
+  expect submit(edit state, change, ann) succeeds
 }
 
 test "proposals that fit by themselves can be too long together, until the draft is shortened" {
   var state = meeting()
-  state.edit_now([rewrite("1", long_word(7))])
-  longer = ["2", "3"].map(number => state.submit([rewrite(number, "x".repeat(600_000))]))
-  shorter = state.submit([rewrite("1", "Scope")])
+  edit_now(edit state, [rewrite("1", long_word(7))])
+  longer = ["2", "3"].map(number => submit(edit state, [rewrite(number, "x".repeat(600_000))]))
+  shorter = submit(edit state, [rewrite("1", "Scope")])
   expect state.preview(longer) fails Refusal { code: :too_large, .. }
 
-  state.accept_now(longer[0])
+  accept_now(edit state, longer[0])
   var trial = copy state
   expect trial.accept(chair, longer[1], "") fails Refusal { code: :too_large, .. }
 
-  for id in [shorter, longer[1]] { state.accept_now(id) }
+  for id in [shorter, longer[1]] { accept_now(edit state, id) }
   expect state.draft().clauses.map(it => it.text.size) == [5, 600_000, 23, 600_000]
 }
 
 // Two proposals have left clause 1 as "It may cite [[1]].", which is plain text.
 fn meeting_with_false_reference() -> State {
   var state = meeting()
-  state.edit_now([rewrite("1", "It may cite [1].")])
-  for id in [state.submit([reword("1", "[", "[[")]), state.submit([reword("1", "]", "]]")])] {
-    state.accept_now(id)
+  edit_now(edit state, [rewrite("1", "It may cite [1].")])
+  for id in [
+    submit(edit state, [reword("1", "[", "[[")]),
+    submit(edit state, [reword("1", "]", "]]")]),
+  ] {
+    accept_now(edit state, id)
   }
 
   expect state.draft().clauses[0].text == "It may cite [[1]]."
@@ -348,13 +332,13 @@ fn meeting_with_false_reference() -> State {
 
 test "a clause can still be reworded when plain text in it looks like a reference" {
   var state = meeting_with_false_reference()
-  state.accept_now(state.submit([reword("1", "may", "shall")]))
+  accept_now(edit state, submit(edit state, [reword("1", "may", "shall")]))
   expect state.draft().clauses[0].text == "It shall cite [[1]]."
 }
 
 test "plain text that looks like a reference can be struck, and made into one" {
   var state = meeting_with_false_reference()
-  state.edit_now([reword("1", "[[1]]", "[[1]]"), insert("0", [clause("Foreword")])])
+  edit_now(edit state, [reword("1", "[[1]]", "[[1]]"), insert("0", [clause("Foreword")])])
   expect state.draft().clauses[1].text == "It may cite [[2]]."
 }
 
@@ -365,11 +349,12 @@ fn State.numbers_in(self, id: ProposalId) -> List<Text> {
 
 test "a quotation names a clause only if it quotes a reference to one" {
   var state = meeting()
-  state.edit_now([rewrite("1", "It may cite [[3]]."), rewrite("2", "Unlike [[2.1]]")])
-  state.edit_now([reword_plainly("1", "cite", "cite [[2]] or"), remove("2.1")])
+  edit_now(edit state, [rewrite("1", "It may cite [[3]]."), rewrite("2", "Unlike [[2.1]]")])
+  edit_now(edit state, [reword_plainly("1", "cite", "cite [[2]] or"), remove("2.1")])
   expect text_of(state.draft())
     == "1 It may cite [[2]] or [[3]]. | 2 Unlike [[removed]] | 3 See [[removed]]."
-  expect state.numbers_in(state.submit([reword_plainly("1", "[[2]] or [[3]]", "")])) == ["1", "3"]
-  expect state.numbers_in(state.submit([reword("2", "[[removed]]", "")])) == ["2"]
-  expect state.numbers_in(state.submit([rewrite("1", "")])) == ["1"]
+  expect state.numbers_in(submit(edit state, [reword_plainly("1", "[[2]] or [[3]]", "")]))
+    == ["1", "3"]
+  expect state.numbers_in(submit(edit state, [reword("2", "[[removed]]", "")])) == ["2"]
+  expect state.numbers_in(submit(edit state, [rewrite("1", "")])) == ["1"]
 }

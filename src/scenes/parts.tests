@@ -1,7 +1,7 @@
 // Selections that are shown within one clause.
 import json
 import server/scenarios
-import ../helpers { clause, excerpt_sample, insert, remove, reword }
+import ../helpers { clause, insert, remove, reword, sample_with_annex }
 import ../main { with_server }
 import ../requests { accept, edit_draft, propose, revise, select }
 import ../wire { codes, field, fingerprint, hello, kinds, latest, part_in, receive, send, text_in }
@@ -31,7 +31,7 @@ test "a preview within a clause has just that clause and its subclauses" {
 test "the chair can accept from a part" {
   with_server(() => {
     changes = [reword("2.1", "Log", "Count"), insert("2.1.0", [clause("Keep it a day.")])]
-    _ = send("ann", propose(open_meeting(excerpt_sample()), changes))
+    _ = send("ann", propose(open_meeting(sample_with_annex()), changes))
     shown = send("cat", select([1], within: "2.1"))
     expect part_in(shown) == "2.1: 2.1 Count it, as [[1]] says. | 2.1.1 Keep it a day."
 
@@ -47,7 +47,7 @@ test "the chair can accept from a part" {
 test "the chair can't accept changes that the part left out, on any connection" {
   with_server(() => {
     changes = [reword("2", "may", "shall"), reword("4", "Annex", "Appendix")]
-    _ = send("ann", propose(open_meeting(excerpt_sample()), changes))
+    _ = send("ann", propose(open_meeting(sample_with_annex()), changes))
     _ = send("desk", hello("cat"))
     request = accept(1, fingerprint(send("cat", select([1], within: "2")), "preview"))
     for connection in ["cat", "desk"] { expect codes(send(connection, request)) == ["outdated"] }
@@ -74,7 +74,7 @@ test "a part follows its clause as the draft changes, and never slips to another
 
 test "a part is empty if the selection removes its clause" {
   with_server(() => {
-    _ = send("ann", propose(open_meeting(excerpt_sample()), [remove("4")]))
+    _ = send("ann", propose(open_meeting(sample_with_annex()), [remove("4")]))
     lines = send("ann", select([1], within: "4"))
     expect kinds(lines) == ["ok", "preview"] and lines[1].contains(`"proposals":[1],`)
     expect lines[1].ends_with(`"within":"removed","clauses":[]}`)
@@ -84,7 +84,7 @@ test "a part is empty if the selection removes its clause" {
 test "clause 10 isn't within clause 1" {
   with_server(() => {
     request =
-      edit_draft(open_meeting(excerpt_sample()), [insert("4", List.filled(6, clause("More")))])
+      edit_draft(open_meeting(sample_with_annex()), [insert("4", List.filled(6, clause("More")))])
     seen = fingerprint(send("cat", request), "draft")
     _ = send("ann", propose(seen, [reword("1", "Scope", "Purpose")]))
     expect part_in(send("ann", select([1], within: "1"))) == "1: 1 Purpose"

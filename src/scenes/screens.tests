@@ -1,6 +1,6 @@
 // What every screen is sent as the meeting goes on.
 import server/scenarios { power_loss, start }
-import ../helpers { clause, excerpt_sample, insert, move, remove, reword }
+import ../helpers { clause, insert, move, remove, reword, sample_with_annex }
 import ../main { with_server }
 import ../requests { edit_draft, propose, revise, select }
 import ../room
@@ -107,7 +107,7 @@ test "a proposal keeps its reason for rework, whatever becomes of the wording or
 
 test "a subclause is moved out and its parent removed by two proposals, and not by one" {
   with_server(() => {
-    seen = open_meeting(excerpt_sample())
+    seen = open_meeting(sample_with_annex())
     expect codes(send("ann", propose(seen, [move("2.1", "4"), remove("2")]))) == ["bad_change"]
 
     _ = send("ann", propose(seen, [move("2.1", "4")]))

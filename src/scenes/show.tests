@@ -1,7 +1,7 @@
 // What `show` says of a proposal, including what its numbers have become.
 import json
 import server/scenarios { power_loss, start }
-import ../helpers { clause, excerpt_sample, insert, move, remove, reword }
+import ../helpers { clause, insert, move, remove, reword, sample_with_annex }
 import ../main { with_server }
 import ../requests { accept, edit_draft, propose, revise, select, show }
 import ../wire { codes, field, fingerprint, hello, latest, receive, send, text_in }
@@ -24,7 +24,7 @@ test "any member can look up what a proposal said and what became of it" {
 
 test "an author who has to rework a proposal is told what its numbers have become" {
   with_server(() => {
-    seen = open_meeting(excerpt_sample())
+    seen = open_meeting(sample_with_annex())
     changes = [remove("3"), insert("2.0", [clause("See [[4]].")])]
     _ = send("ann", propose(seen, changes))
     edits = [insert("0", [clause("Terms")]), reword("3", "See", "Read"), remove("4")]
@@ -45,7 +45,7 @@ test "an author who has to rework a proposal is told what its numbers have becom
 
 test "a proposal's numbers were those of its base's preview" {
   with_server(() => {
-    _ = send("ann", propose(open_meeting(excerpt_sample()), [insert("0", [clause("Terms")])]))
+    _ = send("ann", propose(open_meeting(sample_with_annex()), [insert("0", [clause("Terms")])]))
     expect numbers_of(1) == "[]"
 
     base = fingerprint(send("ann", select([1])), "preview")
@@ -60,7 +60,7 @@ test "a proposal's numbers were those of its base's preview" {
 
 test "a clause that a revised base adds again isn't the one that was named" {
   with_server(() => {
-    (seen, terms) = (open_meeting(excerpt_sample()), insert("0", [clause("Terms")]))
+    (seen, terms) = (open_meeting(sample_with_annex()), insert("0", [clause("Terms")]))
     _ = send("ann", propose(seen, [terms]))
     base = fingerprint(send("bob", select([1])), "preview")
     _ = send("bob", propose(base, [reword("1", "Terms", "Definitions")], builds_on: 1))
@@ -76,7 +76,7 @@ test "a clause that a revised base adds again isn't the one that was named" {
 
 test "a move that's sent twice collides with itself, and has its new place only in `numbers`" {
   with_server(() => {
-    request = propose(open_meeting(excerpt_sample()), [move("2", "4")])
+    request = propose(open_meeting(sample_with_annex()), [move("2", "4")])
     for id in [1, 2] {
       expect send("ann", request)[0] == `{"type":"proposed","proposal":` + "{id}}"
     }

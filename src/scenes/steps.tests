@@ -1,7 +1,7 @@
 // Steps of a meeting that several scenes take.
 import json
 import ../changes { Change }
-import ../helpers { excerpt_sample, remove, reword, sample }
+import ../helpers { remove, reword, sample, sample_with_annex }
 import ../requests { accept, edit_draft, propose, select, show }
 import ../wire { field, fingerprint, join, kinds, latest, receive, send }
 
@@ -27,7 +27,7 @@ pub fn propose_rivals() -> List<Text> {
 
 // Ann's proposal 1 changes "may" to "shall". Returns the draft's fingerprint.
 pub fn propose_shall() -> Text {
-  seen = open_meeting(excerpt_sample())
+  seen = open_meeting(sample_with_annex())
   _ = send("ann", propose(seen, [reword("2", "may", "shall")]))
   _ = receive("bob")
   seen

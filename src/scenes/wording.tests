@@ -1,7 +1,7 @@
 // Wording that's marked as plain, and wording that has no spaces.
 import json
 import server/scenarios
-import ../helpers { clause, excerpt_sample, insert, lines_of, reword, rewrite }
+import ../helpers { clause, insert, lines_of, reword, rewrite, sample_with_annex }
 import ../main { with_server }
 import ../model { Line }
 import ../protocol { Update }
@@ -13,7 +13,7 @@ with scenarios
 
 test "an example that's written as plain isn't renumbered" {
   with_server(() => {
-    seen = open_meeting(excerpt_sample())
+    seen = open_meeting(sample_with_annex())
     example = `{"type":"reword","clause":"4","text":"Send {\"matrix\":[[1]]}.","plain":true}`
     attribute = `{"type":"insert","after":"4","clauses":[{"text":"Mark it [[nodiscard]].",`
       + `"plain":true,"clauses":[{"text":"See [[2]]."}]}]}`
@@ -40,7 +40,7 @@ test "an example that's written as plain isn't renumbered" {
 
 test "wording is plain only if it says so, with true" {
   with_server(() => {
-    seen = open_meeting(excerpt_sample())
+    seen = open_meeting(sample_with_annex())
     for change in [
       `{"type":"reword","clause":"4","text":"Mark it [[nodiscard]]."PLAIN}`,
       `{"type":"insert","after":"4","clauses":[{"text":"Mark it [[nodiscard]]."PLAIN}]}`,
@@ -59,7 +59,7 @@ test "wording is plain only if it says so, with true" {
 
 test "a run of Chinese letters is struck and marked whole" {
   with_server(() => {
-    request = edit_draft(open_meeting(excerpt_sample()), [rewrite("1", "对端可以重试。")])
+    request = edit_draft(open_meeting(sample_with_annex()), [rewrite("1", "对端可以重试。")])
     seen = fingerprint(send("cat", request), "draft")
     _ = receive("ann")
     expect codes(send("ann", propose(seen, [reword("1", "可以", "必须")]))) == ["bad_change"]
