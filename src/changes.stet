@@ -120,7 +120,7 @@ fn Builder.quoted_clauses(self, changes: [Change]) -> Set<ClauseId> {
 
 fn Builder.reword(edit self, reword: Reword) {
   clause = @outline.clause(reword.clause)
-  var added = @words_of(reword.text, reword.plain)
+  var added = @make_words(reword.text, reword.plain)
   struck = match reword.strike {
     some(quotation) => @find_quoted(reword.clause, quotation)
     none => {
@@ -149,7 +149,7 @@ fn Builder.find_quoted(edit self, number: Str, quotation: Wording) -> List<Token
   }
 }
 
-fn Builder.words_of(edit self, text: Wording, plain: PlainFlag) -> List<Content> {
+fn Builder.make_words(edit self, text: Wording, plain: PlainFlag) -> List<Content> {
   // **Plain wording.** It has no references, so nothing can renumber or flag it.
   claim if is_plain(plain) {
     succeeds and every it in result { it is :word(_) }
@@ -222,7 +222,7 @@ fn Builder.add_clause(edit self, gap: Gap, clause: NewClause, depth: Depth) fail
   id = if clause.label is some(label) { @labels[label] } else { @ids.new_clause() }
   @put_in(gap, :heading(id, depth))
   @put_in(gap, :start(id))
-  for word in @words_of(clause.text, clause.plain) { @put_in(gap, word) }
+  for word in @make_words(clause.text, clause.plain) { @put_in(gap, word) }
 
   inner_depth = checked_depth(depth + 1)
   @put_in(gap, :gap(inner_depth))

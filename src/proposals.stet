@@ -296,9 +296,9 @@ pub fn Proposals.add(edit self, take proposal: Proposal, take patch: Patch) -> P
 
 pub fn Proposals.revise(edit self, id: ProposalId, take proposal: Proposal, take patch: Patch) {
   claim if succeeds and old proposal.builds_on is some(base) { not (old self).rests_on(base, id) }
-  spec is_fit =
+  spec is_revisable =
     (old self).is_sound() and (old self).is_open(id) and (old self).can_bear(old proposal)
-  claim if succeeds and is_fit {
+  claim if succeeds and is_revisable {
     @is_sound() and @has_put(id, old proposal, old patch, old self)
   }
 
@@ -309,11 +309,11 @@ pub fn Proposals.revise(edit self, id: ProposalId, take proposal: Proposal, take
   }
 
   @send_back_built_on(id, :base_revised)
-  proof if is_fit and proposal.builds_on is some(base) {
+  proof if is_revisable and proposal.builds_on is some(base) {
     plan_stays_ready(self, old self, (old self).plan([base]), id)
   }
 
-  prove if is_fit {
+  prove if is_revisable {
     @is_sound() and @is_open(id) and @can_bear(proposal) and proposal.builds_on != id
   }
 

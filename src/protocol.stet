@@ -63,11 +63,11 @@ pub data Details {
   builds_on: ProposalId?,
   status: Text,
   changes: Bundle?,                    // none once it's withdrawn
-  numbers: List<Renumbering>? = none,  // none once it's closed, or if an older server saved it
+  numbers: List<NumberEntry>? = none,  // none once it's closed, or if an older server saved it
 }
 
 // A number as a proposal's author wrote it, and the one that the same clause has in the draft.
-pub data Renumbering { was: Text, number: Text? }
+pub data NumberEntry { was: Text, number: Text? }
 
 pub fn Reply.line(self) -> Text {
   text = json.encode_deep(self) catch _ { panic("a saved proposal's clauses aren't nested deeply") }

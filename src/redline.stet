@@ -8,7 +8,7 @@ import ./tokens { ClauseId, Token }
 
 pub data Redline is Json {
   clauses: List<MarkedClause> = [],
-  renumbered: List<Renumbered> = [],
+  renumbered: List<RenumberedClause> = [],
   flagged: List<Text> = [],  // by their numbers in the preview
 }
 
@@ -24,7 +24,7 @@ pub data MarkedClause {
 }
 
 // Any other clause whose number or references would differ.
-pub data Renumbered { id: ClauseId, was: Text, number: Text, references: List<Text> }
+pub data RenumberedClause { id: ClauseId, was: Text, number: Text, references: List<Text> }
 
 type Comparison {
   draft: read Draft,
@@ -67,7 +67,7 @@ pub fn Redline.new(draft: Draft, preview: Draft, credits: Credits) -> Redline {
       redline.clauses.push(marked)
     } else if was != clause {
       (id, number, references) = (clause.id, clause.number, clause.references)
-      redline.renumbered.push(Renumbered { id, was: was.number, number, references })
+      redline.renumbered.push(RenumberedClause { id, was: was.number, number, references })
     }
   }
 
@@ -193,7 +193,7 @@ spec fn MarkedClause.is_true_of(self, draft: Draft, preview: Draft) -> Bool {
     and mark_up(@runs, draft.words_of(@id), preview.words_of(@id), draft, preview)
 }
 
-spec fn Renumbered.is_true_of(self, draft: Draft, preview: Draft) -> Bool {
+spec fn RenumberedClause.is_true_of(self, draft: Draft, preview: Draft) -> Bool {
   draft.number_of(@id) == @was
     and read_alike(draft.words_of(@id), preview.words_of(@id))
     and any it in preview.clauses {

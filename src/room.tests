@@ -9,7 +9,7 @@ import ./model { Name, subject }
 import ./model_redline { expected_lines }
 import ./proposals { Submission }
 import ./protocol {
-  Details, DraftUpdate, ProposalList, ProposalNumber, Renumbering, Reply, Request, Select, Update,
+  Details, DraftUpdate, NumberEntry, ProposalList, ProposalNumber, Reply, Request, Select, Update,
 }
 import ./redline { describe }
 import ./refusal { Code }
@@ -245,7 +245,7 @@ fn Room.compare_details(edit self, member: Str, id: Int) {
   (latest, standing) = (@latest(id), @trial.model.motions[id].standing)
   numbers = @trial.model.motions[id].named.map(((was, name)) => {
     number = @trial.model.document.number(name)
-    Renumbering { was, number: if number == "removed" { none } else { number } }
+    NumberEntry { was, number: if number == "removed" { none } else { number } }
   })
 
   expected = Details {

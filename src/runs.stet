@@ -108,7 +108,9 @@ fn end_of_piece(words: [Token], start: Int) -> Int {
   claim start < result <= words.size and is_piece(words[start..result])
 
   var end = start + 1
-  while end < words.size and is_in_word(words, end - 1) and is_in_word(words, end) { end += 1 }
+  while end < words.size and belongs_to_word(words, end - 1) and belongs_to_word(words, end) {
+    end += 1
+  }
 
   end
 }
@@ -118,12 +120,15 @@ fn start_of_piece(words: [Token], end: Int) -> Int {
   claim 0 <= result < end and is_piece(words[result..end])
 
   var start = end - 1
-  while start > 0 and is_in_word(words, start) and is_in_word(words, start - 1) { start -= 1 }
+  while start > 0 and belongs_to_word(words, start) and belongs_to_word(words, start - 1) {
+    start -= 1
+  }
 
   start
 }
 
-fn is_in_word(words: [Token], at: Int) -> Bool {
+// Whether the token is a word, or a mark that joins its neighbors into one, as in "1.5".
+fn belongs_to_word(words: [Token], at: Int) -> Bool {
   words[at].content is :word(word)
     and (wording.is_word(word)
       or wording.joins(word_at(words, at - 1), word, word_at(words, at + 1)))

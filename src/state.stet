@@ -46,7 +46,7 @@ pub State is saved_state.Stored {
 
   // Every command has to prove this, including any that's added later. It never runs.
   fn rules(before: State, after: State, edit _tx: saved_state.Tx) {
-    proved require if before.is_sound() { after.follows(before) }
+    proved require if before.proposals_fit() { after.follows(before) }
   }
 }
 
@@ -64,11 +64,11 @@ pub fn State.draft(self) -> Frozen<Draft> {
 // Changes the draft without a proposal. `seen` is the fingerprint of the chair's update.
 pub fn State.edit_draft(edit self, member: Member, seen: Str, changes: [Change]) {
   claim if succeeds { fingerprints.text_in(seen) == (old self).draft().hash }
-  claim if succeeds and (old self).is_sound() { @follows(old self) }
+  claim if succeeds and (old self).proposals_fit() { @follows(old self) }
   claim if succeeds { member.is_chair }
 
   // **Rework.** It sends back just the proposals that lose a token, and those that build on them.
-  claim if succeeds and (old self).is_sound() {
+  claim if succeeds and (old self).proposals_fit() {
     every id: ProposalId {
       @proposals.is_ready(id)
         == ((old @proposals).is_ready(id)
@@ -85,7 +85,7 @@ pub fn State.edit_draft(edit self, member: Member, seen: Str, changes: [Change])
   patch = Frozen.of(anchor(changes, base.value, edit @ids).patch)
   @set_draft(amend(base.value, [patch]))
   @proposals.follow_edit(patch.value)
-  proof if (old self).is_sound() {
+  proof if (old self).proposals_fit() {
     prove @text() == patched((old self).text(), patch.value)
     fit_after_edit(@proposals, old @proposals, (old self).text(), old @ids, @ids, patch.value)
     what_a_patch_leaves((old self).text(), patch.value)
@@ -129,17 +129,17 @@ pub fn State.preview(self, selection: [ProposalId]) -> Frozen<Draft> {
   }
 
   // **Any compatible set.** Only the limit on length can stop its preview.
-  claim if @is_sound() and @proposals.are_compatible(selection) {
+  claim if @proposals_fit() and @proposals.are_compatible(selection) {
     succeeds or is_too_long(@proposals.applied(@proposals.plan(selection), @text()))
   }
 
   // **Anchors hold.** When its turn comes, each proposal finds every token that it takes.
-  claim if succeeds and @is_sound() {
+  claim if succeeds and @proposals_fit() {
     @proposals.find_their_tokens(@proposals.plan(selection), @text())
   }
 
   plan = @proposals.plan(selection)
-  proof if @is_sound() { plan_applies(@proposals, @text(), @ids, plan) }
+  proof if @proposals_fit() { plan_applies(@proposals, @text(), @ids, plan) }
   if plan.is_empty() { return @draft() }
   amend(@draft().value, plan.map(id => @proposals.patch(id)))
 }
@@ -177,14 +177,14 @@ pub fn State.propose(edit self, member: Member, submission: Submission) -> Propo
     fingerprints.text_in(submission.seen) == (old self).preview(submission.bases()).hash
   }
 
-  claim if succeeds and (old self).is_sound() { @follows(old self) }
+  claim if succeeds and (old self).proposals_fit() { @follows(old self) }
   claim if succeeds { @proposals.author_of(result) == member.name }
   claim @text() == (old self).text()
 
   Prepared { proposal, patch, original } = @prepare(member, submission, version: 1)
   spec made = (proposal, patch)
   id = @proposals.add(proposal, patch)
-  proof if (old self).is_sound() {
+  proof if (old self).proposals_fit() {
     put_follows(self, old self, id, made.0, made.1, (old @proposals).plan(submission.bases()))
   }
 
@@ -203,7 +203,7 @@ pub fn State.revise(edit self, member: Member, id: ProposalId, submission: Submi
     fingerprints.text_in(submission.seen) == (old self).preview(submission.bases()).hash
   }
 
-  claim if succeeds and (old self).is_sound() { @follows(old self) }
+  claim if succeeds and (old self).proposals_fit() { @follows(old self) }
   claim if succeeds { (old @proposals).get(id).author == member.name }
   claim if succeeds { @proposals.author_of(id) == member.name }
   claim @text() == (old self).text()
@@ -213,7 +213,7 @@ pub fn State.revise(edit self, member: Member, id: ProposalId, submission: Submi
   Prepared { proposal, patch, original } = @prepare(member, submission, earlier.version + 1)
   spec made = (proposal, patch)
   @proposals.revise(id, proposal, patch)
-  proof if (old self).is_sound() {
+  proof if (old self).proposals_fit() {
     put_follows(self, old self, id, made.0, made.1, (old @proposals).plan(submission.bases()))
   }
 
@@ -221,13 +221,13 @@ pub fn State.revise(edit self, member: Member, id: ProposalId, submission: Submi
 }
 
 pub fn State.withdraw(edit self, member: Member, id: ProposalId) {
-  claim if succeeds and (old self).is_sound() { @follows(old self) }
+  claim if succeeds and (old self).proposals_fit() { @follows(old self) }
   claim if succeeds { (old @proposals).get(id).author == member.name }
   claim @text() == (old self).text()
 
   check_author(member, @proposals.get(id))
   @proposals.drop(id, :withdrawn)
-  proof if (old self).is_sound() {
+  proof if (old self).proposals_fit() {
     fit_after_drop(@proposals, old @proposals, @text(), @ids, id)
   }
 
@@ -235,13 +235,13 @@ pub fn State.withdraw(edit self, member: Member, id: ProposalId) {
 }
 
 pub fn State.reject(edit self, member: Member, id: ProposalId) {
-  claim if succeeds and (old self).is_sound() { @follows(old self) }
+  claim if succeeds and (old self).proposals_fit() { @follows(old self) }
   claim if succeeds { member.is_chair }
   claim @text() == (old self).text()
 
   check_chair(member)
   @proposals.drop(id, :rejected)
-  proof if (old self).is_sound() {
+  proof if (old self).proposals_fit() {
     fit_after_drop(@proposals, old @proposals, @text(), @ids, id)
   }
 }
@@ -293,7 +293,7 @@ fn State.prepare(edit self, member: Member, submission: Submission, version: Int
 // `seen` is the fingerprint of the preview that the chair saw. That includes the proposals which
 // this one builds on, so they're accepted with it.
 pub fn State.accept(edit self, member: Member, id: ProposalId, seen: Str) {
-  claim if succeeds and (old self).is_sound() { @follows(old self) }
+  claim if succeeds and (old self).proposals_fit() { @follows(old self) }
   claim if succeeds { member.is_chair }
 
   // **What you saw.** The draft becomes the proposal's current preview, which is the one seen.
@@ -317,7 +317,7 @@ pub fn State.accept(edit self, member: Member, id: ProposalId, seen: Str) {
   }
 
   // **Rework.** It sends back just the proposals that it overlaps, and those that build on them.
-  claim if succeeds and (old self).is_sound() {
+  claim if succeeds and (old self).proposals_fit() {
     @proposals.has_accepted((old @proposals).plan([id]), old @proposals)
   }
 
@@ -325,14 +325,14 @@ pub fn State.accept(edit self, member: Member, id: ProposalId, seen: Str) {
   // accepting them all gives that text, whatever the order.
   claim every selection: List<ProposalId> {
     if succeeds
-        and (old self).is_sound()
+        and (old self).proposals_fit()
         and selection.has(id)
         and (old self).preview(selection) returns joint {
       @proposals.are_compatible(selection)
         and if @preview(selection) returns later { later.tokens == joint.tokens }
     }
   } by {
-    if succeeds and (old self).is_sound() and selection.has(id) {
+    if succeeds and (old self).proposals_fit() and selection.has(id) {
       preview_survives(self, old self, id, selection)
     }
   }
@@ -343,7 +343,7 @@ pub fn State.accept(edit self, member: Member, id: ProposalId, seen: Str) {
   fingerprints.check_amendment(seen, amendment)
   @set_draft(amendment.preview)
   @proposals.mark_accepted(id)
-  proof if (old self).is_sound() {
+  proof if (old self).proposals_fit() {
     plan = (old @proposals).plan([id])
     plan_applies(old @proposals, (old self).text(), @ids, plan)
     fit_after_accept(@proposals, old @proposals, (old self).text(), @ids, plan, @text())
@@ -368,7 +368,7 @@ spec fn is_too_long(text: [Token]) -> Bool {
 }
 
 // The proposals agree with each other and with the draft, as proofs/anchors.stet spells out.
-spec fn State.is_sound(self) -> Bool { @proposals.fit(@text(), @ids) }
+spec fn State.proposals_fit(self) -> Bool { @proposals.fit(@text(), @ids) }
 
 // Whether the token is in the draft, or would be added by a proposal that's ready.
 spec fn State.holds(self, token: Token) -> Bool {
@@ -379,16 +379,16 @@ spec fn State.holds(self, token: Token) -> Bool {
 
 // **Ids aren't reused.** Each token is one that was there before, or has a new id.
 spec fn State.follows(self, before: State) -> Bool {
-  @is_sound() and @ids.follows(before.ids) and every token: Token {
+  @proposals_fit() and @ids.follows(before.ids) and every token: Token {
     if @holds(token) { before.holds(token) or not before.ids.has_given(token.id) }
   }
 }
 
-pub proof fn new_state_is_sound() { claim State {}.is_sound() }
+pub proof fn proposals_fit_at_first() { claim State {}.proposals_fit() }
 
 // **Any order.** A preview doesn't depend on the order in which its proposals were selected.
 pub proof fn previews_agree(state: State, a: [ProposalId], b: [ProposalId]) {
-  require state.is_sound(), every id: ProposalId { a.has(id) == b.has(id) }
+  require state.proposals_fit(), every id: ProposalId { a.has(id) == b.has(id) }
   claim if state.preview(a) returns first and state.preview(b) returns second {
     first.tokens == second.tokens
   }

@@ -9,7 +9,7 @@ import server/rules
 import server/slots
 import ./changes { Mention }
 import ./draft { Draft }
-import ./protocol { Details, ProposalNumber, Renumbering, Reply, Welcome }
+import ./protocol { Details, NumberEntry, ProposalNumber, Reply, Welcome }
 import ./proposals { ProposalId }
 import ./refusal { Refusal }
 import ./screen { Screen }
@@ -117,14 +117,14 @@ fn details_of(state: State, id: ProposalId) -> Details {
     status: proposal.status.word(),
     changes: original?.changes,
     numbers: if proposal.is_open() and original?.mentions is some(mentions) {
-      renumber(mentions, state.draft().value)
+      number_entries(mentions, state.draft().value)
     } else {
       none
     },
   }
 }
 
-fn renumber(mentions: [Mention], draft: Draft) -> List<Renumbering> {
+fn number_entries(mentions: [Mention], draft: Draft) -> List<NumberEntry> {
   // **The same clause.** An entry has the number that its clause is shown with, if it's shown.
   claim result.size == mentions.size
   claim if draft.shows_its_tokens() {
@@ -136,7 +136,7 @@ fn renumber(mentions: [Mention], draft: Draft) -> List<Renumbering> {
     }
   }
 
-  mentions.map(it => Renumbering { was: it.number, number: draft.number_of(it.clause) })
+  mentions.map(it => NumberEntry { was: it.number, number: draft.number_of(it.clause) })
 }
 
 // Runs a command, and returns once its changes are on disk.

@@ -32,13 +32,13 @@ fn first_piece_size(text: Str) -> Int {
 
 fn first_plain_piece_size(text: Str) -> Int {
   first = text.chars.first() else panic("a piece isn't empty")
-  if is_in_word(first) { first_word_size(text) } else { first.utf8_size() }
+  if is_word_character(first) { first_word_size(text) } else { first.utf8_size() }
 }
 
 fn first_word_size(text: Str) -> Int {
   var size = 0
   loop {
-    size += unicode.split_prefix_where(text[size..], is_in_word).0.size
+    size += unicode.split_prefix_where(text[size..], is_word_character).0.size
     mark = text[size..].chars.first() else return size
     end = size + mark.utf8_size()
     if not joins(text[..size], text[size..end], text[end..]) { return size }
@@ -56,9 +56,11 @@ pub fn joins(before: Str, mark: Str, after: Str) -> Bool {
 }
 
 // Whether a piece would run together with a word that's put next to it.
-pub fn is_word(piece: Str) -> Bool { piece.chars.first() is some(first) and is_in_word(first) }
+pub fn is_word(piece: Str) -> Bool {
+  piece.chars.first() is some(first) and is_word_character(first)
+}
 
-fn is_in_word(c: Char) -> Bool { not (c.is_space() or unicode.is_punctuation_or_symbol(c)) }
+fn is_word_character(c: Char) -> Bool { not (c.is_space() or unicode.is_punctuation_or_symbol(c)) }
 
 // ## Cross-references
 

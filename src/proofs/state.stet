@@ -9,7 +9,7 @@ proof fn put_follows(
   patch: Patch,
   plan: [ProposalId],
 ) {
-  require before.is_sound(), now.text() == before.text(), now.ids.follows(before.ids)
+  require before.proposals_fit(), now.text() == before.text(), now.ids.follows(before.ids)
   require now.proposals.is_sound(), now.proposals.has_put(id, proposal, patch, before.proposals)
   require before.proposals.is_plan(plan), not plan.has(id)
   require before.proposals.covers(plan, if proposal.builds_on is some(base) { [base] } else { [] })
@@ -34,7 +34,10 @@ proof fn put_follows(
 }
 
 proof fn preview_survives(now: State, before: State, id: ProposalId, selection: [ProposalId]) {
-  require before.is_sound(), now.is_sound(), selection.has(id), before.proposals.plan([id]) succeeds
+  require before.proposals_fit(),
+    now.proposals_fit(),
+    selection.has(id),
+    before.proposals.plan([id]) succeeds
 
   spec accepted = before.proposals.plan([id])
 
