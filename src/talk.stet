@@ -7,10 +7,8 @@ import server/config
 import server/listener
 import server/rules
 import server/slots
-import ./changes { Mention }
-import ./draft { Draft }
-import ./protocol { Details, NumberEntry, ProposalNumber, Reply, Welcome }
-import ./proposals { ProposalId }
+import ./details { details_of }
+import ./protocol { ProposalNumber, Reply, Welcome }
 import ./refusal { Refusal }
 import ./screen { Screen }
 import ./state { Member, State, database }
@@ -104,39 +102,6 @@ fn respond(member: Member, edit screen: Screen, line: [u8]) -> Reply {
   }
 
   :ok
-}
-
-fn details_of(state: State, id: ProposalId) -> Details {
-  (proposal, original) = (state.proposals.get(id), state.originals.get(id))
-  Details {
-    proposal: id,
-    author: proposal.author,
-    title: proposal.title,
-    version: proposal.version,
-    builds_on: proposal.builds_on,
-    status: proposal.status.word(),
-    changes: original?.changes,
-    numbers: if proposal.is_open() and original?.mentions is some(mentions) {
-      number_entries(mentions, state.draft().value)
-    } else {
-      none
-    },
-  }
-}
-
-fn number_entries(mentions: [Mention], draft: Draft) -> List<NumberEntry> {
-  // **The same clause.** An entry has the number that its clause is shown with, if it's shown.
-  claim result.size == mentions.size
-  claim if draft.shows_its_tokens() {
-    every i, it in mentions {
-      result[i].was == it.number and every number: Text {
-        (result[i].number == number)
-          == any shown in draft.clauses { shown.id == it.clause and shown.number == number }
-      }
-    }
-  }
-
-  mentions.map(it => NumberEntry { was: it.number, number: draft.number_of(it.clause) })
 }
 
 // Runs a command, and returns once its changes are on disk.
