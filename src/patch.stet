@@ -163,14 +163,6 @@ pub proof fn order_does_not_matter(text: [Token], a: Patch, b: Patch) {
   if b.replacements.has(last.id) { untouched_text_stays(outcome(last, b), a) }  // the mirror case
 }
 
-// **Anchors hold.** A patch leaves every token that's wanted by one that it doesn't overlap.
-pub proof fn anchors_survive(text: [Token], accepted: Patch, pending: Patch) {
-  require are_apart(accepted, pending)
-  claim every token in text {
-    if pending.replacements.has(token.id) { patched(text, accepted).has(token) }
-  }
-}
-
 // A patch that finds all of its tokens takes out just those, and puts in all of its own.
 pub proof fn what_a_patch_leaves(text: [Token], patch: Patch) {
   require patch.takes_only_from(text)
