@@ -1,17 +1,80 @@
 # Live draft
 
-A TCP server for a standards working group. It keeps pending proposals attached to the draft as the text changes, shows which of them collide, and mirrors a preview or a redline of any compatible set. When the chair accepts one, every screen gets the new wording, the renumbered references and the list of proposals that need rework.
+This is a TCP server for a working group that edits a standard during its meetings. Members propose changes to the draft's numbered clauses. The server keeps each proposal attached to its words as the draft changes, and shows which proposals collide. Anyone can preview a set that doesn't collide, or see it as a redline, which marks what would change. When the chair accepts a proposal, every screen gets the new wording, the renumbered cross-references and the list of proposals that now need rework.
+
+It has no screen of its own. A client connects to it, and they exchange lines of JSON.
 
 ## Running it
+
+Build the server and start it, from the top of this project:
 
     stet build
     TOKENS=cat:cat-example-token,ann:ann-example-token tmp/main --listen 127.0.0.1:7000 --chair cat
 
-A server holds one draft. `TOKENS` gives each member a token, and `--chair` names the one who chairs. In real use, make each token from 16 random bytes. The draft and its proposals are saved in `data`, or in the folder that `--data` names. Don't swap or empty that folder while the server is running, or it may confirm a change that's then lost. Connections aren't encrypted, so outside a trusted network, use a TLS or SSH tunnel.
+`TOKENS` gives each member a name and a token to sign in with, and `--chair` names the one who chairs. In real use, make each token from 16 random bytes. Connections aren't encrypted, so outside a trusted network, use a TLS or SSH tunnel.
 
-## A short meeting
+A server holds one draft, which starts out empty. It saves the draft and its proposals in the folder `data`, or in the one that `--data` names. Don't swap or empty that folder while the server is running, or it may confirm a change that's then lost.
 
-Each message is one line of JSON. Here the chair sends the lines marked `>` to a new server, and gets those marked `<`.
+## A first meeting
+
+With that new server running, save this as meeting.py, and run `python3 meeting.py` in another terminal. It signs in as the chair, writes a draft, makes a proposal, previews it and accepts it.
+
+```python
+import json
+import socket
+
+server = socket.create_connection(("127.0.0.1", 7000)).makefile("rw", encoding="utf-8")
+
+def ask(kind, wait_for, **fields):
+    """Sends a request, and returns the next message of the type that it waits for."""
+    print(json.dumps({"type": kind, **fields}), file=server, flush=True)
+    for message in map(json.loads, server):
+        assert message["type"] != "error", message
+        if message["type"] == wait_for:
+            return message
+
+def show(heading, text):
+    print(heading, *(f"  {it['number']} {it['text']}" for it in text["clauses"]), sep="\n")
+
+draft = ask("hello", "draft", token="cat-example-token")
+clauses = [{"text": "A peer may retry.", "label": "retry"}, {"text": "See [[retry]]."}]
+changes = [{"type": "insert", "after": "0", "clauses": clauses}]
+draft = ask("edit_draft", "draft", seen=draft["fingerprint"], changes=changes)
+show("Draft:", draft)
+
+changes = [
+    {"type": "insert", "after": "0", "clauses": [{"text": "Scope"}]},
+    {"type": "reword", "clause": "1", "strike": "may", "text": "shall"},
+]
+reply = ask("propose", "proposed", title="Add a scope", seen=draft["fingerprint"], changes=changes)
+preview = ask("select", "preview", proposals=[reply["proposal"]])
+show("Preview:", preview)
+
+draft = ask("accept", "draft", proposal=reply["proposal"], seen=preview["fingerprint"])
+show("New draft:", draft)
+```
+
+It prints this. The cross-reference follows its clause from 1 to 2.
+
+```text
+Draft:
+  1 A peer may retry.
+  2 See [[1]].
+Preview:
+  1 Scope
+  2 A peer shall retry.
+  3 See [[2]].
+New draft:
+  1 Scope
+  2 A peer shall retry.
+  3 See [[2]].
+```
+
+To start again from an empty draft, stop the server, and start it with `--data` and a new folder.
+
+## The protocol
+
+Each message is one line of JSON, in UTF-8. A client sends requests, and the server sends replies and updates. Here is the same meeting on a new server, with a second proposal that collides with the first. The chair sends the lines marked `>`, and gets those marked `<`.
 
 ```
 > {"type":"hello","token":"cat-example-token"}
@@ -42,8 +105,6 @@ Each message is one line of JSON. Here the chair sends the lines marked `>` to a
 < {"type":"proposals","ready":[],"need_rework":[{"proposal":2,"author":"cat","title":"No retries","reason":"overlaps_accepted","because_of":1}]}
 < {"type":"preview","proposals":[],"fingerprint":"2710a0fa6b33061bda51ad056d76b96b","clauses":[{"id":24,"number":"1","text":"Scope","references":[]},{"id":1,"number":"2","text":"A peer shall retry.","references":[]},{"id":2,"number":"3","text":"See [[2]].","references":["2"]}]}
 ```
-
-## The protocol
 
 ### Requests
 
@@ -233,4 +294,4 @@ Eight kinds of test cover what isn't proved, besides the examples:
 - Redlines are compared with a model of their own in the random meetings, and with the draft from before and after an acceptance. What they keep is also checked on random wordings that have joined words.
 - Parts are compared with the model in those meetings too, along with whether they show all that changes.
 - The whole server runs on a simulated network and disk. There, random meetings with power failures compare each screen and each proposal's `numbers` with the model, requests race each other, and each command is tried under crashes and disk failures.
-- test/largest.py runs the built server at its limits.
+- test/largest.py runs the built server at its limits, and test/readme.py runs this page's examples on it.
