@@ -231,67 +231,37 @@ Each edit of the longest draft adds about 14 MB to the data folder. In 300 such 
 
 ## What's proved, and what's tested
 
-Inside the server, a text is a list of *tokens*: its words, references, headings and the places between clauses. A proposal is a *patch*, which *takes* certain tokens and puts others in their place. Every token and every clause has an id. The rules are numbered as in NOTES.md.
+A proof holds for every input, and a test only for those that it tries. The rules are numbered as in NOTES.md.
 
 ### Proved
 
-- **What the chair saw (rule 1).**
-  - If an acceptance succeeds, the draft is exactly that proposal's preview from just before. The proposal and the pending ones that it builds on are accepted, and no others.
-  - An update's fingerprint names its text, the draft that it started from and its proposals. Every acceptance is checked against all three.
-  - It names each text by a hash. That different texts have different hashes, and that a screen's fingerprint is made from what the screen is sent, is only tested.
-- **Either order (rule 2).**
-  - Two proposals are listed as colliding if they, or pending ones that they build on, take the same token, and never otherwise. None collides with itself.
-  - A selection has no preview if two of its proposals collide, or if one is neither ready nor accepted. Otherwise it has one, unless the text would be too long.
-  - A preview is the draft with the selected proposals and those that they build on, and no others. The order of the selection makes no difference.
-  - Accepting any one proposal of a compatible set leaves the set compatible, and its preview as it was. So accepting them all gives that text in any order, unless the limit on length refuses one.
-- **References (rule 3).** In a draft or a preview, a clause's `text` is its words, with each reference written as the number that its target is shown with, or as `[[removed]]` if the target isn't shown. Its `references` lists the same names. No two clauses share a number, and none has "removed" for one.
-- **Anchors (rule 4).**
-  - Every proposal, revision and edit is checked for a fingerprint that names the text which it applies to, as that is now. It takes only tokens of that text.
-  - No two tokens share an id, and an id is never used again for another token.
-  - Whenever a proposal is previewed or accepted, every token that it takes is there.
-  - An acceptance or an edit sends back for rework the proposals that it overlaps, those that build on them, and no others.
-  - Proposing or revising saves the `changes` as they were written.
-- **Who may do what (rule 6).**
-  - Accepting, rejecting and editing succeed only for the chair, and revising and withdrawing only for the author. Proposing or revising saves the member who asked as the author.
-  - Proposing, revising, withdrawing and rejecting leave the draft as it was.
-  - No other code calls the functions that replace the draft, or accept, revise or drop a proposal.
-- **Redlines (rules 1 and 8).**
-  - A selection has a redline whenever it has a preview, and the redline compares the current draft with exactly that preview.
-  - So by rule 1, accepting a proposal from a redline, even an earlier one, starts from the text that the redline did, and gives the one that it led to.
-  - A clause in `clauses` has its true numbers as `was` and `number`. Its kept and added runs are exactly its `text` in the preview. Its kept and struck runs are its wording in the draft, except that kept references have the preview's numbers.
-  - A clause in `renumbered` has its true numbers and the preview's `references`, and its wording would read the same in both texts if they were numbered alike. One in neither list is the same in both.
-  - `flagged` has each clause with a reference that the selection would newly flag as removed, and no others.
-- **Parts (rules 1 and 9).**
-  - A part has the chosen clause and those numbered under it, such as 2, 2.1 and 2.1.1, and no others. They're just as in the whole preview, and in the same order.
-  - The chosen clause is the one that had the given number in the draft when the `select` arrived. Neither an update nor a refused `select` changes which it is.
-  - `within` is that clause's number in the preview. If the preview lacks it, the part is empty and `"removed"`.
-  - If a part has the whole preview's fingerprint, each clause of that preview is in the part or is just as in the draft, and no clause outside the part is removed.
-- **Numbers (rule 10).** Each number that's saved with a proposal is saved with the clause that had it in the text which the proposal was written against. Its entry in `numbers` has the number that this clause has in the draft, or none if the draft lacks it. Which numbers are listed, and in what order, is only tested.
-- **Plain wording (rule 11).** A `text` that's marked as plain is turned into words alone, with no references. That they spell it as written, and that the mark is passed on for each change, is only tested.
+- **The chair gets what was shown (rule 1).** Accepting a proposal makes the draft exactly its preview, and accepts just that proposal and the pending ones that it builds on. It goes through only with a fingerprint that names that text, those proposals and the current draft.
+- **Order makes no difference (rule 2).** Proposals are listed as colliding just when they overlap, counting the pending ones that they build on. Ready proposals that don't collide have a joint preview, and accepting them in any order gives that text. Only the limit on length can stop either. Proposals that collide have no joint preview.
+- **References follow their clauses (rule 3).** In a draft or a preview, each one shows the number that its clause has there, or `[[removed]]` if that clause is gone. No two clauses share a number.
+- **A proposal keeps to its words (rule 4).** Changes are taken only with a fingerprint that names the text which they apply to, and a proposal's are saved as written. Whenever it's previewed or accepted, the very words and places that it took are still there. An acceptance or an edit sends back for rework the proposals that it overlaps, those that build on them, and no others.
+- **Only the right member can act (rule 6).** Only the chair can accept, reject or edit, and only accepting and editing change the draft. Only the member who made a proposal can revise or withdraw it.
+- **A redline hides nothing and invents nothing (rule 8).** Every selection that has a preview has a redline, which compares the current draft with that preview. It lists each clause that differs, with its true numbers, and its runs spell the old wording and the new. `flagged` has just the clauses that gain a reference to a removed one.
+- **A part is true to the whole (rules 1 and 9).** It has just the chosen clause and its subclauses, as the whole preview has them, and it stays with that clause as numbers change. It has the whole preview's fingerprint only if it leaves no change out.
+- **`numbers` keeps to its clauses (rule 10).** Each entry gives the current number of the clause that had the written number in the author's text, or none if the draft lacks it.
+- **Plain wording stays plain (rule 11).** A `text` that's read as plain gets no references.
 
 ### Where the proofs stop
 
-- The proofs know a clause only by its id. That a moved clause keeps its id, and that a new one gets an id of its own, is only tested. So that much of rules 3, 8, 9 and 10 isn't proved.
-- Rules 2 and 4 rest on the saved proposals agreeing with each other and with the draft. A new server's do, and every command has to prove that it keeps them so, including any that's added later. Nothing checks that of the data as it's loaded, and the store is trusted to give back what was saved.
-- Rules 3, 8, 9 and 10 rest on the saved draft's clauses matching its tokens, and rule 1 on its fingerprint having no dash. Both are proved of the one function which makes or loads a draft.
-- The proofs cover the calls that return. It isn't proved that a command ends, that it doesn't panic, or that every valid proposal or edit is taken.
-- The code between a connection and the proved functions is only tested. It finds who is asking and whether they're the chair, passes each request to its command, and puts the answers into replies and updates.
+- A fingerprint names each text by a hash. That different texts have different hashes is only tested, and so is that a screen's fingerprint is made from what the screen is sent.
+- The proofs know a clause by its `id`. That a moved clause keeps its `id`, and that a new one gets its own, is only tested. So that much of rules 3, 8, 9 and 10 isn't proved.
+- Rules 2 and 4 rest on the saved proposals agreeing with each other and with the draft. That's proved of a new server and after every command. Nothing checks it as the data is loaded, so the store is trusted to give back what was saved.
+- Rules 1, 3, 8, 9 and 10 rest on a draft's clauses and hash being well formed. That's proved separately, of the one function which makes or loads a draft.
+- The proofs cover the requests that finish. It isn't proved that every one does, that none panics, or that every valid proposal or edit is taken.
+- The code between a connection and the proved rules is only tested. It finds who is asking and whether they're the chair, passes each request on, and writes the replies and updates.
 
 ### Only tested
 
-- **Turning changes into patches:** where words end, that a change takes the words and places which its author named, that it puts in the wording and clauses which they wrote, and that `[[3.1]]` is tied to clause 3.1.
-- **The rest of what's shown:** that clauses are numbered 1, 1.1, 2 and so on, which `clauses` a proposal is listed with, and the `reason` and `because_of` for rework.
-- **The rest of a redline:** which proposal each mark names, that a moved clause is listed as moved, that no more is marked or listed than need be, how runs are ordered and joined, the order of the lists, and that a selection's order doesn't affect them (rule 2).
-- **The rest of a part:** that it does get the whole preview's fingerprint when nothing else changes, that a `partial-` one is refused, which `select` is refused, and that a screen is sent the part that it chose.
-- **Screens (rule 5), and crashes (rule 7),** along with sign-in, the protocol and the limits.
+- **Reading a change.** Tests check where words end, that a change takes the words and places which its author named, that it puts in what they wrote, and that `[[3.1]]` is tied to clause 3.1. They also check that each `plain` is heeded, and that plain wording is shown as written.
+- **Numbering and lists.** Tests check that clauses are numbered 1, 1.1, 2 and so on, which entries a proposal's `clauses` and `numbers` have and in what order, and the `reason` and `because_of` for rework.
+- **The rest of a redline.** Tests check which proposal each mark names, that a move is listed as one, that no more is marked or listed than need be, and how runs and lists are ordered and joined. They also check that a selection's order makes no difference to it (rule 2).
+- **The rest of a part.** Tests check that it does get the whole preview's fingerprint when it leaves nothing out, that a `partial-` one is refused, which `select` is refused, and that a screen is sent the part that it chose.
+- **The running server.** Tests check that screens catch up (rule 5), that a crash loses nothing confirmed (rule 7), and sign-in, the protocol and the limits.
 
-Eight kinds of test cover what isn't proved, besides the examples:
+Besides their examples, the tests compare random meetings and wordings with separate, plain models. They run the whole server on a simulated network and disk, where requests race and the disk or the power fails. test/largest.py runs the built server at its limits, and test/readme.py runs this page's examples on it.
 
-- Random meetings are compared with a separate, plain model. Their bundles have nested clauses, labels, plain and empty wordings, and places that several changes fill or that one vacates. Valid ones have to succeed, and those whose changes overlap have to be refused.
-- Every passage is struck from random wordings of brackets, words and references, and the result is compared with the text that was shown.
-- Splitting, quotations and redlines are compared with a model of where words end, on random numbers and contractions, whether those are saved as one token or as several.
-- Every preview, part and redline that a small random meeting has shown is tried on later acceptances, proposals and edits.
-- Redlines are compared with a model of their own in the random meetings, and with the draft from before and after an acceptance. What they keep is also checked on random wordings that have joined words.
-- Parts are compared with the model in those meetings too, along with whether they show all that changes.
-- The whole server runs on a simulated network and disk. There, random meetings with power failures compare each screen and each proposal's `numbers` with the model, requests race each other, and each command is tried under crashes and disk failures.
-- test/largest.py runs the built server at its limits, and test/readme.py runs this page's examples on it.
+To check it all, run `stet prove --thorough`, and then `stet test --thorough --scripts`.
