@@ -236,7 +236,7 @@ A proof holds for every input, and a test only for those that it tries. The rule
 ### Proved
 
 - **The chair gets what was shown (rule 1).** Accepting a proposal makes the draft exactly its preview, and accepts just that proposal and the pending ones that it builds on. It goes through only with a fingerprint that names that text, those proposals and the current draft.
-- **Order makes no difference (rule 2).** Proposals are listed as colliding just when they overlap, counting the pending ones that they build on. Ready proposals that don't collide have a joint preview, and accepting them in any order gives that text. Only the limit on length can stop either. Proposals that collide have no joint preview.
+- **Order makes no difference (rule 2).** Proposals are listed as colliding just when they overlap, counting the pending ones that they build on. Ready proposals that don't collide have a joint preview, which applies just them and those that they build on, and accepting them in any order gives that text. Only the limit on length can stop either. A selection has no preview if two of its proposals collide, or if one is neither ready nor accepted.
 - **References follow their clauses (rule 3).** In a draft or a preview, each one shows the number that its clause has there, or `[[removed]]` if that clause is gone. No two clauses share a number.
 - **A proposal keeps to its words (rule 4).** Changes are taken only with a fingerprint that names the text which they apply to, and a proposal's are saved as written. Whenever it's previewed or accepted, the very words and places that it took are still there. An acceptance or an edit sends back for rework the proposals that it overlaps, those that build on them, and no others.
 - **Only the right member can act (rule 6).** Only the chair can accept, reject or edit, and only accepting and editing change the draft. Only the member who made a proposal can revise or withdraw it.
